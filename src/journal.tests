@@ -1,0 +1,42 @@
+import ./memory { Files, Memory }
+
+fn sample(version: page.Version) -> Page {
+  Page { kind: :node, version, born: 1, next: none, payload: "version {version}".bytes }
+}
+
+fn three_pages() -> Files {
+  Files { pages: List.filled_by(3, number => sample(number + 1).settled_bytes(number)).flatten() }
+}
+
+with Source, Sink = Memory { files: three_pages() }
+
+test "the journal gives back the pages that it saved" {
+  save(4, 3, [0, 2])
+  saved = load() else panic("it was saved")
+  expect saved.version() == 4 and saved.page_count() == 3 and saved.saved_pages() == [0, 2]
+  expect saved.image(0) == sample(1) and saved.image(2) == sample(3)
+  expect saved.image(1) is none
+  expect not is_idle()
+}
+
+test "a retired journal has no pages, but remembers its version" {
+  save(4, 3, [0, 2])
+  retire()
+  expect is_idle() and load() is none and last_version() == 4
+}
+
+test "a journal that's partly written doesn't load" {
+  save(4, 3, [0, 2])
+  Source.files = three_pages().after(Source.steps[..each(0..Source.steps.size)])
+  expect load() is none
+}
+
+test "a later transaction's image isn't taken for an earlier one's" {
+  save(4, 3, [2])
+  earlier = load() else panic("it was saved")
+  Sink.write(:pages, page.offset(2), sample(4).settled_bytes(2))
+  retire()
+  save(5, 3, [2])
+  expect earlier.image(2) is none
+  expect load(earlier)?.image(2) == sample(4)
+}

@@ -1,0 +1,47 @@
+// All that the engine may do to a store's two files. A reader is given only a Source.
+import io
+import ./page
+
+pub type File = pages | journal
+
+pub port Source {
+  // Returns fewer bytes if the file ends first. A read that races with a write may mix the two.
+  read(file: File, at: Size, size: Size) -> List<u8> fails io.Error
+
+  // Whether the writer of this version is alive, and has yet to call `Sink.release`.
+  is_held(version: page.Version) -> Bool fails io.Error
+}
+
+// Whoever provides this has made sure that there's no other writer.
+pub port Sink {
+  write(file: File, at: Size, bytes: [u8]) keeps fails io.Error
+  truncate(file: File, size: Size) keeps fails io.Error
+  sync(file: File) keeps fails io.Error
+
+  // A hold also ends when its writer dies.
+  hold(version: page.Version) fails io.Error
+  release(version: page.Version) fails io.Error
+}
+
+// The files hold something that no writer leaves behind, even one that crashes.
+pub data Damaged { page: page.Number, problem: Problem }
+
+pub table Problem | message: LogLine {
+  unsettled       | "is torn or unsettled, and the journal doesn't explain it"
+}
+
+pub Damaged is Shown {
+  fn text(self) -> LogLine { "the store is damaged: page {@page} {@problem.message}" }
+}
+
+pub fn read_page(number: page.Number) -> List<u8> {
+  Source.read(:pages, page.offset(number), page.size)
+}
+
+// For the writer, who finds every page settled once it has recovered the store.
+pub fn read_settled(number: page.Number) -> page.Page {
+  :settled(found) = page.inspect(number, read_page(number))
+    else fail Damaged { page: number, problem: :unsettled }
+
+  found
+}
