@@ -54,7 +54,7 @@ pub Memory is Source {
 pub Memory is Sink {
   // A write is recorded in two parts, so that a replay can stop with a page torn.
   fn write(edit self, file: File, at: Size, bytes: [u8]) {
-    cut = min(bytes.size / 2, 48)
+    cut = min(bytes.size / 2, 12)  // In a page, that's inside the checksum.
     @perform(:write(file, at, bytes[..cut]))
     @perform(:write(file, at + cut, bytes[cut..]))
   }

@@ -1,0 +1,117 @@
+// How the writer changes pages in place. Each stage is synced before the next begins:
+//
+//   1. Save the committed images in the journal.
+//   2. Overwrite the pages, unsettled, with the new version.
+//   3. Overwrite the header page. From here on, recovery keeps the transaction.
+//   4. Seal the pages, and then retire the journal.
+//
+// So a settled page is always the committed one, and any other page is explained by the journal.
+import ./header { Header }
+import ./journal { Journal }
+import ./page { Page }
+import ./storage { Sink }
+
+// `pages` has every page that changes except the header, and that includes all the new ones.
+pub data Commit {
+  version: page.Version,
+  old_page_count: page.Number,
+  header: Header,
+  pages: Map<page.Number, Page>,
+}
+
+pub type Recovery = clean | rolled_back | finished
+
+// After a failure, the transaction may or may not have happened, and `recover` has to run.
+pub fn Commit.perform(self) {
+  claim before overwrite(_) { journal.save returned _ }
+  claim before publish(_) { overwrite returned _ }
+  claim before Sink.release(_) { publish returned _ }
+  claim before settle(_, _, _) { Sink.release returned _ }
+  claim if succeeds { publish returned _ }
+
+  var saved = @pages.keys().filter(number => number < @old_page_count)
+  saved.push(header.number)
+  saved.sort()
+  journal.save(@version, @old_page_count, saved)
+  overwrite(@pages)
+
+  // Readers can see the header before it's durable. The hold tells them not to trust it yet.
+  Sink.hold(@version)
+  publish(@header.to_page(@version))
+  Sink.release(@version)
+
+  settle(@version, saved, (@old_page_count, @header.page_count))
+}
+
+fn overwrite(pages: Map<page.Number, Page>) {
+  claim if succeeds {
+    after Sink.write(_, _, _) returned _ { Sink.sync(:pages) returned _ }
+  }
+
+  for number, content in pages {
+    Sink.write(:pages, page.offset(number), content.unsettled_bytes(number))
+  }
+
+  Sink.sync(:pages)
+}
+
+fn publish(header_page: Page) {
+  claim if succeeds {
+    after Sink.write(_, _, _) returned _ { Sink.sync(:pages) returned _ }
+  }
+
+  Sink.write(:pages, page.offset(header.number), header_page.unsettled_bytes(header.number))
+  Sink.sync(:pages)
+}
+
+fn settle(version: page.Version, saved: [page.Number], added: (page.Number, page.Number)) {
+  claim before journal.retire() { Sink.sync(:pages) returned _ }
+
+  seal = page.seal(version)
+  for number in saved { Sink.write(:pages, page.offset(number), seal) }
+  for number in added.0..added.1 { Sink.write(:pages, page.offset(number), seal) }
+  Sink.sync(:pages)
+  journal.retire()
+}
+
+// Finishes or undoes what an earlier writer left. It doesn't change what readers see.
+//
+// It writes everything again, even if it looks done, since bytes whose sync failed still read back.
+pub fn recover() -> Recovery {
+  if journal.is_idle() { return :clean }
+
+  left = journal.load() else {
+    journal.retire()  // It was never complete, so no page was touched.
+    return :rolled_back
+  }
+
+  if header.latest() is some(latest) and latest.version >= left.version() {
+    if latest.version == left.version() { finish(left, latest) } else { journal.retire() }
+    return :finished
+  }
+
+  roll_back(left)
+  :rolled_back
+}
+
+fn finish(left: Journal, header_page: Page) {
+  claim before settle(_, _, _) { publish returned _ }
+
+  added = (left.page_count(), header.decode(header_page).page_count)
+  publish(header_page)
+  settle(left.version(), left.saved_pages(), added)
+}
+
+fn roll_back(left: Journal) {
+  claim before journal.retire() { Sink.sync(:pages) returned _ }
+
+  for number in left.saved_pages() {
+    // A power cut can lose an image before the journal's sync, but then the page is untouched.
+    committed = left.image(number) else storage.read_settled(number)
+    Sink.write(:pages, page.offset(number), committed.settled_bytes(number))
+  }
+
+  Sink.truncate(:pages, page.offset(left.page_count()))
+  Sink.sync(:pages)
+  journal.retire()
+}

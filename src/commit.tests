@@ -1,0 +1,77 @@
+import ./memory { Files, Memory }
+import ./storage { Damaged, Source }
+
+fn sample(version: page.Version) -> Page {
+  Page { kind: :node, version, born: 1, next: none, payload: List.filled(100, u8(version)) }
+}
+
+// A header, and then a page with each of these versions.
+fn settled_pages(version: page.Version, others: [page.Version]) -> List<u8> {
+  var bytes =
+    Header { page_count: others.size + 1, first_free: none }.to_page(version).settled_bytes(0)
+  for index, other in others { bytes.extend(sample(other).settled_bytes(index + 1)) }
+  bytes
+}
+
+fn first_files() -> Files {
+  Files { pages: settled_pages(1, [1, 1]), journal: journal.idle_bytes(1) }
+}
+
+// Overwrites page 2 and adds page 3.
+fn second_commit() -> Commit {
+  Commit {
+    version: 2,
+    old_page_count: 3,
+    header: Header { page_count: 4, first_free: none },
+    pages: Map.of_pairs([(2, sample(2)), (3, sample(2))]),
+  }
+}
+
+with Source, Sink = Memory { files: first_files() }
+
+// Leaves the files as a writer would that died after this many of the steps that were recorded.
+fn die_after(start: Files, count: Size) {
+  Source.files = Files { ..start.after(Source.steps[..count]), held: none }
+  Source.steps = []
+}
+
+fn steps_until_hold() -> Size {
+  Source.steps.find_where(step => step is :hold(_)) else panic("a commit holds its version")
+}
+
+test "a commit leaves every page settled, and the journal idle" {
+  second_commit().perform()
+  expect Source.files == Files { pages: settled_pages(2, [1, 2, 2]), journal: Source.files.journal }
+  expect journal.is_idle() and recover() == :clean
+}
+
+test "recovery gives the old pages or the new, wherever the writer and the last recovery died" {
+  second_commit().perform()
+  count = each(0..=Source.steps.size)
+  is_kept = count >= steps_until_hold() + 3  // The header is written in two parts after the hold.
+  die_after(first_files(), count)
+
+  crashed = Source.files
+  _ = recover()
+  die_after(crashed, each(0..=Source.steps.size))
+  _ = recover()
+
+  expected = if is_kept { settled_pages(2, [1, 2, 2]) } else { settled_pages(1, [1, 1]) }
+  expect Source.files.pages == expected and journal.is_idle()
+}
+
+test "recovery keeps the journal, and reports damage, if an image that it needs is spoiled" {
+  second_commit().perform()
+  die_after(first_files(), steps_until_hold())
+  Source.files.journal[page.offset(2) + 100] ^= 1
+  expect recover() fails Damaged { page: 2, problem: :unsettled }
+  expect not journal.is_idle()
+}
+
+test "a journal from an earlier commit undoes nothing" {
+  second_commit().perform()
+  die_after(first_files(), steps_until_hold())
+  Source.files.pages = settled_pages(3, [1, 3, 2])
+  expect recover() == :finished
+  expect Source.files.pages == settled_pages(3, [1, 3, 2])
+}

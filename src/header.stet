@@ -1,0 +1,31 @@
+// Page 0. Every transaction rewrites it last, and that write is the commit.
+import bytes { Bytes }
+import ./page { Page }
+import ./storage { Damaged }
+
+pub const number: page.Number = 0
+
+pub data Header { page_count: page.Number, first_free: page.Number? }
+  where page_count >= 2, first_free != number
+
+Header is Bytes { is_saved = true }
+
+pub fn Header.to_page(self, version: page.Version) -> Page {
+  Page { kind: :header, version, born: 1, next: none, payload: bytes.encode(self) }
+}
+
+pub fn decode(found: Page) -> Header {
+  if found.kind == :header and bytes.try_decode<Header>(found.payload) is some(header) {
+    return header
+  }
+
+  fail Damaged { page: number, problem: :malformed }
+}
+
+// The header page as it's written now, settled or not. Returns none if it's torn.
+pub fn latest() -> Page? {
+  match page.inspect(number, storage.read_page(number)) {
+    :settled(found) | :unsettled(found) => found
+    :torn => none
+  }
+}
