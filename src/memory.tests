@@ -1,5 +1,6 @@
 // A store's files in memory, for tests. It records what the writer does, so that a test can replay
 // any part of that.
+import ./commit
 import ./page
 import ./storage { File, Sink, Source }
 
@@ -63,4 +64,86 @@ pub Memory is Sink {
   fn sync(self, _file: File) {}
   fn hold(edit self, version: page.Version) { @perform(:hold(version)) }
   fn release(edit self, _version: page.Version) { @perform(:release) }
+}
+
+// What a series of writers did, step by step. `files` is where they've got to, and `commits` has
+// the number of steps after which each commit counts.
+pub type History { start: Files, pub files: Files, pub steps: List<Step>, commits: List<Size> }
+
+pub fn History.new(start: Files) -> History {
+  History { start, files: start, steps: [], commits: [] }
+}
+
+fn History.add(edit self, steps: [Step]) {
+  @files = @files.after(steps)
+  @steps.extend(steps)
+}
+
+fn History.steps_of(self, work: commit.Commit) -> List<Step> {
+  with Source, Sink = Memory { files: @files } {
+    work.perform()
+    Source.steps
+  }
+}
+
+pub fn History.commit(edit self, work: commit.Commit) {
+  steps = @steps_of(work)
+  release = steps.find(Step.release) else panic("a commit releases its version")
+  @commits.push(@steps.size + release + 1)
+  @add(steps)
+}
+
+// The writer dies with its pages overwritten and the header torn, and the next one rolls it back.
+pub fn History.die_and_recover(edit self, work: commit.Commit) {
+  steps = @steps_of(work)
+  hold = steps.find_where(step => step is :hold(_)) else panic("a commit holds its version")
+  @add(steps[..hold + 2] + [Step.release])
+
+  recovery = with Source, Sink = Memory { files: @files } {
+    expect commit.recover() == :rolled_back
+    Source.steps
+  }
+
+  @add(recovery)
+}
+
+// How many transactions had committed after this many steps.
+pub fn History.commits_at(self, position: Size) -> Size { @commits.count(at => at <= position) }
+
+pub fn History.replay(self, position: Size, pace: [Size]) -> Replay {
+  Replay { files: @start.after(@steps[..position]), steps: @steps, position, pace }
+}
+
+// Plays a history under a reader. Before each of the reader's calls, the writers take as many
+// steps as the next number in `pace` says. After the last number, they stand still.
+pub type Replay {
+  files: Files,
+  steps: List<Step>,
+  pub readonly position: Size,
+  pace: List<Size>,
+  calls: Size = 0,
+}
+
+pub fn Replay.advance(edit self, count: Size) {
+  for step in @steps[@position..].first_items(count) {
+    @files.apply(step)
+    @position += 1
+  }
+}
+
+fn Replay.let_writers_run(edit self) {
+  if @calls < @pace.size { @advance(@pace[@calls]) }
+  @calls += 1
+}
+
+pub Replay is Source {
+  fn read(edit self, file: File, at: Size, size: Size) -> List<u8> {
+    @let_writers_run()
+    @files.read(file, at, size)
+  }
+
+  fn is_held(edit self, version: page.Version) -> Bool {
+    @let_writers_run()
+    @files.held == version
+  }
 }

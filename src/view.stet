@@ -1,0 +1,57 @@
+// Gives a reader the committed image of one page, whatever the writer is doing and even if it's
+// dead. commit.stet has the writer's side.
+import ./header
+import ./journal { Journal }
+import ./page { Page }
+import ./storage { Damaged, Source }
+
+pub type View {
+  journal: Journal? = none,
+  pub readonly pages_read: Int = 0,
+  pub readonly journal_images: Int = 0,
+}
+
+pub fn View.new() -> View { View {} }
+
+// Returns an image that was the committed one at some moment during this call, or none if it lost
+// a race with the writer.
+pub fn View.read(edit self, number: page.Number) -> Page? uses Source {
+  @pages_read += 1
+  bytes = storage.read_page(number)
+  if page.inspect(number, bytes) is :settled(found) {
+    found
+  } else {
+    @consult_journal(number, bytes)
+  }
+}
+
+// The order of the reads here matters: the journal, then its outcome, and then an image.
+fn View.consult_journal(edit self, number: page.Number, first_bytes: [u8]) -> Page? {
+  @journal = journal.load(@journal.take())
+  var ended: page.Version? = none
+  if @journal is some(latest) {
+    if has_committed(latest.version()) {
+      ended = latest.version()
+    } else if latest.image(number) is some(image) {
+      @journal_images += 1
+      return image
+    }
+  }
+
+  bytes = storage.read_page(number)
+  match page.inspect(number, bytes) {
+    :settled(found) => found
+    :unsettled(found) if found.version == ended => found
+
+    // No version is used twice, so the same bytes mean that the page was like this all the while
+    // that we read the journal. If a writer had left it so, the journal would have explained it.
+    _ if bytes == first_bytes => fail Damaged { page: number, problem: :unsettled }
+    _ => none
+  }
+}
+
+// The hold is taken before the header is written, so it has to be looked at afterward. The answer
+// can be a false no while a later commit tears the header, but by then the images are gone.
+fn has_committed(version: page.Version) -> Bool {
+  header.latest() is some(latest) and latest.version >= version and not Source.is_held(version)
+}

@@ -1,0 +1,97 @@
+import ./commit { Commit }
+import ./header { Header }
+import ./memory { Files, History, Memory, Replay, Step }
+import ./storage { Sink }
+
+fn sample(version: page.Version) -> Page {
+  Page { kind: :node, version, born: 1, next: none, payload: List.filled(100, u8(version)) }
+}
+
+const two_pages = Header { page_count: 2, first_free: none }
+
+fn first_files() -> Files {
+  Files {
+    pages: two_pages.to_page(1).settled_bytes(0) + sample(1).settled_bytes(1),
+    journal: journal.idle_bytes(1),
+  }
+}
+
+fn overwrite(version: page.Version) -> Commit {
+  pages = Map.of_pairs([(page.Number(1), sample(version))])
+  Commit { version, old_page_count: 2, header: two_pages, pages }
+}
+
+with Source, Sink = Memory { files: first_files() }
+
+fn position_of_release() -> Size { Source.steps.find(Step.release) else panic("it commits") }
+
+test "a reader never waits for a stopped writer, and sees its page only once that's durable" {
+  overwrite(2).perform()
+  count = each(0..=Source.steps.size)
+  Source.files = first_files().after(Source.steps[..count])
+  var view = View()
+  expect view.read(1) == sample(if count > position_of_release() { 2 } else { 1 })
+}
+
+test "after the writer has died, a reader sees what recovery will keep" {
+  overwrite(2).perform()
+  Source.files = Files {
+    ..first_files().after(Source.steps[..each(0..=Source.steps.size)]),
+    held: none,
+  }
+
+  var view = View()
+  seen = view.read(1)
+  _ = commit.recover()
+  expect seen == storage.read_settled(1)
+}
+
+test "a page that no journal explains is damage, and not a guess" {
+  var view = View()
+  Source.files.pages[page.offset(1)..].copy_from(sample(2).unsettled_bytes(1))
+  expect view.read(1) fails Damaged { page: 1, problem: :unsettled }
+  expect view.read(2) fails Damaged { page: 2, problem: :unsettled }
+}
+
+// Every way for the writers to make two bursts of progress, each before one of the reader's calls.
+fn paces() -> List<List<Size>> {
+  var all = List<List<Size>>()
+  for first in 1..5 {
+    for second in first + 1..6 {
+      for (first_burst, second_burst) in [
+        (1, 1),
+        (1, 9),
+        (3, 0),
+        (3, 3),
+        (7, 20),
+        (12, 3),
+        (25, 12),
+      ] {
+        var pace = List.filled(6, Size(0))
+        (pace[first], pace[second]) = (first_burst, second_burst)
+        all.push(pace)
+      }
+    }
+  }
+
+  all
+}
+
+test "however writers race with a read, the image was committed during it" {
+  var history = History(first_files()), lost_races = 0
+  history.commit(overwrite(2))
+  history.die_and_recover(overwrite(3))
+  history.commit(overwrite(4))
+  committed = [sample(1), sample(2), sample(4)]
+
+  for pace in paces() {
+    for start in 0..history.steps.size {
+      var replay = history.replay(start, pace), view = View()
+      seen = with Source = edit replay { view.read(1) }
+      during = committed[history.commits_at(start)..history.commits_at(replay.position) + 1]
+      if seen is some(found) { expect during.has(found) } else { lost_races += 1 }
+    }
+  }
+
+  expect lost_races > 0
+}
