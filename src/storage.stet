@@ -29,6 +29,7 @@ pub data Damaged { page: page.Number, problem: Problem }
 pub table Problem | message: LogLine {
   unsettled       | "is torn or unsettled, and the journal doesn't explain it"
   malformed       | "doesn't hold what it should"
+  misplaced       | "doesn't fit the page that points to it"
 }
 
 pub Damaged is Shown {

@@ -1,0 +1,62 @@
+// The pages that a transaction will write, and the allocation of them. Nothing reaches the files
+// until the draft's Commit is performed.
+import ./commit { Commit }
+import ./header { Header }
+import ./journal
+import ./page { Page }
+import ./storage { Damaged }
+
+pub type Draft { work: Commit }
+
+// Page numbers have 32 bits, which is enough for 16 TiB.
+pub data OutOfPages {}
+
+// The store has to have been recovered.
+pub fn Draft.begin() -> Draft {
+  current = storage.read_settled(header.number)
+  fields = header.decode(current)
+  version = max(current.version, journal.last_version() else current.version) + 1
+  Draft {
+    work: Commit { version, old_page_count: fields.page_count, header: fields, pages: Map() },
+  }
+}
+
+pub fn Draft.version(self) -> page.Version { @work.version }
+
+pub fn Draft.write(
+  edit self,
+  number: page.Number,
+  kind: page.Kind,
+  born: page.Version,
+  next: page.Number?,
+  payload: [u8],
+) {
+  @work.pages[number] = Page { kind, version: @version(), born, next, payload }
+}
+
+// The caller has to write or free the page.
+pub fn Draft.allocate(edit self) -> page.Number {
+  fields = @work.header
+  number = fields.first_free else {
+    page_count = page.Number.of(fields.page_count + 1) else fail OutOfPages {}
+    @work.header = Header { ..fields, page_count }
+    return fields.page_count
+  }
+
+  found = @work.pages.get(number) else storage.read_settled(number)
+  if found.kind != :free { fail Damaged { page: number, problem: :misplaced } }
+  @work.header = Header { ..fields, first_free: found.next }
+  number
+}
+
+// The page is overwritten, and not just listed. Otherwise a reader with a stale link to it would
+// take its old contents for current.
+pub fn Draft.free(edit self, number: page.Number) {
+  @write(number, :free, @version(), @work.header.first_free, [])
+  @work.header = Header { ..@work.header, first_free: number }
+}
+
+// Returns none if nothing changes.
+pub fn Draft.finish(take self) -> Commit? {
+  if @work.pages.is_empty() { none } else { @work }
+}

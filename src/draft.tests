@@ -1,0 +1,31 @@
+import ./memory { Files, Memory }
+import ./storage { Sink, Source }
+import ./stored
+
+with Source, Sink = Memory { files: Files { pages: stored.empty_store() } }
+
+fn perform(take work: Draft) { (work.finish() else panic("it has changes")).perform() }
+
+test "freed pages are used again before the file grows" {
+  var first = Draft.begin()
+  expect [first.allocate(), first.allocate(), first.allocate()] == [2, 3, 4]
+  for number in 2..=4 { first.free(number) }
+  perform(first)
+
+  var second = Draft.begin()
+  expect second.allocate() == 4
+  second.free(4)
+  expect List.filled_by(4, _ => second.allocate()) == [4, 3, 2, 5]
+}
+
+test "a version isn't used again after a rollback" {
+  journal.save(Draft.begin().version(), 2, [0])
+  expect commit.recover() == :rolled_back
+  expect Draft.begin().version() == 3
+}
+
+test "a free list that leads to a page in use is damage" {
+  Sink.write(:pages, 0, Header { page_count: 2, first_free: 1 }.to_page(1).settled_bytes(0))
+  var work = Draft.begin()
+  expect work.allocate() fails Damaged { page: 1, problem: :misplaced }
+}

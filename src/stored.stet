@@ -1,0 +1,67 @@
+// How a node lies in pages. Most take one. A node with a long key or value spills into a chain of
+// further pages, which are always rewritten with it, and so have its version.
+import bytes
+import ./draft { Draft }
+import ./header { Header }
+import ./node { Link, Node }
+import ./page { Page }
+import ./storage { Damaged }
+
+// The root never moves, so a reader can always start again from it.
+pub const root = Link { page: 1, born: 1 }
+
+pub data Stored { link: Link, version: page.Version, node: Node, spills: List<page.Number> }
+
+// `recycled` means that the link is stale, and `raced` that it's worth following again.
+pub type Loaded = found(Stored) | recycled | raced
+
+// The file of pages for a store with no keys.
+pub fn empty_store() -> List<u8> {
+  payload = bytes.encode(Node.empty_root())
+  leaf = Page { kind: :node, version: 1, born: root.born, next: none, payload }
+  first = Header { page_count: 2, first_free: none }.to_page(1)
+  first.settled_bytes(header.number) + leaf.settled_bytes(root.page)
+}
+
+// `read` gives a page's committed image, or none if it lost a race.
+pub fn load<E>(link: Link, read: fn(page.Number) -> Page? fails E) -> Loaded {
+  Page { kind, version, born, next, payload } = read(link.page) else return :raced
+  if kind != :node or born != link.born { return :recycled }
+
+  var encoded = payload, spills = Set<page.Number>(), following = next
+  while following is some(number) {
+    spill = read(number) else return :raced
+    if spill.kind != :spill or spill.version != version or spills.has(number) {
+      if read(link.page)?.version != version { return :raced }
+      fail Damaged { page: number, problem: :misplaced }
+    }
+
+    spills.add(number)
+    encoded.extend(spill.payload)
+    following = spill.next
+  }
+
+  content = bytes.try_decode<Node>(encoded)
+    else fail Damaged { page: link.page, problem: :malformed }
+  :found(Stored { link, version, node: content, spills: spills.keys() })
+}
+
+// For the writer, whom nobody races.
+pub fn load_settled(link: Link) -> Stored {
+  match take load(link, number => some(storage.read_settled(number))) {
+    :found(found) => found
+    :recycled | :raced => fail Damaged { page: link.page, problem: :misplaced }
+  }
+}
+
+// Any spill pages that the node had before have to be freed separately.
+pub fn save(edit work: Draft, link: Link, content: Node) {
+  encoded = bytes.encode(content)
+  var number = link.page, kind = page.Kind.node, born = link.born
+  for at in 0..encoded.size by page.capacity {
+    end = min(at + page.capacity, encoded.size)
+    next = if end < encoded.size { some(work.allocate()) } else { none }
+    work.write(number, kind, born, next, encoded[at..end])
+    if next is some(spill) { (number, kind, born) = (spill, :spill, work.version()) }
+  }
+}
