@@ -89,6 +89,19 @@ pub fn Node.child(self, index: Size) -> Link {
   link
 }
 
+// Whether `child` is exactly what the entry at `index` describes.
+pub fn Node.is_parent_of(self, index: Size, child: Node) -> Bool {
+  require index < @entries.size
+
+  ends_alike = if @entries.get(index + 1) is some(next) {
+    child.high == next.key
+  } else {
+    child.high == @high
+  }
+
+  Int(child.level) + 1 == @level and child.low == @entries[index].key and ends_alike
+}
+
 // Adds the entry, or replaces the one with its key, and returns its index.
 pub fn Node.put(edit self, take entry: Entry) -> Size {
   require @covers(entry.key), (entry.target is :value(_)) == @is_leaf()

@@ -1,0 +1,172 @@
+// The writer's changes to the tree. They're made in memory, and `finish` turns them into pages.
+import ./commit { Commit }
+import ./draft { Draft }
+import ./node { Entry, Link, Node }
+import ./page
+import ./shape
+import ./storage { Damaged }
+import ./stored { Stored, root }
+
+pub type Transaction { work: Draft, nodes: Map<page.Number, Stored>, changed: Set<page.Number> }
+
+// The store has to have been recovered.
+pub fn Transaction.begin() -> Transaction {
+  nodes = Map.of_pairs([(root.page, stored.load_settled(root))])
+  Transaction { work: Draft.begin(), nodes, changed: Set() }
+}
+
+pub fn Transaction.put(edit self, key: [u8], value: [u8]) {
+  path = @path_to(key)
+  leaf = path[path.size - 1]
+  @mark_changed(leaf)
+  index = @node(leaf).put(Entry { key, target: :value(value) })
+  is_appending = @node(leaf).high is none and index + 1 == @node(leaf).entries.size
+
+  for depth in reverse 1..path.size {
+    if not @split(path[depth - 1], path[depth], is_appending) { return }
+  }
+
+  @grow_root(is_appending)
+}
+
+// Returns false if there was no such key.
+pub fn Transaction.delete(edit self, key: [u8]) -> Bool {
+  path = @path_to(key)
+  leaf = path[path.size - 1]
+  index = @node(leaf).index_of(key) else return false
+  @mark_changed(leaf)
+  @node(leaf).remove_at(index)
+
+  // A merge that's split again may give the parent a longer key, so a branch can grow here too.
+  for depth in reverse 1..path.size {
+    parent = path[depth - 1]
+    merged = @merge(parent, @node(parent).child_index(key))
+    was_split = @split(parent, merged else path[depth], false)
+    if merged is none and not was_split { return true }
+  }
+
+  @shrink_root()
+  @grow_root(false)
+  true
+}
+
+// Returns none if nothing has changed.
+pub fn Transaction.finish(take self) -> Commit? {
+  for number in @changed.keys().sorted() {
+    Stored { link, node: content, .. } = @nodes.swap_remove(number) else panic("it was loaded")
+    stored.save(edit @work, link, content)
+  }
+
+  @work.finish()
+}
+
+fn Transaction.entry(self, number: page.Number) -> edit Stored {
+  @nodes.get(number) else panic("a node is loaded before it's used")
+}
+
+// Call `mark_changed` before editing the result.
+fn Transaction.node(self, number: page.Number) -> edit Node { @entry(number).node }
+
+// The pages from the root down to the leaf that answers for the key.
+fn Transaction.path_to(edit self, key: [u8]) -> List<page.Number> {
+  var path: List<page.Number> = [root.page], number = root.page
+  if not @node(number).covers(key) { fail Damaged { page: number, problem: :malformed } }
+  while not @node(number).is_leaf() {
+    number = @load_child(number, @node(number).child_index(key))
+    path.push(number)
+  }
+
+  path
+}
+
+fn Transaction.load_child(edit self, parent: page.Number, index: Size) -> page.Number {
+  link = @node(parent).child(index)
+  if not @nodes.has(link.page) { @nodes[link.page] = stored.load_settled(link) }
+  if not @node(parent).is_parent_of(index, @node(link.page)) {
+    fail Damaged { page: link.page, problem: :misplaced }
+  }
+
+  link.page
+}
+
+fn Transaction.mark_changed(edit self, number: page.Number) {
+  @changed.add(number)
+  @free_spills(number)
+}
+
+// They're freed last first, so that they're allocated again in the same order.
+fn Transaction.free_spills(edit self, number: page.Number) {
+  while @entry(number).spills.pop() is some(spill) { @work.free(spill) }
+}
+
+fn Transaction.add_node(edit self, take content: Node) -> Link {
+  link = Link { page: @work.allocate(), born: @work.version() }
+  @nodes[link.page] = Stored { link, version: link.born, node: content, spills: [] }
+  @changed.add(link.page)
+  link
+}
+
+fn Transaction.remove_node(edit self, number: page.Number) -> Node {
+  @free_spills(number)
+  @work.free(number)
+  _ = @changed.swap_remove(number)
+  (@nodes.swap_remove(number) else panic("a node is loaded before it's removed")).node
+}
+
+// Splits the child into as many parts as it needs, and returns whether it needed any.
+fn Transaction.split(
+  edit self,
+  parent: page.Number,
+  child: page.Number,
+  is_appending: Bool,
+) -> Bool {
+  var was_split = false
+  while shape.split_point(@node(child), is_appending) is some(index) {
+    @mark_changed(child)
+    @mark_changed(parent)
+    link = @add_node(@node(child).split_off(index))
+    low = copy @node(link.page).low
+    _ = @node(parent).put(Entry { key: low, target: :child(link) })
+    _ = @split(parent, link.page, is_appending)
+    was_split = true
+  }
+
+  was_split
+}
+
+// If the child is sparse, joins it with a sibling, and returns the page that has both.
+fn Transaction.merge(edit self, parent: page.Number, index: Size) -> page.Number? {
+  if not shape.is_sparse(@node(@node(parent).child(index).page)) { return none }
+  if shape.is_hollow(@node(parent)) { fail Damaged { page: parent, problem: :malformed } }
+
+  right_index = max(index, 1)
+  left = @load_child(parent, right_index - 1)
+  right = @load_child(parent, right_index)
+  if not shape.should_merge(@node(left), @node(right)) { return none }
+
+  @mark_changed(left)
+  @mark_changed(parent)
+  absorbed = @remove_node(right)
+  @node(left).absorb(absorbed)
+  @node(parent).remove_at(right_index)
+  left
+}
+
+// The root can't move, so it's the root's contents that move down into a new child.
+fn Transaction.grow_root(edit self, is_appending: Bool) {
+  while shape.split_point(@node(root.page), is_appending) is not none {
+    @mark_changed(root.page)
+    level = @node(root.page).level
+    child = @add_node(replace(edit @node(root.page), Node.empty_root()))
+    @node(root.page) = Node.root_above(level, child)
+    _ = @split(root.page, child.page, is_appending)
+  }
+}
+
+fn Transaction.shrink_root(edit self) {
+  while not @node(root.page).is_leaf() and @node(root.page).entries.size == 1 {
+    @mark_changed(root.page)
+    only_child = @remove_node(@load_child(root.page, 0))
+    @node(root.page) = only_child
+  }
+}

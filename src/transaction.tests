@@ -1,0 +1,76 @@
+import random
+import ./memory { Files, Memory }
+import ./storage { Sink, Source }
+import ./workload { Change, Model, key_of }
+
+with Source, Sink = Memory { files: Files { pages: stored.empty_store() } }
+
+fn apply(changes: [Change]) {
+  if workload.commit_of(Source.files, changes) is some(work) { work.perform() }
+  Source.steps = []
+}
+
+fn collect(parent: Node, edit found: Model) {
+  for index, entry in parent.entries {
+    match entry.target {
+      :value(value) => found[entry.key] = value
+      :child(link) => {
+        child = stored.load_settled(link).node
+        expect parent.is_parent_of(index, child) and not shape.is_hollow(child)
+        collect(child, edit found)
+      }
+    }
+  }
+}
+
+fn contents() -> Model {
+  var found = Model()
+  collect(stored.load_settled(root).node, edit found)
+  found
+}
+
+test "the tree agrees with a plain map" (seed: u64) {
+  var rng = random.new(seed), model = Model()
+  for _ in 0..12 {
+    changes = workload.random_changes(edit rng)
+    apply(changes)
+    model = workload.model_after(model, changes)
+    expect contents() == model
+  }
+}
+
+test "keys and values may be empty, or longer than a page" (steps: List<(u8, u8?)>) {
+  sizes = [0, 1, 1500, 4000, 4100, 9000]
+  var model = Model()
+  for (key_choice, value_choice) in steps {
+    key = List.filled(sizes[key_choice % 6], u8(0)) + List.filled(key_choice / 6 % 3, key_choice)
+    change: Change = match value_choice {
+      some(choice) => :put(key, List.filled(sizes[choice % 6], choice))
+      none => :delete(key)
+    }
+
+    apply([change])
+    model = workload.model_after(model, [change])
+  }
+
+  expect contents() == model
+}
+
+test "a tree that's emptied shrinks to its root, and filling it again takes no more room" {
+  puts = List.filled_by(workload.key_count, index => Change.put(key_of(index), "v".bytes))
+  apply(puts)
+  expect stored.load_settled(root).node.level >= 2
+  size = Source.files.pages.size
+
+  apply(List.filled_by(workload.key_count, index => Change.delete(key_of(index))))
+  expect stored.load_settled(root).node == Node.empty_root()
+
+  apply(puts)
+  expect Source.files.pages.size == size
+}
+
+test "deleting a key that isn't there writes nothing" {
+  var work = Transaction.begin()
+  expect not work.delete("a")
+  expect work.finish() is none
+}
