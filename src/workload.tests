@@ -1,8 +1,9 @@
 // Changes for generated tests to make, and a plain model of what they do.
 import random
 import ./commit { Commit }
-import ./memory { Files, Memory }
+import ./memory { Files, History, Memory }
 import ./storage { Source }
+import ./stored
 import ./transaction { Transaction }
 
 pub type Change = put(key: List<u8>, value: List<u8>) | delete(key: List<u8>)
@@ -53,4 +54,27 @@ pub fn commit_of(files: Files, changes: [Change]) -> Commit? {
 
     work.finish()
   }
+}
+
+// A dozen transactions, of which some are rolled back, and the state after each that commits.
+pub fn random_history(edit rng: random.Rng) -> (History, List<Model>) {
+  var history = History(Files { pages: stored.empty_store() }), states: List<Model> = [Model()]
+  for _ in 0..12 {
+    changes = random_changes(edit rng)
+    work = commit_of(history.files, changes) else continue
+    if rng.below(4) == 0 {
+      history.die_and_recover(work)
+    } else {
+      history.commit(work)
+      states.push(model_after(states[states.size - 1], changes))
+    }
+  }
+
+  (history, states)
+}
+
+// The writers mostly creep, so that a reader meets every stage of a commit, and sometimes leap.
+pub fn random_pace(edit rng: random.Rng) -> List<Size> {
+  leap_odds = 3 + rng.below(60)
+  List.filled_by(2000, _ => if rng.below(leap_odds) == 0 { rng.below(150) } else { rng.below(3) })
 }

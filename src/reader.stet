@@ -1,0 +1,88 @@
+// Searches the tree with no lock, while a writer may be changing it.
+//
+// Only the leaf has to be current. The writer overwrites every page that leaves the tree, so a leaf
+// that was committed at some moment was in the tree then, and answered for all of its range. The
+// branches above it are only directions, which may be stale, and so are kept between searches.
+import ./node { Node }
+import ./page
+import ./storage { Damaged, Source }
+import ./stored { Stored, root }
+import ./view { View }
+
+pub const default_retries = 100
+
+// A search lost more races than it was allowed to retry.
+pub data Busy {}
+
+Busy is Shown {
+  fn text(self) -> LogLine { "the store is busy" }
+}
+
+// `path` has the branches that led to the last leaf, from the root down.
+pub type Reader {
+  retries: Size,
+  path: List<Stored> = [],
+  pub readonly view: View = View(),
+  pub readonly lost_races: Int = 0,
+  pub readonly levels_backed_up: Int = 0,
+}
+  claim every branch in @path { not branch.node.is_leaf() }
+
+// A link that led to the wrong page, and the version of the parent that had it.
+data Dispute { child: page.Number, parent_version: page.Version }
+
+pub fn Reader.new(retries: Size = default_retries) -> Reader { Reader { retries } }
+
+// The key's value at some moment during this call.
+pub fn Reader.get(edit self, key: [u8]) -> List<u8>? uses Source { @find_leaf(key).value_of(key) }
+
+// Whether a search for the key may go on from a node that a link led to. One that has been split or
+// merged since its parent was read will do, so long as it still answers for the key.
+fn is_sound_step(parent: read Stored?, child: Node, key: [u8]) -> Bool {
+  child.covers(key)
+    and if parent is some(above) { Int(child.level) + 1 == above.node.level } else { true }
+}
+
+// Returns the leaf that answered for the key at some moment during this call.
+fn Reader.find_leaf(edit self, key: [u8]) -> Node {
+  claim if succeeds { result.is_leaf() and result.covers(key) }
+
+  while @path.last() is some(branch) and not branch.node.covers(key) { _ = @path.pop() }
+
+  // It's no lost race to find that a branch from an earlier search has gone stale.
+  var inherited = @path.size, was_overtaken = false, losses = 0
+  var dispute: Dispute? = none
+  loop {
+    link = if @path.last() is some(parent) {
+      parent.node.child(parent.node.child_index(key))
+    } else {
+      root
+    }
+
+    match take stored.load(link, number => @view.read(number)) {
+      :found(found) if is_sound_step(@path.last(), found.node, key) => {
+        // A parent that's the same before and after its child was read has a bad link.
+        if dispute.take() is some(bad) and bad.parent_version == found.version {
+          fail Damaged { page: bad.child, problem: :misplaced }
+        }
+
+        if found.node.is_leaf() { return found.node }
+        if replace(edit was_overtaken, false) { @lose_race(edit losses) }
+        @path.push(found)
+      }
+      :raced => @lose_race(edit losses)
+      :found(_) | :recycled => {
+        parent = @path.pop() else fail Damaged { page: root.page, problem: :malformed }
+        dispute = Dispute { child: link.page, parent_version: parent.version }
+        if @path.size < inherited { inherited = @path.size } else { was_overtaken = true }
+        @levels_backed_up += 1
+      }
+    }
+  }
+}
+
+fn Reader.lose_race(edit self, edit losses: Int) {
+  @lost_races += 1
+  losses += 1
+  if losses > @retries { fail Busy {} }
+}

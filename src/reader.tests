@@ -1,0 +1,120 @@
+import random
+import ./memory { Files, History, Memory }
+import ./storage { File }
+import ./workload { Change, Model, key_count, key_of }
+
+fn changed(files: Files, changes: [Change]) -> Files {
+  var history = History(files)
+  history.commit(workload.commit_of(files, changes) else panic("it has changes"))
+  history.files
+}
+
+fn puts(from: Int, to: Int, value: Str) -> List<Change> {
+  List.filled_by(to - from, index => Change.put(key_of(from + index), value.bytes))
+}
+
+fn deletes(from: Int, to: Int) -> List<Change> {
+  List.filled_by(to - from, index => Change.delete(key_of(from + index)))
+}
+
+fn full_store() -> Files {
+  changed(Files { pages: stored.empty_store() }, puts(0, key_count, "old"))
+}
+
+fn Reader.get_in(edit self, files: Files, index: Int) -> List<u8>? {
+  with Source = Memory { files } { @get(key_of(index)) }
+}
+
+test "a lookup finds what was put, and nothing else" {
+  files = full_store()
+  var reader = Reader(0)
+  for index in 0..key_count { expect reader.get_in(files, index) == "old".bytes }
+  expect reader.get_in(files, key_count) is none
+  expect reader.lost_races == 0 and reader.levels_backed_up == 0
+}
+
+// Looks up key 31, makes the changes, and looks it up again. Returns the answer, and how many
+// levels the second lookup backed up and how many pages it read.
+fn second_lookup(changes: [Change]) -> (List<u8>?, Int, Int) {
+  files = full_store()
+  var reader = Reader(0)
+  _ = reader.get_in(files, 31)
+  expect reader.path.size == 2
+  first_reads = reader.view.pages_read
+  value = reader.get_in(changed(files, changes), 31)
+  (value, reader.levels_backed_up, reader.view.pages_read - first_reads)
+}
+
+test "a reader backs up only as far as the nearest sound page" {
+  // The leaf is edited, and then the rest of the tree is rebuilt around it.
+  expect second_lookup(puts(31, 32, "new")) == (some("new".bytes), 0, 1)
+  expect second_lookup(deletes(0, 20) + deletes(40, key_count)) == (some("old".bytes), 0, 1)
+
+  // A long value splits the key off into a new leaf, which the parent knows of.
+  expect second_lookup([:put(key_of(30), List.filled(2000, u8(0)))]) == (some("old".bytes), 1, 3)
+
+  // Every page but the root is freed, and then recycled.
+  expect second_lookup(deletes(0, key_count)) == (none, 2, 3)
+  expect second_lookup(deletes(0, key_count) + puts(0, key_count, "new"))
+    == (some("new".bytes), 2, 5)
+}
+
+// Rebuilds the tree before each read, so that every link is stale by the time it's followed.
+type Rival { files: Files, rebuilds: Size }
+
+Rival is Source {
+  fn read(edit self, file: File, at: Size, size: Size) -> List<u8> {
+    if @rebuilds > 0 {
+      @rebuilds -= 1
+      @files = changed(@files, deletes(0, key_count) + puts(0, key_count, "new")) catch e {
+        panic("{e}")
+      }
+    }
+
+    @files.read(file, at, size)
+  }
+
+  fn is_held(self, _version: page.Version) -> Bool { false }
+}
+
+test "a reader that keeps losing races says that the store is busy, and works again afterward" {
+  var rival = Rival { files: full_store(), rebuilds: 9 }, reader = Reader(3)
+  with Source = edit rival {
+    expect reader.get(key_of(7)) fails Busy {}
+    expect reader.lost_races == 4
+    expect reader.get(key_of(7)) == "new".bytes
+  }
+}
+
+test "a reader that loses no more races than it may retry gets its answer" {
+  var reader = Reader(3)
+  with Source = Rival { files: full_store(), rebuilds: 7 } {
+    expect reader.get(key_of(7)) == "new".bytes
+    expect reader.lost_races == 3
+  }
+}
+
+test "a bad link under an unchanged parent is damage, and not a busy store" {
+  var files = full_store(), reader = Reader(each(0, 100))
+  _ = reader.get_in(files, 31)
+  leaf = reader.path[1].node.child(reader.path[1].node.child_index(key_of(31))).page
+  freed = page.Page { kind: :free, version: 2, born: 2, next: none, payload: [] }
+  files.apply(:write(:pages, page.offset(leaf), freed.settled_bytes(leaf)))
+  if each(true, false) { reader = Reader(0) }
+  expect reader.get_in(files, 31) fails Damaged { problem: :misplaced, .. }
+}
+
+test "a lookup that races with writers gives what was committed during it" (seed: u64) {
+  var rng = random.new(seed)
+  (history, states) = workload.random_history(edit rng)
+  var replay = history.replay(0, workload.random_pace(edit rng)), reader = Reader()
+  while replay.position < history.steps.size {
+    key = key_of(rng.below(key_count))
+    first = history.commits_at(replay.position)
+    value = with Source = edit replay { reader.get(key) }
+    expect states[first..history.commits_at(replay.position) + 1].any(
+      state => state.get(key) == value
+    )
+    replay.advance(1)
+  }
+}
