@@ -3,6 +3,7 @@
 // Only the leaf has to be current. The writer overwrites every page that leaves the tree, so a leaf
 // that was committed at some moment was in the tree then, and answered for all of its range. The
 // branches above it are only directions, which may be stale, and so are kept between searches.
+import ./cursor { Cursor }
 import ./node { Node }
 import ./page
 import ./storage { Damaged, Source }
@@ -35,6 +36,20 @@ pub fn Reader.new(retries: Size = default_retries) -> Reader { Reader { retries 
 
 // The key's value at some moment during this call.
 pub fn Reader.get(edit self, key: [u8]) -> List<u8>? uses Source { @find_leaf(key).value_of(key) }
+
+// Passes on each key and value in the cursor's range, in order. Each leaf's are as they were at one
+// moment, but different leaves may be from different commits. After Busy, the cursor can go on.
+pub fn Reader.scan<E>(edit self, edit cursor: Cursor, handle: fn([u8], [u8]) fails E) {
+  claim if succeeds { cursor.next is none }
+
+  while cursor.next is some(key) {
+    leaf = @find_leaf(key)
+    for entry in cursor.advance(leaf) {
+      :value(value) = entry.target else panic("a leaf holds only values")
+      handle(entry.key, value)
+    }
+  }
+}
 
 // Whether a search for the key may go on from a node that a link led to. One that has been split or
 // merged since its parent was read will do, so long as it still answers for the key.

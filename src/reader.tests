@@ -118,3 +118,47 @@ test "a lookup that races with writers gives what was committed during it" (seed
     replay.advance(1)
   }
 }
+
+fn Reader.scan_all(edit self, edit cursor: Cursor, edit found: List<(List<u8>, List<u8>)>) {
+  @scan(edit cursor, (key, value) => found.push((copy key, copy value)))
+}
+
+test "a scan gives just the keys in its range" (start: u8, end: u8?) {
+  var found = List<(List<u8>, List<u8>)>(), reader = Reader(0)
+  var cursor = Cursor(key_of(start % 64), end.map(index => key_of(index % 64)))
+  with Source = Memory { files: full_store() } { reader.scan_all(edit cursor, edit found) }
+
+  wanted = List
+    .filled_by(key_count, index => index)
+    .filter(index => start % 64 <= index < (end else 63) % 64)
+  expect found == wanted.map(index => (key_of(index), copy "old".bytes))
+}
+
+// With few retries, some of these scans are told that the store is busy, and then go on.
+test "a scan that races with writers repeats no key, and misses none that stayed put" (
+  seed: u64,
+  is_patient: Bool,
+) {
+  var rng = random.new(seed)
+  (history, states) = workload.random_history(edit rng)
+  var replay = history.replay(0, workload.random_pace(edit rng))
+  var reader = Reader(if is_patient { default_retries } else { 0 })
+  while replay.position < history.steps.size {
+    first = history.commits_at(replay.position)
+    var found = List<(List<u8>, List<u8>)>(), cursor = Cursor([], none)
+    while cursor.next is not none {
+      with Source = edit replay {
+        reader.scan_all(edit cursor, edit found) catch Busy(_) { expect not is_patient }
+      }
+    }
+
+    during = states[first..history.commits_at(replay.position) + 1]
+    for index in 1..found.size { expect found[index - 1].0 < found[index].0 }
+    for (key, value) in found { expect during.any(state => state.get(key) == value) }
+    for key, _ in during[0] {
+      if during.all(state => state.has(key)) { expect found.any(pair => pair.0 == key) }
+    }
+
+    replay.advance(1)
+  }
+}
