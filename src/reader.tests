@@ -1,7 +1,8 @@
 import random
 import ./memory { Files, History, Memory }
 import ./storage { File }
-import ./workload { Change, Model, key_count, key_of }
+import ./transaction { Change }
+import ./workload { Model, key_count, key_of }
 
 fn changed(files: Files, changes: [Change]) -> Files {
   var history = History(files)

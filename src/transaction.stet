@@ -1,4 +1,4 @@
-// The writer's changes to the tree. They're made in memory, and `finish` turns them into pages.
+// The writer's changes to the tree. They're made in memory, and then turned into pages.
 import ./commit { Commit }
 import ./draft { Draft }
 import ./node { Entry, Link, Node }
@@ -7,18 +7,35 @@ import ./shape
 import ./storage { Damaged }
 import ./stored { Stored, root }
 
-pub type Transaction { work: Draft, nodes: Map<page.Number, Stored>, changed: Set<page.Number> }
+pub type Change = put(key: List<u8>, value: List<u8>) | delete(key: List<u8>)
 
-// The store has to have been recovered.
-pub fn Transaction.begin() -> Transaction {
+type Transaction { work: Draft, nodes: Map<page.Number, Stored>, changed: Set<page.Number> }
+
+// Works out the pages that these changes come to, or none if they change nothing. The store has to
+// have been recovered.
+pub fn prepare(take changes: List<Change>) -> Commit? {
+  var transaction = Transaction.begin()
+  for change in take changes {
+    match take change {
+      :put(key, value) => transaction.put(key, value)
+      :delete(key) => transaction.delete(key)
+    }
+  }
+
+  transaction.finish()
+}
+
+fn Transaction.begin() -> Transaction {
   nodes = Map.of_pairs([(root.page, stored.load_settled(root))])
   Transaction { work: Draft.begin(), nodes, changed: Set() }
 }
 
-pub fn Transaction.put(edit self, key: [u8], value: [u8]) {
+fn Transaction.put(edit self, take key: List<u8>, take value: List<u8>) {
   path = @path_to(key)
   leaf = path[path.size - 1]
   @mark_changed(leaf)
+
+  // allow(slow-guard): it only compares the key with the ends of the range.
   index = @node(leaf).put(Entry { key, target: :value(value) })
   is_appending = @node(leaf).high is none and index + 1 == @node(leaf).entries.size
 
@@ -29,11 +46,10 @@ pub fn Transaction.put(edit self, key: [u8], value: [u8]) {
   @grow_root(is_appending)
 }
 
-// Returns false if there was no such key.
-pub fn Transaction.delete(edit self, key: [u8]) -> Bool {
+fn Transaction.delete(edit self, key: [u8]) {
   path = @path_to(key)
   leaf = path[path.size - 1]
-  index = @node(leaf).index_of(key) else return false
+  index = @node(leaf).index_of(key) else return
   @mark_changed(leaf)
   @node(leaf).remove_at(index)
 
@@ -42,16 +58,14 @@ pub fn Transaction.delete(edit self, key: [u8]) -> Bool {
     parent = path[depth - 1]
     merged = @merge(parent, @node(parent).child_index(key))
     was_split = @split(parent, merged else path[depth], false)
-    if merged is none and not was_split { return true }
+    if merged is none and not was_split { return }
   }
 
   @shrink_root()
   @grow_root(false)
-  true
 }
 
-// Returns none if nothing has changed.
-pub fn Transaction.finish(take self) -> Commit? {
+fn Transaction.finish(take self) -> Commit? {
   for number in @changed.keys().sorted() {
     Stored { link, node: content, .. } = @nodes.swap_remove(number) else panic("it was loaded")
     stored.save(edit @work, link, content)
@@ -126,6 +140,8 @@ fn Transaction.split(
     @mark_changed(parent)
     link = @add_node(@node(child).split_off(index))
     low = copy @node(link.page).low
+
+    // allow(slow-guard): it only compares the key with the ends of the range.
     _ = @node(parent).put(Entry { key: low, target: :child(link) })
     _ = @split(parent, link.page, is_appending)
     was_split = true

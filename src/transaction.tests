@@ -1,7 +1,7 @@
 import random
 import ./memory { Files, Memory }
 import ./storage { Sink, Source }
-import ./workload { Change, Model, key_of }
+import ./workload { Model, key_of }
 
 with Source, Sink = Memory { files: Files { pages: stored.empty_store() } }
 
@@ -70,7 +70,5 @@ test "a tree that's emptied shrinks to its root, and filling it again takes no m
 }
 
 test "deleting a key that isn't there writes nothing" {
-  var work = Transaction.begin()
-  expect not work.delete("a")
-  expect work.finish() is none
+  expect prepare([:delete("a".bytes)]) is none
 }

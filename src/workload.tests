@@ -4,9 +4,8 @@ import ./commit { Commit }
 import ./memory { Files, History, Memory }
 import ./storage { Source }
 import ./stored
-import ./transaction { Transaction }
+import ./transaction { Change }
 
-pub type Change = put(key: List<u8>, value: List<u8>) | delete(key: List<u8>)
 pub type Model = Map<List<u8>, List<u8>>
 
 pub const key_count = 60
@@ -43,17 +42,7 @@ pub fn model_after(model: Model, changes: [Change]) -> Model {
 }
 
 pub fn commit_of(files: Files, changes: [Change]) -> Commit? {
-  with Source = Memory { files } {
-    var work = Transaction.begin()
-    for change in changes {
-      match change {
-        :put(key, value) => work.put(key, value)
-        :delete(key) => _ = work.delete(key)
-      }
-    }
-
-    work.finish()
-  }
+  with Source = Memory { files } { transaction.prepare(changes) }
 }
 
 // A dozen transactions, of which some are rolled back, and the state after each that commits.

@@ -1,0 +1,90 @@
+// Changes a store's files. Writers take turns, one transaction at a time.
+import io
+import system { Disk }
+import tasks
+import ./commit { Recovery }
+import ./header
+import ./journal
+import ./page
+import ./read_only { OpenFiles }
+import ./storage { File, Sink, Source }
+import ./stored
+import ./transaction { Change }
+
+// A turn is a lock on this byte of the pages, which is no version's. It's on the same open file as
+// a hold, so a writer that fails or dies can't keep its hold into the next one's turn.
+const turn_byte = 0
+
+// The turn ends when this is dropped.
+type Turn { files: OpenFiles }
+
+// Makes an empty store, unless the folder has one.
+pub fn create(folder: Path) {
+  io.make_folders(folder)
+  _lock = io.lock("{folder}/")
+  if not io.exists("{folder}/pages") {
+    io.save("{folder}/journal", journal.idle_bytes(1))
+    io.save_new("{folder}/pages", stored.empty_store())
+  }
+
+  sync_names(folder)
+}
+
+// Makes all of the changes, durably. If it fails, it has made all or none.
+pub fn apply(folder: Path, take changes: List<Change>) {
+  claim before transaction.prepare(_) { commit.recover returned _ }
+
+  turn = Turn.wait_for(folder)
+  with Source = turn.files, Sink = turn {
+    _ = commit.recover()
+
+    // Whoever created the store may have died before its names were durable.
+    if storage.read_settled(header.number).version == 1 { sync_names(folder) }
+    if transaction.prepare(changes) is some(work) { work.perform() }
+  }
+}
+
+pub fn recover(folder: Path) -> Recovery {
+  turn = Turn.wait_for(folder)
+  with Source = turn.files, Sink = turn { commit.recover() }
+}
+
+fn sync_names(folder: Path) {
+  io.sync(folder)
+  io.sync_parent(folder)
+}
+
+fn Turn.wait_for(folder: Path) -> Turn {
+  pages = io.open_to_write("{folder}/pages", create: false)
+  turn = Turn {
+    files: OpenFiles { pages, journal: io.open_to_write("{folder}/journal", create: false) },
+  }
+
+  loop {
+    turn.set_lock(turn_byte, :exclusive) catch io.Error { reason: :busy, .. } {
+      if tasks.sleep(1ms) is not :woke { fail turn.files.pages.error(:canceled) }
+      continue
+    }
+
+    return turn
+  }
+}
+
+fn Turn.set_lock(self, byte: Int, mode: system.Lock) {
+  if Disk.lock(@files.pages.handle, byte, 1, mode) is :failed(reason) {
+    fail @files.pages.error(reason)
+  }
+}
+
+Turn is Sink {
+  fn write(self, file: File, at: Size, bytes: [u8]) { @files.named(file).write_at(at, bytes) }
+  fn truncate(self, file: File, size: Size) { @files.named(file).resize(size) }
+
+  fn sync(self, file: File) {
+    opened = @files.named(file)
+    if Disk.sync(opened.handle, whole: false) is :failed(reason) { fail opened.error(reason) }
+  }
+
+  fn hold(self, version: page.Version) { @set_lock(version, :exclusive) }
+  fn release(self, version: page.Version) { @set_lock(version, :unlock) }
+}
