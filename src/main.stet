@@ -2,15 +2,20 @@
 import cli
 import io
 import system
+import ./cursor { Cursor }
 import ./draft { OutOfPages }
+import ./lines { BadLine }
 import ./read_only
 import ./reader { Busy, Reader }
 import ./storage { Damaged, Source }
+import ./transaction { Change }
 import ./writer
 
 // A store of keys and values that can be read with no lock while it's being written.
 data Options {
   store: cli.File,  // the store's folder
+  retries: Size = reader.default_retries,  // how many lost races a reader's search may retry
+  stats: Bool,  // report the pages that a reader read, and the races that it lost
   command: Command,
 }
 
@@ -18,20 +23,36 @@ type Command =
   | create                                     // make an empty store, unless there is one
   | put(key: cli.AnyText, value: cli.AnyText)  // set a key's value
   | delete(key: cli.AnyText)                   // remove a key, if it's there
+  | apply(Applying)                            // make the changes on standard input, all or none
   | recover                                    // finish or undo what a dead writer left
-  | get(key: cli.AnyText, Reading)             // print a key's value
+  | get(key: cli.AnyText)                      // print a key's value
+  | lookup                                     // look up each key on standard input as it arrives
+  | scan(Scanning)                             // print keys and values in order
 
-data Reading {
-  retries: Size = reader.default_retries,  // how many lost races a search may retry
-  stats: Bool,                             // report the pages read and races lost
+type BatchSize = Int where it >= 1
+
+data Applying {
+  batch: BatchSize?,  // commit after every N changes, instead of once at the end
 }
 
-Options is cli.Cli { store as "STORE", command as "COMMAND" }
-Reading is cli.Cli { retries as "--retries N" }
+data Scanning {
+  from: cli.AnyText?,    // the key to start at
+  before: cli.AnyText?,  // the first key to leave out
+}
+
+Options is cli.Cli {
+  store as "STORE", retries as "--retries N", command as "COMMAND"
+}
+
+Applying is cli.Cli { batch as "--batch N" }
+Scanning is cli.Cli { from as "--from KEY", before as "--before KEY" }
+
+data BadInput { line_number: Int, problem: BadLine }
 
 table Outcome | exit_code: u8 {
   done        | 0
   absent      | 1
+  bad_input   | 2
   busy        | 3
   damaged     | 4
   failed      | 5
@@ -39,8 +60,10 @@ table Outcome | exit_code: u8 {
 
 fn main() -> u8 {
   options = cli.read<Options>("pagetree") catch e { return cli.report(e) }
-  outcome = run(options.store.path(), options.command) catch e {
+  var searcher = Reader(options.retries)
+  outcome = run(options.store.path(), options.command, edit searcher) catch e {
     match e {
+      BadInput(bad) => report(:bad_input, "line {bad.line_number}: {bad.problem.message}")
       Busy(busy) => report(:busy, "{busy}")
       Damaged(damage) => report(:damaged, "{damage}")
       OutOfPages(_) => report(:failed, "the store has no page numbers left")
@@ -48,6 +71,7 @@ fn main() -> u8 {
     }
   }
 
+  if options.stats { report_stats(searcher) }
   outcome.exit_code
 }
 
@@ -58,30 +82,74 @@ fn report(outcome: Outcome, message: LogLine) -> Outcome {
 
 fn bytes_of(argument: cli.AnyText) -> List<u8> { system.raw_name_bytes(argument.text()) }
 
-fn run(store: Path, command: Command) -> Outcome {
+fn run(store: Path, command: Command, edit searcher: Reader) -> Outcome {
   match command {
     :create => writer.create(store)
     :put(key, value) => writer.apply(store, [:put(bytes_of(key), bytes_of(value))])
     :delete(key) => writer.apply(store, [:delete(bytes_of(key))])
+    :apply(applying) => apply(store, applying.batch)
     :recover => Console.print(match writer.recover(store) {
       :clean => "nothing to recover"
       :rolled_back => "rolled back an unfinished transaction"
       :finished => "finished a committed transaction"
     })
-    :get(key, reading) => return get(store, bytes_of(key), reading)
+    :get(key) => return get(store, bytes_of(key), edit searcher)
+    :lookup => lookup(store, edit searcher)
+    :scan(range) => scan(store, range, edit searcher)
   }
 
   :done
 }
 
-fn get(store: Path, key: [u8], reading: Reading) -> Outcome uses files.read, Stdout, Log {
-  var searcher = Reader(reading.retries)
-  found = with Source = read_only.open(store) { searcher.get(key) }
-  if reading.stats { report_stats(searcher) }
+// Unlike `each_line`, this leaves carriage returns and byte-order marks alone.
+fn each_input_line<E>(handle: fn([u8], Int) fails E) {
+  var input = io.stdin(), line_number = 0
+  while input.read_until('\n') is some(line) {
+    line_number += 1
+    handle(line, line_number)
+  }
+}
 
+// A batch is read before its turn begins, so slow input holds up no other writer.
+fn apply(store: Path, batch_size: BatchSize?) {
+  var batch = List<Change>(), total = 0
+  each_input_line((line, line_number) => {
+    batch.push(lines.parse_change(line) catch problem { fail BadInput { line_number, problem } })
+    total = line_number
+    if batch.size == batch_size { commit_batch(store, replace(edit batch, []), total) }
+  })
+
+  if not batch.is_empty() or total == 0 { commit_batch(store, batch, total) }
+}
+
+fn commit_batch(store: Path, take batch: List<Change>, total: Int) {
+  claim before io.write_stdout(_) { writer.apply returned _ }
+
+  writer.apply(store, batch)
+  io.write_stdout("committed {total}\n")
+}
+
+fn get(store: Path, key: [u8], edit searcher: Reader) -> Outcome uses files.read, Stdout {
+  found = with Source = read_only.open(store) { searcher.get(key) }
   value = found else return :absent
   io.with_stdout(add => add(concat([value, "\n"])))
   :done
+}
+
+fn lookup(store: Path, edit searcher: Reader) uses files.read, Stdin, Stdout {
+  with Source = read_only.open(store) {
+    io.with_stdout(add => each_input_line((line, line_number) => {
+      key = lines.parse_field(line) catch problem { fail BadInput { line_number, problem } }
+      add(lines.record(key, searcher.get(key)))
+    }))
+  }
+}
+
+fn scan(store: Path, range: Scanning, edit searcher: Reader) uses files.read, Stdout {
+  var cursor = Cursor(range.from.map(bytes_of) else [], range.before.map(bytes_of))
+  with Source = read_only.open(store) {
+    io.with_stdout(add => searcher.scan(edit cursor, (key, value) => add(lines.record(key, value))))
+  }
 }
 
 fn report_stats(searcher: Reader) {
