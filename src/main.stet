@@ -2,6 +2,7 @@
 import cli
 import io
 import system
+import ./audit
 import ./cursor { Cursor }
 import ./draft { OutOfPages }
 import ./lines { BadLine }
@@ -28,6 +29,7 @@ type Command =
   | get(key: cli.AnyText)                      // print a key's value
   | lookup                                     // look up each key on standard input as it arrives
   | scan(Scanning)                             // print keys and values in order
+  | check                                      // verify every page, as a reader
 
 type BatchSize = Int where it >= 1
 
@@ -61,7 +63,7 @@ table Outcome | exit_code: u8 {
 fn main() -> u8 {
   options = cli.read<Options>("pagetree") catch e { return cli.report(e) }
   var searcher = Reader(options.retries)
-  outcome = run(options.store.path(), options.command, edit searcher) catch e {
+  outcome = run(options.store.path(), options, edit searcher) catch e {
     match e {
       BadInput(bad) => report(:bad_input, "line {bad.line_number}: {bad.problem.message}")
       Busy(busy) => report(:busy, "{busy}")
@@ -82,8 +84,8 @@ fn report(outcome: Outcome, message: LogLine) -> Outcome {
 
 fn bytes_of(argument: cli.AnyText) -> List<u8> { system.raw_name_bytes(argument.text()) }
 
-fn run(store: Path, command: Command, edit searcher: Reader) -> Outcome {
-  match command {
+fn run(store: Path, options: Options, edit searcher: Reader) -> Outcome {
+  match options.command {
     :create => writer.create(store)
     :put(key, value) => writer.apply(store, [:put(bytes_of(key), bytes_of(value))])
     :delete(key) => writer.apply(store, [:delete(bytes_of(key))])
@@ -96,6 +98,7 @@ fn run(store: Path, command: Command, edit searcher: Reader) -> Outcome {
     :get(key) => return get(store, bytes_of(key), edit searcher)
     :lookup => lookup(store, edit searcher)
     :scan(range) => scan(store, range, edit searcher)
+    :check => check(store, options.retries)
   }
 
   :done
@@ -150,6 +153,15 @@ fn scan(store: Path, range: Scanning, edit searcher: Reader) uses files.read, St
   with Source = read_only.open(store) {
     io.with_stdout(add => searcher.scan(edit cursor, (key, value) => add(lines.record(key, value))))
   }
+}
+
+fn check(store: Path, retries: Size) uses files.read, Console {
+  found = with Source = read_only.open(store) { audit.run(retries) }
+  Console.print("version: {found.version}")
+  Console.print("keys: {found.keys}")
+  Console.print("height: {found.height}")
+  Console.print("pages: {found.pages}")
+  Console.print("free pages: {found.free_pages}")
 }
 
 fn report_stats(searcher: Reader) {

@@ -24,6 +24,7 @@ test "keys can be put, replaced, read and deleted" with scenarios {
     expect succeed("s get a") == "-5\n"
     expect run_command("s get b") == CommandResult { exit_code: 1 }
     expect succeed("s recover") == "nothing to recover\n"
+    expect succeed("s check") == "version: 5\nkeys: 1\nheight: 1\npages: 2\nfree pages: 0\n"
     expect run_command("s get a --stats").stderr
       == "pages read: 1\ntaken from the journal: 0\nraces lost: 0\nlevels backed up: 0\n"
   })
@@ -80,7 +81,7 @@ test "a damaged page is reported, and neither read nor written" with scenarios {
     pages[4096 + 60] ^= 1
     write_file("s/pages", pages)
     message = "page 1 is torn or unsettled, and the journal doesn't explain it"
-    expect run_command(each("s get a", "s scan", "s put a 2"))
+    expect run_command(each("s get a", "s scan", "s check", "s put a 2"))
       == CommandResult { exit_code: 4, stderr: "pagetree: the store is damaged: {message}\n" }
   })
 }
@@ -88,6 +89,7 @@ test "a damaged page is reported, and neither read nor written" with scenarios {
 table Concurrent | arguments: Str {
   get            | "s get a"
   scan           | "s scan"
+  check          | "s check"
   put            | "s put a 3"
   put_other      | "s put b 4"
   delete         | "s delete a"

@@ -34,25 +34,25 @@ test "a lookup finds what was put, and nothing else" {
   expect reader.lost_races == 0 and reader.levels_backed_up == 0
 }
 
-// Looks up key 31, makes the changes, and looks it up again. Returns the answer, and how many
-// levels the second lookup backed up and how many pages it read.
+// Looks up key 33, the last in its leaf, makes the changes, and looks it up again. Returns the
+// answer, and how many levels the second lookup backed up and how many pages it read.
 fn second_lookup(changes: [Change]) -> (List<u8>?, Int, Int) {
   files = full_store()
   var reader = Reader(0)
-  _ = reader.get_in(files, 31)
+  _ = reader.get_in(files, 33)
   expect reader.path.size == 2
   first_reads = reader.view.pages_read
-  value = reader.get_in(changed(files, changes), 31)
+  value = reader.get_in(changed(files, changes), 33)
   (value, reader.levels_backed_up, reader.view.pages_read - first_reads)
 }
 
 test "a reader backs up only as far as the nearest sound page" {
   // The leaf is edited, and then the rest of the tree is rebuilt around it.
-  expect second_lookup(puts(31, 32, "new")) == (some("new".bytes), 0, 1)
+  expect second_lookup(puts(33, 34, "new")) == (some("new".bytes), 0, 1)
   expect second_lookup(deletes(0, 20) + deletes(40, key_count)) == (some("old".bytes), 0, 1)
 
   // A long value splits the key off into a new leaf, which the parent knows of.
-  expect second_lookup([:put(key_of(30), List.filled(2000, u8(0)))]) == (some("old".bytes), 1, 3)
+  expect second_lookup([:put(key_of(32), List.filled(1500, u8(0)))]) == (some("old".bytes), 1, 3)
 
   // Every page but the root is freed, and then recycled.
   expect second_lookup(deletes(0, key_count)) == (none, 2, 3)

@@ -35,7 +35,10 @@ pub fn split_point(content: Node, is_appending: Bool) -> Size? {
   (least, size) = (min_entries(content), size_of(content))
   if size <= page.capacity or content.entries.size < 2 * least { return none }
 
-  var room = if is_appending { max(size / 2, page.capacity * 9 / 10) } else { size / 2 }
+  // The left part will have an upper end too, which is likely to be about as long as the last key.
+  range_size = content.low.size + content.entries[content.entries.size - 1].key.size
+  nearly_full = page.capacity * 9 / 10 - range_size
+  var room = if is_appending { max(size / 2, nearly_full) } else { size / 2 }
   for index in 0..content.entries.size - least {
     room -= entry_size(content.entries[index])
     if room < 0 and index >= least { return index }

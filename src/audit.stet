@@ -1,0 +1,105 @@
+// Verifies the whole of one commit, as a reader: the tree fits together, and every page is either
+// in it once or free.
+import ./header
+import ./node { Link, Node }
+import ./page { Page }
+import ./reader { Busy }
+import ./storage { Damaged, Source }
+import ./stored { root }
+import ./view { View }
+
+pub data Summary { version: page.Version, keys: Int, height: Int, pages: Int, free_pages: Int }
+
+type Audit { view: View, version: page.Version, page_count: page.Number, seen: Set<page.Number> }
+
+// The commit that's being verified is no longer all there.
+data Overtaken {}
+
+// Starts again each time that a writer changes a page before it has been read.
+pub fn run(retries: Size) -> Summary uses Source {
+  for _ in 0..=retries {
+    return attempt() catch Overtaken(_) { continue }
+  }
+
+  fail Busy {}
+}
+
+fn attempt() -> Summary {
+  var view = View()
+  first = view.read(header.number) else fail Overtaken {}
+  fields = header.decode(first)
+  var audit = Audit { view, version: first.version, page_count: fields.page_count, seen: Set() }
+
+  top = audit.load(root)
+  if not top.low.is_empty() or top.high is not none {
+    fail Damaged { page: root.page, problem: :malformed }
+  }
+
+  keys = audit.count_keys(top)
+  free_pages = audit.count_free(fields.first_free)
+  for number in root.page..fields.page_count {
+    if not audit.seen.has(number) { fail Damaged { page: number, problem: :lost } }
+  }
+
+  Summary {
+    version: first.version,
+    keys,
+    height: Int(top.level) + 1,
+    pages: fields.page_count,
+    free_pages,
+  }
+}
+
+// A page that's no newer than the commit is still as that commit left it.
+fn Audit.read(edit self, number: page.Number) -> Page {
+  found = @view.read(number) else fail Overtaken {}
+  if found.version > @version {
+    // The header's version is never below a committed page's.
+    latest = @view.read(header.number) else fail Overtaken {}
+    if latest.version < found.version { fail Damaged { page: number, problem: :malformed } }
+    fail Overtaken {}
+  }
+
+  if number >= @page_count or @seen.has(number) {
+    fail Damaged { page: number, problem: :misplaced }
+  }
+
+  @seen.add(number)
+  found
+}
+
+fn Audit.load(edit self, link: Link) -> Node {
+  match take stored.load(link, number => some(@read(number))) {
+    :found(found) => found.node
+    :recycled | :raced => fail Damaged { page: link.page, problem: :misplaced }
+  }
+}
+
+fn Audit.count_keys(edit self, parent: Node) -> Int {
+  if parent.is_leaf() { return parent.entries.size }
+
+  var keys = 0
+  for index in 0..parent.entries.size {
+    link = parent.child(index)
+    child = @load(link)
+    if not parent.is_parent_of(index, child) {
+      fail Damaged { page: link.page, problem: :misplaced }
+    }
+
+    keys += @count_keys(child)
+  }
+
+  keys
+}
+
+fn Audit.count_free(edit self, first: page.Number?) -> Int {
+  var count = 0, next = first
+  while next is some(number) {
+    found = @read(number)
+    if found.kind != :free { fail Damaged { page: number, problem: :misplaced } }
+    count += 1
+    next = found.next
+  }
+
+  count
+}

@@ -1,0 +1,78 @@
+import random
+import ./header { Header }
+import ./memory { Files, History, Memory }
+import ./transaction { Change }
+import ./workload { key_of }
+
+// A root over a few leaves, and some free pages.
+fn sample() -> Files {
+  var history = History(Files { pages: stored.empty_store() })
+  puts = List.filled_by(14, index => Change.put(key_of(index), []))
+  deletes = List.filled_by(6, index => Change.delete(key_of(index)))
+  history.commit(workload.commit_of(history.files, puts + deletes) else panic("it has changes"))
+  history.files
+}
+
+with Source = Memory { files: sample() }
+
+fn overwrite(number: page.Number, content: Page) {
+  Source.files.apply(:write(:pages, page.offset(number), content.settled_bytes(number)))
+}
+
+fn fields() -> Header { header.decode(storage.read_settled(header.number)) }
+
+test "a sound store is summed up" {
+  expect run(0) is Summary { version: 2, keys: 8, height: 2, free_pages: 1.., .. }
+}
+
+test "a page that has dropped off the free list is found" {
+  overwrite(header.number, Header { ..fields(), first_free: none }.to_page(2))
+  expect run(0) fails Damaged { problem: :lost, .. }
+}
+
+test "a free list that loops is found" {
+  first = fields().first_free else panic("the sample has a free page")
+  overwrite(first, Page { ..storage.read_settled(first), next: first })
+  expect run(0) fails Damaged { problem: :misplaced, .. }
+}
+
+test "a leaf in its sibling's place is found" {
+  top = stored.load_settled(root).node
+  overwrite(top.child(0).page, storage.read_settled(top.child(1).page))
+  expect run(0) fails Damaged { problem: :misplaced, .. }
+}
+
+test "a page from the future is damage, and not a busy store" {
+  overwrite(root.page, Page { ..storage.read_settled(root.page), version: 3 })
+  expect run(0) fails Damaged { page: 1, problem: :malformed }
+}
+
+test "wherever a writer stops, the store is sound and has the committed keys" (seed: u64) {
+  var rng = random.new(seed)
+  (history, states) = workload.random_history(edit rng)
+  var replay = history.replay(0, [])
+  while replay.position < history.steps.size {
+    replay.advance(rng.below(20))
+    found = with Source = edit replay { run(0) }
+    expect found.keys == states[history.commits_at(replay.position)].size
+  }
+}
+
+test "an audit that races with writers sees one commit, or says that the store is busy" (
+  seed: u64,
+) {
+  var rng = random.new(seed)
+  (history, states) = workload.random_history(edit rng)
+  var replay = history.replay(0, workload.random_pace(edit rng))
+  while replay.position < history.steps.size {
+    replay.advance(1)
+    first = history.commits_at(replay.position)
+    found = with Source = edit replay {
+      run(1) catch Busy(_) { continue }
+    }
+
+    expect states[first..history.commits_at(replay.position) + 1].any(
+      state => state.size == found.keys
+    )
+  }
+}
