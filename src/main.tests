@@ -1,7 +1,10 @@
 // These tests run the real main on a simulated machine.
+import file_details
+import sim
+import tasks
 import server/scenarios {
-  CommandResult, becomes_true, check_all_or_nothing, check_concurrent, read_file_bytes, run_command,
-  start_command, write_file,
+  CommandResult, becomes_true, check_all_or_nothing, check_concurrent, main_host, power_loss,
+  read_file_bytes, run_command, start_command, write_file,
 }
 
 fn succeed(arguments: Str, input: Str = "") -> Text {
@@ -117,4 +120,114 @@ test "whatever fails, a change is made or it isn't" with scenarios {
 
 test "whatever fails, a store is created or it isn't" with scenarios {
   scenarios.run(main, autostart: false, () => check_all_or_nothing("s create", reads: ["s get a"]))
+}
+
+// Changes that give each of a dozen keys this value, padded so that the keys take several pages.
+fn set_all(value: Str, padding: Size) -> Text {
+  List.filled_by(12, index => "put\tk{index.zero_pad(2)}\t{value.pad_end(padding, '.')}\n").join("")
+}
+
+// The first letter of each value that `set_all` put.
+fn letters(scanned: Str) -> Text { scanned.lines().map(line => line[4..5]).join("") }
+
+fn with_tall_store(scene: fn()) {
+  scenarios.run(main, autostart: false, () => {
+    _ = succeed("s create")
+    _ = succeed("s apply", set_all("a", 900))
+    scene()
+  })
+}
+
+test "whatever fails, a transaction that splits or merges pages is made or it isn't"
+    with scenarios {
+  with_tall_store(() => {
+    is_garbling = each(false, true)
+    main_host().edit_disk((edit disk) => disk.garbles_torn_writes = is_garbling)
+    deletes = List.filled_by(10, index => "delete\tk{index.zero_pad(2)}\n").join("")
+    input = each(set_all("b", 1500), deletes)
+    check_all_or_nothing("s apply", input: input, reads: ["s scan"], ignored_files: ["s/journal"])
+  })
+}
+
+fn set_modes(folder_mode: Int, file_mode: Int) {
+  main_host()
+    .run_function(
+      () => {
+        file_details.chmod("s/pages", file_mode)
+        file_details.chmod("s/journal", file_mode)
+        file_details.chmod("s", folder_mode)
+      } catch e {
+        panic("{e}")
+      }
+    )
+}
+
+fn expect_readers_agree_with_recovery(written: CommandResult) {
+  set_modes(0o555, 0o444)
+  expect run_command("s recover").exit_code == 5
+  (seen, checked) = (succeed("s scan"), succeed("s check"))
+  if written.exit_code == 0 or letters(seen) != "a".repeat(12) {
+    expect letters(seen) == "b".repeat(12)
+  }
+
+  set_modes(0o755, 0o644)
+  _ = succeed("s recover")
+  power_loss()
+  expect succeed("s scan") == seen and succeed("s check") == checked
+}
+
+fn write_b() -> CommandResult { run_command("s apply", input: set_all("b", 1500)) }
+
+// The next two tests have the power cuts, before the reader runs and after.
+test "after a writer dies, a user who can't write sees what recovery will keep" with scenarios {
+  with_tall_store(
+    () => expect_readers_agree_with_recovery(simulate(except: [:power_loss], write_b))
+  )
+}
+
+test "after a power cut, a user who can't write sees what recovery will keep" with scenarios {
+  with_tall_store(() => {
+    written = simulate(write_b)
+    power_loss()
+    expect_readers_agree_with_recovery(written)
+  })
+}
+
+// NOTES.md has this as an open question. No reader can tell whether the header is on the disk.
+test "a power cut undoes all of a commit whose writer was killed while syncing it" with scenarios {
+  with_tall_store(() => {
+    faults = "crash(Disk.sync, 3), power_loss(end_of_command, 1)"
+    written = simulate(replay: faults, write_b)
+    expect written.exit_code == 137
+    expect letters(succeed("s scan")) == "b".repeat(12)
+    expect letters(succeed("s scan")) == "a".repeat(12)
+    expect_readers_agree_with_recovery(written)
+  })
+}
+
+test "two writers and two readers can all run at once" with scenarios {
+  with_tall_store(() => {
+    keys = "k00\nk11\nk00\nk11\n"
+    results = simulate(only: [], () => tasks.map_index(4, index => match index {
+      0 => succeed("s apply", set_all("b", 1500))
+      1 => succeed("s apply", set_all("c", 10))
+      2 => succeed("s scan")
+      else => succeed("s lookup", keys)
+    }))
+
+    scanned = results[2].lines().map(line => line[..3])
+    expect scanned.join(" ") == List.filled_by(12, index => "k{index.zero_pad(2)}").join(" ")
+
+    // Once a reader has seen a commit, it never sees an earlier one.
+    last = letters(succeed("s scan"))
+    expect last == "b".repeat(12) or last == "c".repeat(12)
+    order = if last.starts_with("b") { "acb" } else { "abc" }
+    for seen in results[2..] {
+      expect letters(seen).bytes
+        .map(letter => order.find(letter) else panic("it was put"))
+        .is_sorted()
+    }
+
+    _ = succeed("s check")
+  })
 }
