@@ -35,7 +35,13 @@ data Dispute { child: page.Number, parent_version: page.Version }
 pub fn Reader.new(retries: Size = default_retries) -> Reader { Reader { retries } }
 
 // The key's value at some moment during this call.
-pub fn Reader.get(edit self, key: [u8]) -> List<u8>? uses Source { @find_leaf(key).value_of(key) }
+pub fn Reader.get(edit self, key: [u8]) -> List<u8>? uses Source {
+  claim if succeeds {
+    last Reader.find_leaf(_, key) returned leaf and result == leaf.value_of(key)
+  }
+
+  @find_leaf(key).value_of(key)
+}
 
 // Passes on each key and value in the cursor's range, in order. Each leaf's are as they were at one
 // moment, but different leaves may be from different commits. After Busy, the cursor can go on.
@@ -61,6 +67,12 @@ fn is_sound_step(parent: read Stored?, child: Node, key: [u8]) -> Bool {
 // Returns the leaf that answered for the key at some moment during this call.
 fn Reader.find_leaf(edit self, key: [u8]) -> Node {
   claim if succeeds { result.is_leaf() and result.covers(key) }
+  claim if succeeds {
+    last stored.load returned :found(found) and found.node == result
+  }
+
+  claim if fails Busy { @lost_races - old @lost_races > @retries }
+  claim if succeeds { @lost_races - old @lost_races <= @retries }
 
   while @path.last() is some(branch) and not branch.node.covers(key) { _ = @path.pop() }
 
@@ -68,6 +80,8 @@ fn Reader.find_leaf(edit self, key: [u8]) -> Node {
   var inherited = @path.size, was_overtaken = false, losses = 0
   var dispute: Dispute? = none
   loop {
+    invariant @lost_races == old @lost_races + losses and losses <= @retries
+
     link = if @path.last() is some(parent) {
       parent.node.child(parent.node.child_index(key))
     } else {

@@ -27,6 +27,14 @@ pub fn View.read(edit self, number: page.Number) -> Page? uses Source {
 
 // The order of the reads here matters: the journal, then its outcome, and then an image.
 fn View.consult_journal(edit self, number: page.Number, first_bytes: [u8]) -> Page? {
+  claim before Journal.image(saved, _) { has_committed(saved.version()) returned false }
+  claim if succeeds and result is some(found) {
+    Journal.image(_, number) returned some(found)
+      or page.inspect(number, _) returned :settled(found)
+      or (page.inspect(number, _) returned :unsettled(found)
+        and has_committed(found.version) returned true)
+  }
+
   @journal = journal.load(@journal.take())
   var ended: page.Version? = none
   if @journal is some(latest) {
@@ -53,5 +61,8 @@ fn View.consult_journal(edit self, number: page.Number, first_bytes: [u8]) -> Pa
 // The hold is taken before the header is written, so it has to be looked at afterward. The answer
 // can be a false no while a later commit tears the header, but by then the images are gone.
 fn has_committed(version: page.Version) -> Bool {
+  claim before Source.is_held(_) { header.latest returned some(_) }
+  claim if succeeds and result { Source.is_held(version) returned false }
+
   header.latest() is some(latest) and latest.version >= version and not Source.is_held(version)
 }
