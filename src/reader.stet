@@ -4,7 +4,7 @@
 // that was committed at some moment was in the tree then, and answered for all of its range. The
 // branches above it are only directions, which may be stale, and so are kept between searches.
 import ./cursor { Cursor }
-import ./node { Node }
+import ./node { Entry, Node }
 import ./page
 import ./storage { Damaged, Source }
 import ./stored { Stored, root }
@@ -46,15 +46,45 @@ pub fn Reader.get(edit self, key: [u8]) -> List<u8>? uses Source {
 // Passes on each key and value in the cursor's range, in order. Each leaf's are as they were at one
 // moment, but different leaves may be from different commits. After Busy, the cursor can go on.
 pub fn Reader.scan<E>(edit self, edit cursor: Cursor, handle: fn([u8], [u8]) fails E) {
-  claim if succeeds { cursor.next is none }
+  // No key is given twice.
+  claim before give(entry, _) {
+    every give(earlier, _) returned _ { earlier.key < entry.key }
+  }
 
-  while cursor.next is some(key) {
-    leaf = @find_leaf(key)
-    for entry in cursor.advance(leaf) {
-      :value(value) = entry.target else panic("a leaf holds only values")
-      handle(entry.key, value)
+  // An entry in the range is given, unless it was gone from the leaf that answered for it.
+  claim every kept: Entry {
+    if succeeds
+        and (old cursor).is_ahead(kept.key)
+        and (every Reader.find_leaf returned leaf { not is_gone(kept, leaf) }) {
+      give(kept, _) called
     }
   }
+
+  while cursor.next is some(key) {
+    invariant every give(earlier, _) returned _ {
+      if cursor.next is some(next) { earlier.key < next }
+    }
+
+    invariant every kept: Entry {
+      if (old cursor).is_ahead(kept.key)
+          and not cursor.is_ahead(kept.key)
+          and (every Reader.find_leaf returned leaf { not is_gone(kept, leaf) }) {
+        give(kept, _) called
+      }
+    }
+
+    leaf = @find_leaf(key)
+    for entry in cursor.advance(leaf) { give(entry, handle) }
+  }
+}
+
+spec fn is_gone(entry: Entry, leaf: Node) -> Bool {
+  leaf.covers(entry.key) and not leaf.entries.has(entry)
+}
+
+fn give<E>(entry: Entry, handle: fn([u8], [u8]) fails E) {
+  :value(value) = entry.target else panic("a leaf holds only values")
+  handle(entry.key, value)
 }
 
 // Whether a search for the key may go on from a node that a link led to. One that has been split or
