@@ -1,0 +1,33 @@
+#!/bin/sh
+# A writer is killed at each of its syncs. Readers then see the committed value, and their system
+# calls show that they neither write nor lock.
+set -e
+
+if ! strace -o /dev/null true; then
+  echo "strace can't run here" > "$SKIP_FILE"
+  exit 0
+fi
+
+"$PROGRAM" store create
+
+for case in '1 old' '2 old' '3 new' '4 new'; do
+  set -- $case
+  "$PROGRAM" store put key old
+  if strace -o /dev/null -e "inject=fdatasync:signal=KILL:when=$1" "$PROGRAM" store put key new; then
+    echo "the writer wasn't killed"
+    exit 1
+  fi
+
+  before=$(cksum store/*)
+  test "$(strace -f -o "get$1.calls" "$PROGRAM" store get key)" = "$2"
+  test "$(echo key | strace -f -o "lookup$1.calls" "$PROGRAM" store lookup | cut -f 2)" = "$2"
+  test "$(strace -f -o "scan$1.calls" "$PROGRAM" store scan | cut -f 2)" = "$2"
+  strace -f -o "check$1.calls" "$PROGRAM" store check > /dev/null
+  test "$(cksum store/*)" = "$before"
+done
+
+grep -q 'store/journal.*O_RDONLY' get2.calls
+forbidden='open.*O_(RDWR|WRONLY|CREAT)|SETLK|flock\(|pwrite|truncate|sync\(|mkdir|rename'
+if grep -E "$forbidden" ./*.calls; then
+  exit 1
+fi
