@@ -65,7 +65,9 @@ fn publish(header_page: Page) {
 }
 
 fn settle(version: page.Version, saved: [page.Number], added: (page.Number, page.Number)) {
-  claim before journal.retire() { Sink.sync(:pages) returned _ }
+  claim before journal.retire() {
+    after Sink.write(_, _, _) returned _ { Sink.sync(:pages) returned _ }
+  }
 
   seal = page.seal(version)
   for number in saved { Sink.write(:pages, page.offset(number), seal) }
@@ -103,7 +105,9 @@ fn finish(left: Journal, header_page: Page) {
 }
 
 fn roll_back(left: Journal) {
-  claim before journal.retire() { Sink.sync(:pages) returned _ }
+  claim before journal.retire() {
+    after Sink.write(_, _, _) returned _ { Sink.sync(:pages) returned _ }
+  }
 
   for number in left.saved_pages() {
     // A power cut can lose an image before the journal's sync, but then the page is untouched.

@@ -122,6 +122,16 @@ test "whatever fails, a store is created or it isn't" with scenarios {
   scenarios.run(main, autostart: false, () => check_all_or_nothing("s create", reads: ["s get a"]))
 }
 
+test "a commit is durable even in a store whose creation was cut short" with scenarios {
+  scenarios.run(main, autostart: false, () => {
+    _ = simulate(() => run_command("s create"))
+    if run_command("s put a 1").exit_code == 0 {
+      power_loss()
+      expect succeed("s get a") == "1\n"
+    }
+  })
+}
+
 // Changes that give each of a dozen keys this value, padded so that the keys take several pages.
 fn set_all(value: Str, padding: Size) -> Text {
   List.filled_by(12, index => "put\tk{index.zero_pad(2)}\t{value.pad_end(padding, '.')}\n").join("")
@@ -190,6 +200,25 @@ test "after a power cut, a user who can't write sees what recovery will keep" wi
     written = simulate(write_b)
     power_loss()
     expect_readers_agree_with_recovery(written)
+  })
+}
+
+test "a power cut never undoes what a reader saw under a live writer" with scenarios {
+  with_store(() => {
+    operation = each(1..=40)
+    (_, seen) = sim.pause_at_file_operation(
+      operation,
+      1m,
+      () => run_command("s put a 9"),
+      _ => {
+        value = succeed("s get a")
+        power_loss()
+        value
+      },
+    )
+
+    if operation == 40 { expect seen is none }  // So no operation was left out.
+    if seen != "1\n" { expect succeed("s get a") == "9\n" }
   })
 }
 
