@@ -16,7 +16,7 @@ import ./writer
 data Options {
   store: cli.File,  // the store's folder
   retries: Size = reader.default_retries,  // how many lost races a reader's search may retry
-  stats: Bool,  // report the pages that a reader read, and the races that it lost
+  stats: Bool,  // report the pages that get, lookup or scan read, and the races that it lost
   command: Command,
 }
 

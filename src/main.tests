@@ -203,6 +203,32 @@ test "after a power cut, a user who can't write sees what recovery will keep" wi
   })
 }
 
+test "a reader that's overtaken retries, or says that the store is busy if it may not"
+    with scenarios {
+  with_store(() => {
+    (old_value, new_value) = ("o".repeat(9000), "n".repeat(9000))
+    retries = each(0, 1)
+    var outcomes = List<CommandResult>()
+    for operation in 1..=10 {
+      _ = succeed("s put a {old_value}")
+      (result, _) = sim.pause_at_file_operation(
+        operation,
+        1m,
+        () => run_command("s get a --retries {retries}"),
+        _ => succeed("s put a {new_value}"),
+      )
+
+      outcomes.push_unique(result)
+    }
+
+    busy = CommandResult { exit_code: 3, stderr: "pagetree: the store is busy\n" }
+    var expected: List<CommandResult> = [CommandResult { stdout: "{new_value}\n" }]
+    if retries == 0 { expected.push(busy) }
+    expected.push(CommandResult { stdout: "{old_value}\n" })
+    expect outcomes == expected
+  })
+}
+
 test "a power cut never undoes what a reader saw under a live writer" with scenarios {
   with_store(() => {
     operation = each(1..=40)
