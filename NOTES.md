@@ -21,3 +21,20 @@
 5. When I lose a race, I go back only as far as the nearest page that's still sound.
 6. A transaction happens completely or not at all, and once I'm told that it's done, no crash or
    power cut undoes it.
+
+## Other rules
+- A scan isn't a snapshot. Each leaf is from one commit, but a later leaf may be from a later one.
+- A scan has its retries afresh for each leaf. If it stops as busy, what it printed is right, and
+  `--from` the last key goes on from there, starting with that key.
+- `check` needs one whole commit, so under a steady writer it may say that a large store is busy.
+- A second writer waits, for as long as it takes, until the first one's transaction ends.
+- A write that exits with 5 or is killed may or may not have committed.
+- A bad line stops `apply` or `lookup`. Earlier batches stay committed, and none of that line's is.
+- Deleting a key that isn't there succeeds.
+- A transaction is held in memory until it commits, at about 200 bytes for each short key. `--batch`
+  bounds that.
+- The file of pages never shrinks. Freed pages are used again, and there can be up to 2^32 pages.
+- Damage is reported and never repaired. If the journal is lost or spoiled after a crash, the pages
+  that depended on it are damaged, so copy both files together, while nobody writes.
+- Readers and the writer have to be on one machine. A write that's torn by a power cut is assumed to
+  leave alone the bytes that it didn't cover.
