@@ -74,6 +74,8 @@ pub fn Reader.scan<E>(edit self, edit cursor: Cursor, handle: fn([u8], [u8]) fai
     }
 
     leaf = @find_leaf(key)
+
+    // allow(slow-guard): it only compares the key with the ends of the range.
     for entry in cursor.advance(leaf) { give(entry, handle) }
   }
 }
