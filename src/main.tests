@@ -3,8 +3,8 @@ import file_details
 import sim
 import tasks
 import server/scenarios {
-  CommandResult, becomes_true, check_all_or_nothing, check_concurrent, main_host, power_loss,
-  read_file_bytes, run_command, start_command, write_file,
+  CommandResult, HostProcess, becomes_true, check_all_or_nothing, check_concurrent, main_host,
+  power_loss, read_file_bytes, run_command, start_command, write_file,
 }
 
 fn succeed(arguments: Str, input: Str = "") -> Text {
@@ -68,6 +68,41 @@ test "a lookup that stays open answers each key from the latest commit" with sce
     expect becomes_true(1s, () => process.stdout() == "a\t1\na\t2\n")
     process.close_input()
     expect process.wait_for_exit(1s) == 0
+  })
+}
+
+// Keys this long leave room for few in a page, so sixteen make a tree of five levels.
+fn long_key(number: Int) -> Text { "{"k".repeat(2000)}{number.zero_pad(3)}" }
+
+fn delete_long_keys(from: Int, to: Int) {
+  input = List.filled_by(to - from, index => "delete\t{long_key(from + index)}\n").join("")
+  expect succeed("s apply", input) == "committed {to - from}\n"
+}
+
+// Asks a lookup that's open, and then a fresh one.
+fn expect_answer(process: HostProcess, number: Int, answer: Str) {
+  (question, earlier) = ("{long_key(number)}\n", process.stdout())
+  process.type_text(question)
+  expect becomes_true(1s, () => process.stdout() == earlier + answer)
+  expect succeed("s lookup", question) == answer
+}
+
+test "a lookup that stays open carries on after runs of keys are deleted" with scenarios {
+  scenarios.run(main, autostart: false, () => {
+    records = List.filled_by(16, number => "{long_key(number)}\tv{number}\n")
+    expect succeed("s create") == ""
+    expect succeed("s apply", records.map(line => "put\t{line}").join("")) == "committed 16\n"
+
+    process = start_command("s lookup")
+    expect_answer(process, 7, records[7])
+    delete_long_keys(1, 6)
+    expect_answer(process, 3, "{long_key(3)}\n")
+    delete_long_keys(0, 10)
+    expect_answer(process, 11, records[11])
+    expect_answer(process, 7, "{long_key(7)}\n")
+    process.close_input()
+    expect process.wait_for_exit(1s) == 0
+    expect succeed("s scan") == records[10..].join("")
   })
 }
 
