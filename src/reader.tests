@@ -135,6 +135,23 @@ test "a scan gives just the keys in its range" (start: u8, end: u8?) {
   expect found == wanted.map(index => (key_of(index), copy "old".bytes))
 }
 
+fn long_key(index: Int) -> List<u8> { concat(["k".repeat(2000), index.zero_pad(3)]) }
+
+test "a scan carries on while the keys just ahead of it are deleted" with Source = Memory {} {
+  keys = List.filled_by(32, long_key)
+  Source.files =
+    changed(Files { pages: stored.empty_store() }, keys.map(key => Change.put(key, [])))
+
+  var found = List<List<u8>>(), cursor = Cursor([], none), reader = Reader(0)
+  reader.scan(edit cursor, (key, _) => {
+    found.push(copy key)
+    doomed = if key == keys[0] { keys[0..3] } else if key == keys[3] { keys[4..5] } else { return }
+    Source.files = changed(Source.files, doomed.map(gone => Change.delete(gone)))
+  })
+
+  expect found == [keys[0], keys[3]] + keys[5..]
+}
+
 // With few retries, some of these scans are told that the store is busy, and then go on.
 test "a scan that races with writers repeats no key, and misses none that stayed put" (
   seed: u64,
