@@ -60,6 +60,22 @@ test "a reader backs up only as far as the nearest sound page" {
     == (some("new".bytes), 2, 5)
 }
 
+test "a reader backs up only to a branch that has absorbed its sibling, and not to the root" {
+  var files = full_store(), reader = Reader(0)
+  _ = reader.get_in(files, 52)
+
+  // The reader meets the merged branch, but its copy of the root still links to the sibling.
+  files = changed(files, deletes(10, 25))
+  expect reader.get_in(files, 15) is none
+
+  // Then the key is split off into a new leaf, which that branch knows of.
+  value = "x".repeat(1500)
+  files = changed(files, puts(19, 21, value))
+  (levels, reads) = (reader.levels_backed_up, reader.view.pages_read)
+  expect reader.get_in(files, 20) == value.bytes
+  expect (reader.levels_backed_up - levels, reader.view.pages_read - reads) == (1, 3)
+}
+
 // Rebuilds the tree before each read, so that every link is stale by the time it's followed.
 type Rival { files: Files, rebuilds: Size }
 
