@@ -9,6 +9,7 @@ import ./lines { BadLine }
 import ./read_only
 import ./reader { Busy, Reader }
 import ./storage { Damaged, Source }
+import ./tally
 import ./transaction { Change }
 import ./writer
 
@@ -108,7 +109,7 @@ fn run(store: Path, options: Options, edit searcher: Reader) -> Outcome {
 fn each_input_line<E>(handle: fn([u8], Int) fails E) {
   var input = io.stdin(), line_number = 0
   while input.read_until('\n') is some(line) {
-    line_number += 1
+    tally.add_one(edit line_number)
     handle(line, line_number)
   }
 }
@@ -133,6 +134,8 @@ fn commit_batch(store: Path, take batch: List<Change>, total: Int) {
 }
 
 fn get(store: Path, key: [u8], edit searcher: Reader) -> Outcome uses files.read, Stdout {
+  claim never panics except [tally.add_one]
+
   found = with Source = read_only.open(store) { searcher.get(key) }
   value = found else return :absent
   io.with_stdout(add => add(concat([value, "\n"])))
@@ -140,6 +143,8 @@ fn get(store: Path, key: [u8], edit searcher: Reader) -> Outcome uses files.read
 }
 
 fn lookup(store: Path, edit searcher: Reader) uses files.read, Stdin, Stdout {
+  claim never panics except [tally.add_one]
+
   with Source = read_only.open(store) {
     io.with_stdout(add => each_input_line((line, line_number) => {
       key = lines.parse_field(line) catch problem { fail BadInput { line_number, problem } }
@@ -149,6 +154,8 @@ fn lookup(store: Path, edit searcher: Reader) uses files.read, Stdin, Stdout {
 }
 
 fn scan(store: Path, range: Scanning, edit searcher: Reader) uses files.read, Stdout {
+  claim never panics except [tally.add_one]
+
   var cursor = Cursor(range.from.map(bytes_of) else [], range.before.map(bytes_of))
   with Source = read_only.open(store) {
     io.with_stdout(add => searcher.scan(edit cursor, (key, value) => add(lines.record(key, value))))

@@ -8,6 +8,7 @@ import ./node { Entry, Node }
 import ./page
 import ./storage { Damaged, Source }
 import ./stored { Stored, root }
+import ./tally
 import ./view { View }
 
 pub const default_retries = 100
@@ -136,14 +137,14 @@ fn Reader.find_leaf(edit self, key: [u8]) -> Node {
         parent = @path.pop() else fail Damaged { page: root.page, problem: :malformed }
         dispute = Dispute { child: link.page, parent_version: parent.version }
         if @path.size < inherited { inherited = @path.size } else { was_overtaken = true }
-        @levels_backed_up += 1
+        tally.add_one(edit @levels_backed_up)
       }
     }
   }
 }
 
 fn Reader.lose_race(edit self, edit losses: Int) {
-  @lost_races += 1
-  losses += 1
+  tally.add_one(edit @lost_races)
+  tally.add_one(edit losses)
   if losses > @retries { fail Busy {} }
 }

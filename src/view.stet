@@ -4,6 +4,7 @@ import ./header
 import ./journal { Journal }
 import ./page { Page }
 import ./storage { Damaged, Source }
+import ./tally
 
 pub type View {
   journal: Journal? = none,
@@ -16,7 +17,7 @@ pub fn View.new() -> View { View {} }
 // Returns an image that was the committed one at some moment during this call, or none if it lost
 // a race with the writer.
 pub fn View.read(edit self, number: page.Number) -> Page? uses Source {
-  @pages_read += 1
+  tally.add_one(edit @pages_read)
   bytes = storage.read_page(number)
   if page.inspect(number, bytes) is :settled(found) {
     found
@@ -41,7 +42,7 @@ fn View.consult_journal(edit self, number: page.Number, first_bytes: [u8]) -> Pa
     if has_committed(latest.version()) {
       ended = latest.version()
     } else if latest.image(number) is some(image) {
-      @journal_images += 1
+      tally.add_one(edit @journal_images)
       return image
     }
   }
