@@ -2,7 +2,7 @@ import random
 import ./memory { Files, History, Memory }
 import ./storage { File }
 import ./transaction { Change }
-import ./workload { Model, key_count, key_of }
+import ./workload { Model, Tree, key_count, key_of }
 
 fn changed(files: Files, changes: [Change]) -> Files {
   var history = History(files)
@@ -76,6 +76,54 @@ test "a reader backs up only to a branch that has absorbed its sibling, and not 
   expect (reader.levels_backed_up - levels, reader.view.pages_read - reads) == (1, 3)
 }
 
+// The pages of the branches that the reader has kept, and needn't read again to find the key,
+// because one below them still answers for it. A page that has been recycled is left out.
+fn Reader.pages_above_sound(self, key: [u8]) -> List<page.Number> {
+  start = @path.find_last_where(kept => kept.node.covers(key)) else return []
+  nearest = @path[..start + 1].find_last_where(kept => load_now(kept)?.covers(key) == true)
+  @path[..nearest else 0].filter(kept => load_now(kept) is not none).map(kept => kept.link.page)
+}
+
+fn load_now(kept: Stored) -> node.Node? {
+  :found(now) =
+    stored.load(kept.link, number => some(storage.read_settled(number))) else return none
+
+  now.node
+}
+
+type Watched { files: Files, offsets_read: List<Size> = [] }
+
+Watched is Source {
+  fn read(edit self, file: File, at: Size, size: Size) -> List<u8> {
+    @offsets_read.push(at)
+    @files.read(file, at, size)
+  }
+
+  fn is_held(self, _version: page.Version) -> Bool { false }
+}
+
+// Each reader stays in one neighborhood, so the branches that it keeps come from many commits.
+test "however the tree changes, an open reader is right, and backs up no further than it must" (
+  seed: u64,
+) with Source = Watched { files: Files { pages: stored.empty_store() } } {
+  tree = each(Tree.all)
+  var rng = random.new(seed), model = Model(), readers = List.filled(key_count, Reader(0))
+  for _ in 0..30 {
+    changes = workload.random_changes(edit rng, tree)
+    if workload.commit_of(Source.files, changes) is none { continue }
+    Source.files = changed(Source.files, changes)
+    model = workload.model_after(model, changes)
+
+    for home, edit reader in readers {
+      key = key_of(home + rng.below(8), tree)
+      needless = reader.pages_above_sound(key).map(page.offset)
+      Source.offsets_read.clear()
+      expect reader.get(key) == model.get(key)
+      for offset in Source.offsets_read { expect not needless.has(offset) }
+    }
+  }
+}
+
 // Rebuilds the tree before each read, so that every link is stale by the time it's followed.
 type Rival { files: Files, rebuilds: Size }
 
@@ -122,11 +170,12 @@ test "a bad link under an unchanged parent is damage, and not a busy store" {
 }
 
 test "a lookup that races with writers gives what was committed during it" (seed: u64) {
+  tree = each(Tree.all)
   var rng = random.new(seed)
-  (history, states) = workload.random_history(edit rng)
+  (history, states) = workload.random_history(edit rng, tree)
   var replay = history.replay(0, workload.random_pace(edit rng)), reader = Reader()
   while replay.position < history.steps.size {
-    key = key_of(rng.below(key_count))
+    key = key_of(rng.below(key_count), tree)
     first = history.commits_at(replay.position)
     value = with Source = edit replay { reader.get(key) }
     expect states[first..history.commits_at(replay.position) + 1].any(
@@ -151,10 +200,8 @@ test "a scan gives just the keys in its range" (start: u8, end: u8?) {
   expect found == wanted.map(index => (key_of(index), copy "old".bytes))
 }
 
-fn long_key(index: Int) -> List<u8> { concat(["k".repeat(2000), index.zero_pad(3)]) }
-
 test "a scan carries on while the keys just ahead of it are deleted" with Source = Memory {} {
-  keys = List.filled_by(32, long_key)
+  keys = List.filled_by(32, index => key_of(index, :spilling))
   Source.files =
     changed(Files { pages: stored.empty_store() }, keys.map(key => Change.put(key, [])))
 
@@ -174,7 +221,7 @@ test "a scan that races with writers repeats no key, and misses none that stayed
   is_patient: Bool,
 ) {
   var rng = random.new(seed)
-  (history, states) = workload.random_history(edit rng)
+  (history, states) = workload.random_history(edit rng, each(Tree.all))
   var replay = history.replay(0, workload.random_pace(edit rng))
   var reader = Reader(if is_patient { default_retries } else { 0 })
   while replay.position < history.steps.size {

@@ -10,19 +10,28 @@ pub type Model = Map<List<u8>, List<u8>>
 
 pub const key_count = 60
 
-// The long prefix leaves room for few keys in a page, so a few dozen make a tree of three levels.
-pub fn key_of(index: Int) -> List<u8> { concat(["-".repeat(600), "{index.zero_pad(2)}"]) }
+// A long prefix leaves room for few keys in a page, so a few dozen make a tree of several levels.
+pub table Tree | prefix_size: Size {
+  low          | 600   // up to three levels
+  tall         | 1000  // up to six
+  spilling     | 2000  // up to six, and most nodes take several pages
+}
+
+pub fn key_of(index: Int, tree: Tree = :low) -> List<u8> {
+  concat(["-".repeat(tree.prefix_size), "{index.zero_pad(2)}"])
+}
 
 // Puts or deletes a run of neighboring keys, which makes nodes split, merge and be recycled. Every
 // value starts with a different number, and some need several pages.
-pub fn random_changes(edit rng: random.Rng) -> List<Change> {
+pub fn random_changes(edit rng: random.Rng, tree: Tree = :low) -> List<Change> {
   var changes = List<Change>()
   for _ in 0..=rng.below(3) {
     (first, is_put) = (rng.below(key_count), rng.below(5) < 3)
     for index in first..min(first + 1 + rng.below(25), key_count) {
       padding = if rng.below(20) == 0 { rng.below(9000) } else { rng.below(100) }
       value = concat(["{rng.below(1 << 40)}", ".".repeat(padding)])
-      changes.push(if is_put { :put(key_of(index), value) } else { :delete(key_of(index)) })
+      key = key_of(index, tree)
+      changes.push(if is_put { :put(key, value) } else { :delete(key) })
     }
   }
 
@@ -46,10 +55,10 @@ pub fn commit_of(files: Files, changes: [Change]) -> Commit? {
 }
 
 // A dozen transactions, of which some are rolled back, and the state after each that commits.
-pub fn random_history(edit rng: random.Rng) -> (History, List<Model>) {
+pub fn random_history(edit rng: random.Rng, tree: Tree = :low) -> (History, List<Model>) {
   var history = History(Files { pages: stored.empty_store() }), states: List<Model> = [Model()]
   for _ in 0..12 {
-    changes = random_changes(edit rng)
+    changes = random_changes(edit rng, tree)
     work = commit_of(history.files, changes) else continue
     if rng.below(4) == 0 {
       history.die_and_recover(work)
