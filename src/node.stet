@@ -89,6 +89,12 @@ pub fn Node.child(self, index: Size) -> Link {
   link
 }
 
+pub fn Node.child_for(self, key: [u8]) -> Link {
+  require not @is_leaf(), @covers(key)
+
+  @child(@child_index(key))
+}
+
 // Whether `child` is exactly what the entry at `index` describes.
 pub fn Node.is_parent_of(self, index: Size, child: Node) -> Bool {
   require index < @entries.size

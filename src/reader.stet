@@ -20,7 +20,8 @@ Busy is Shown {
   fn text(self) -> LogLine { "the store is busy" }
 }
 
-// `path` has the branches that led to the last leaf, from the root down.
+// `path` has the branches that led to the last leaf, from the root down. They may be from different
+// commits, so one that has absorbed a sibling can answer for keys that those above it don't.
 pub type Reader {
   retries: Size,
   path: List<Stored> = [],
@@ -112,14 +113,9 @@ fn Reader.find_leaf(edit self, key: [u8]) -> Node {
   // It's no lost race to find that a branch from an earlier search has gone stale.
   var inherited = @path.size, was_overtaken = false, losses = 0
   var dispute: Dispute? = none
+  var link = if @path.last() is some(start) { start.node.child_for(key) } else { root }
   loop {
     invariant @lost_races == old @lost_races + losses and losses <= @retries
-
-    link = if @path.last() is some(parent) {
-      parent.node.child(parent.node.child_index(key))
-    } else {
-      root
-    }
 
     match take stored.load(link, number => @view.read(number)) {
       :found(found) if is_sound_step(@path.last(), found.node, key) => {
@@ -130,12 +126,16 @@ fn Reader.find_leaf(edit self, key: [u8]) -> Node {
 
         if found.node.is_leaf() { return found.node }
         if replace(edit was_overtaken, false) { @lose_race(edit losses) }
+        link = found.node.child_for(key)
         @path.push(found)
       }
       :raced => @lose_race(edit losses)
       :found(_) | :recycled => {
         parent = @path.pop() else fail Damaged { page: root.page, problem: :malformed }
         dispute = Dispute { child: link.page, parent_version: parent.version }
+
+        // The branches above may not lead here for this key, so the parent's own link is used.
+        link = parent.link
         if @path.size < inherited { inherited = @path.size } else { was_overtaken = true }
         tally.add_one(edit @levels_backed_up)
       }
