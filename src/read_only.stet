@@ -34,6 +34,10 @@ pub OpenFiles is Source {
 
   // A hold is a lock on the byte whose offset is the version. Asking about it takes no lock.
   fn is_held(self, version: page.Version) -> Bool {
+    claim if succeeds {
+      if result { Disk.is_locked returned :locked } else { Disk.is_locked returned :unlocked }
+    }
+
     match Disk.is_locked(@pages.handle, version, 1) {
       :locked => true
       :unlocked => false

@@ -1,6 +1,6 @@
 #!/bin/sh
 # A writer is killed at each of its syncs. Readers then see the committed value, and their system
-# calls show that they neither write nor lock.
+# calls show that they neither write nor lock. If they can't ask about the writer's lock, they fail.
 set -e
 
 if ! strace -o /dev/null true; then
@@ -25,6 +25,18 @@ for case in '1 old' '2 old' '3 new' '4 new'; do
   strace -f -o "check$1.calls" "$PROGRAM" store check > /dev/null
   test "$(cksum store/*)" = "$before"
 done
+
+# The header is written and the pages are unsettled, so the answer depends on the writer's lock.
+"$PROGRAM" store recover > /dev/null
+strace -o /dev/null -e inject=fdatasync:signal=KILL:when=3 "$PROGRAM" store put key newer || true
+for command in 'get key' lookup scan check; do
+  code=0
+  output=$(echo key | strace -o /dev/null -e inject=fcntl:error=ENOLCK "$PROGRAM" store $command) ||
+    code=$?
+  test "$code" = 5
+  test -z "$output"
+done
+test "$("$PROGRAM" store get key)" = newer
 
 grep -q 'store/journal.*O_RDONLY' get2.calls
 forbidden='open.*O_(RDWR|WRONLY|CREAT)|SETLK|flock\(|pwrite|truncate|sync\(|mkdir|rename'
