@@ -1,17 +1,5 @@
 # Notes
 
-## Open questions about the spec
-- **May a reader ask whether a lock is held?** The spec says that readers can't create locks. They
-  create none. But one that meets an unsettled page may ask the system whether the writer still holds
-  its own, which needs only read access. Nothing else tells a commit that's still on its way to the
-  disk from one whose writer has died.
-- **Is a commit final if its writer dies during the commit's own sync?** We say yes, once the header
-  page is written, so readers show it. If the power then fails before that page reaches the disk, the
-  commit is undone after all. Its writer never reported success, and a reader that can't write has no
-  way to close this gap.
-- **Is the journal only for when the writer has died?** Readers use it under a live writer too, so a
-  slow or stopped writer never makes them wait.
-
 ## Rules that must always hold
 1. A lookup gives me only an answer that was committed at some moment during my call.
 2. A scan never gives me a key twice, and never misses one that stayed put while it ran.
@@ -21,6 +9,8 @@
 5. When I lose a race, I go back only as far as the nearest page that's still sound.
 6. A transaction happens completely or not at all, and once I'm told that it's done, no crash or
    power cut undoes it.
+7. Whatever a writer does to a sound store, of any size, my lookup or scan gives a right answer or
+   says busy. It never crashes.
 
 ## Other rules
 - A scan isn't a snapshot. Each leaf is from one commit, but a later leaf may be from a later one.

@@ -283,7 +283,7 @@ test "a power cut never undoes what a reader saw under a live writer" with scena
   })
 }
 
-// NOTES.md has this as an open question. No reader can tell whether the header is on the disk.
+// README.md gives this as a limit. No reader can tell whether the header is on the disk.
 test "a power cut undoes all of a commit whose writer was killed while syncing it" with scenarios {
   with_tall_store(() => {
     faults = "crash(Disk.sync, 3), power_loss(end_of_command, 1)"
