@@ -30,6 +30,7 @@ pub type Reader {
   pub readonly levels_backed_up: Int = 0,
 }
   claim every branch in @path { not branch.node.is_leaf() }
+  claim every i in 1..@path.size { @path[i].node.level + 1 == @path[i - 1].node.level }
 
 // A link that led to the wrong page, and the version of the parent that had it.
 data Dispute { child: page.Number, parent_version: page.Version }

@@ -1,3 +1,4 @@
+import bytes
 import random
 import ./memory { Files, History, Memory }
 import ./storage { File }
@@ -167,6 +168,58 @@ test "a bad link under an unchanged parent is damage, and not a busy store" {
   files.apply(:write(:pages, page.offset(leaf), freed.settled_bytes(leaf)))
   if each(true, false) { reader = Reader(0) }
   expect reader.get_in(files, 31) fails Damaged { problem: :misplaced, .. }
+}
+
+// Points the first link of a branch at another node, and leaves the page's checksum right.
+fn relink(edit files: Files, branch: Stored, target: node.Link) {
+  var content = copy branch.node
+  _ = content.put(Entry { key: content.low, target: :child(target) })
+  with Source = Memory { files } {
+    number = branch.link.page
+    written = page.Page { ..storage.read_settled(number), payload: bytes.encode(content) }
+    files.apply(:write(:pages, page.offset(number), written.settled_bytes(number)))
+  }
+}
+
+// The root, a branch and a leaf, which all answer for the first key.
+fn leftmost_nodes(files: Files) -> List<Stored> {
+  with Source = Memory { files } {
+    top = stored.load_settled(root)
+    branch = stored.load_settled(top.node.child(0))
+    [top, branch, stored.load_settled(branch.node.child(0))]
+  }
+}
+
+fn expect_misplaced(files: Files, number: page.Number) {
+  var reader = Reader(each(0, 100)), cursor = Cursor([], none)
+  with Source = Memory { files } {
+    expect reader.get(key_of(0)) fails Damaged { page: number, problem: :misplaced }
+    expect reader.scan(edit cursor, (_, _) => {}) fails Damaged {
+      page: number,
+      problem: :misplaced,
+    }
+  }
+
+  expect reader.lost_races == 0
+}
+
+test "a link to its own branch, to one above it, or past a level is damage" {
+  var files = full_store()
+  nodes = leftmost_nodes(files)
+  (from, to) = each((0, 0), (1, 1), (1, 0), (0, 2))
+  relink(edit files, nodes[from], nodes[to].link)
+  expect_misplaced(files, nodes[to].link.page)
+}
+
+// The twin leads to the right leaf, so only its level gives it away.
+test "a link to another branch of the same level is damage" {
+  var files = full_store()
+  branch = leftmost_nodes(files)[each(0, 1)]
+  twin: page.Number = files.pages.size / page.size
+  original = with Source = Memory { files } { storage.read_settled(branch.link.page) }
+  files.apply(:write(:pages, page.offset(twin), original.settled_bytes(twin)))
+  relink(edit files, branch, node.Link { page: twin, born: branch.link.born })
+  expect_misplaced(files, twin)
 }
 
 test "a lookup that races with writers gives what was committed during it" (seed: u64) {
