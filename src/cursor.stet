@@ -1,5 +1,6 @@
 // Where a scan has got to. That's a key and not a page, so no split, merge or recycling can move
 // it. The ranges that it takes from successive leaves meet end to end.
+import ./key_order
 import ./node { Entry, Node, is_below }
 
 // `next` is the first key that the scan hasn't dealt with, or none when it's over. `end` is the
@@ -21,9 +22,21 @@ pub spec fn Cursor.is_ahead(self, key: [u8]) -> Bool {
   @next is some(next) and next <= key and if @end is some(end) { key < end } else { true }
 }
 
+// The most keys that the scan could still have to deal with.
+pub spec fn Cursor.keys_left(self) -> Int {
+  claim result >= 0
+
+  if @next is some(next) { key_order.keys_after(next) + 1 } else { 0 }
+}
+
 // Moves past the leaf, and returns its entries that were ahead.
 pub fn Cursor.advance(edit self, leaf: Node) -> List<Entry> {
   require @next is some(next) and leaf.covers(next)
+  claim @keys_left() < (old self).keys_left() by {
+    if (old self).next is some(earlier) and @next is some(later) {
+      key_order.fewer_after_later(earlier, later)
+    }
+  }
 
   // No key is repeated: those returned ascend, were ahead, and are below all that's still ahead.
   claim every i in 1..result.size { result[i - 1].key < result[i].key }

@@ -3,6 +3,7 @@
 // Only the leaf has to be current. The writer overwrites every page that leaves the tree, so a leaf
 // that was committed at some moment was in the tree then, and answered for all of its range. The
 // branches above it are only directions, which may be stale, and so are kept between searches.
+import cost
 import ./cursor { Cursor }
 import ./node { Entry, Node }
 import ./page
@@ -39,6 +40,8 @@ pub fn Reader.new(retries: Size = default_retries) -> Reader { Reader { retries 
 
 // The key's value at some moment during this call.
 pub fn Reader.get(edit self, key: [u8]) -> List<u8>? uses Source {
+  claim terminates
+  claim cost.wait_time() <= 0s
   claim if succeeds {
     last Reader.find_leaf(_, key) returned leaf and result == leaf.value_of(key)
   }
@@ -49,6 +52,14 @@ pub fn Reader.get(edit self, key: [u8]) -> List<u8>? uses Source {
 // Passes on each key and value in the cursor's range, in order. Each leaf's are as they were at one
 // moment, but different leaves may be from different commits. After Busy, the cursor can go on.
 pub fn Reader.scan<E>(edit self, edit cursor: Cursor, handle: fn([u8], [u8]) fails E) {
+  claim terminates
+  claim cost.wait_time() <= 0s
+
+  // It never comes back to a range that it has read.
+  claim before Reader.find_leaf(_, key) {
+    every Reader.find_leaf returned leaf { leaf.high is some(high) and high <= key }
+  }
+
   // No key is given twice.
   claim before give(entry, _) {
     every give(earlier, _) returned _ { earlier.key < entry.key }
@@ -64,6 +75,11 @@ pub fn Reader.scan<E>(edit self, edit cursor: Cursor, handle: fn([u8], [u8]) fai
   }
 
   while cursor.next is some(key) {
+    decreases cursor.keys_left()
+    invariant every Reader.find_leaf returned earlier {
+      if cursor.next is some(next) { earlier.high is some(high) and high <= next }
+    }
+
     invariant every give(earlier, _) returned _ {
       if cursor.next is some(next) { earlier.key < next }
     }
@@ -101,6 +117,9 @@ fn is_sound_step(parent: read Stored?, child: Node, key: [u8]) -> Bool {
 
 // Returns the leaf that answered for the key at some moment during this call.
 fn Reader.find_leaf(edit self, key: [u8]) -> Node {
+  claim terminates
+  claim cost.wait_time() <= 0s
+  claim stored.load.calls.size <= 512 * (@retries + 256)
   claim if succeeds { result.is_leaf() and result.covers(key) }
   claim if succeeds {
     last stored.load returned :found(found) and found.node == result
@@ -117,6 +136,11 @@ fn Reader.find_leaf(edit self, key: [u8]) -> Node {
   var link = if @path.last() is some(start) { start.node.child_for(key) } else { root }
   loop {
     invariant @lost_races == old @lost_races + losses and losses <= @retries
+    invariant 0 <= inherited <= @path.size <= 255
+    invariant stored.load.calls.size
+        + loads_left(@retries - losses + inherited, was_overtaken, @path.size)
+      <= 512 * (@retries + 256)
+    decreases loads_left(@retries - losses + inherited, was_overtaken, @path.size)
 
     match take stored.load(link, number => @view.read(number)) {
       :found(found) if is_sound_step(@path.last(), found.node, key) => {
@@ -142,6 +166,12 @@ fn Reader.find_leaf(edit self, key: [u8]) -> Node {
       }
     }
   }
+}
+
+// A search goes down at most 255 levels and back up again, and then has to use a turn: it loses a
+// race, or drops a branch that an earlier search left.
+spec fn loads_left(turns: Int, is_backing_up: Bool, depth: Int) -> Int {
+  512 * turns + if is_backing_up { depth + 1 } else { 512 - depth }
 }
 
 fn Reader.lose_race(edit self, edit losses: Int) {

@@ -1,6 +1,7 @@
 // How a node lies in pages. Most take one. A node with a long key or value spills into a chain of
 // further pages, which are always rewritten with it, and so have its version.
 import bytes
+import cost
 import ./draft { Draft }
 import ./header { Header }
 import ./node { Link, Node }
@@ -25,11 +26,17 @@ pub fn empty_store() -> List<u8> {
 
 // `read` gives a page's committed image, or none if it lost a race.
 pub fn load<E>(link: Link, read: fn(page.Number) -> Page? fails E) -> Loaded {
+  claim terminates
+  claim cost.wait_time() <= 0s
+
   Page { kind, version, born, next, payload } = read(link.page) else return :raced
   if kind != :node or born != link.born { return :recycled }
 
   var encoded = payload, spills = Set<page.Number>(), following = next
   while following is some(number) {
+    // No page is followed twice, and there are only so many page numbers.
+    decreases (1 << 32) - spills.size
+
     spill = read(number) else return :raced
     if spill.kind != :spill or spill.version != version or spills.has(number) {
       if read(link.page)?.version != version { return :raced }

@@ -50,3 +50,14 @@ test "a spill page of another version is damage if the node hasn't changed" {
   )
   expect load_settled(root) fails Damaged { page: 3, problem: :misplaced }
 }
+
+test "a chain of spill pages that loops is damage" {
+  replace_root(leaf_with_value(10_000, 'a'))
+  target = each(root.page, 2, 3)
+  Sink.write(
+    :pages,
+    page.offset(3),
+    Page { ..storage.read_settled(3), next: target }.settled_bytes(3),
+  )
+  expect load_settled(root) fails Damaged { page: target, problem: :misplaced }
+}
