@@ -27,7 +27,22 @@ pub fn Commit.perform(self) {
   claim before publish(_) { overwrite returned _ }
   claim before Sink.release(_) { publish returned _ }
   claim before settle(_, _, _) { Sink.release returned _ }
-  claim if succeeds { publish returned _ }
+  claim if succeeds { publish returned _ and Sink.release(@version) returned _ }
+
+  // Readers rely on the hold to cover the header from before it's written until it's durable.
+  claim before publish(written) {
+    written.version == @version and Sink.hold(@version) returned _ and Sink.release never called
+  }
+
+  claim before Sink.write(file, at, _) {
+    if file == :pages and at < page.size and not @pages.has(header.number) {
+      Sink.hold(@version) returned _
+    }
+  }
+
+  claim before Sink.release(_) {
+    after Sink.write(_, _, _) returned _ { Sink.sync(:pages) returned _ }
+  }
 
   var saved = @pages.keys().filter(number => number < @old_page_count)
   saved.push(header.number)

@@ -34,6 +34,7 @@ pub OpenFiles is Source {
 
   // A hold is a lock on the byte whose offset is the version. Asking about it takes no lock.
   fn is_held(self, version: page.Version) -> Bool {
+    claim before Disk.is_locked(_, at, count) { at == version and count == 1 }
     claim if succeeds {
       if result { Disk.is_locked returned :locked } else { Disk.is_locked returned :unlocked }
     }

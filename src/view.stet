@@ -63,7 +63,18 @@ fn View.consult_journal(edit self, number: page.Number, first_bytes: [u8]) -> Pa
 // can be a false no while a later commit tears the header, but by then the images are gone.
 fn has_committed(version: page.Version) -> Bool {
   claim before Source.is_held(_) { header.latest returned some(_) }
-  claim if succeeds and result { Source.is_held(version) returned false }
+  claim before header.latest() { Source.is_held never called }
+  claim if succeeds and result {
+    Source.is_held(version) returned false and shows_header_of(version)
+  }
+
+  claim if succeeds and not result {
+    header.latest called and (Source.is_held(version) returned true or not shows_header_of(version))
+  }
 
   header.latest() is some(latest) and latest.version >= version and not Source.is_held(version)
+}
+
+spec fn shows_header_of(version: page.Version) -> Bool {
+  last header.latest returned some(latest) and latest.version >= version
 }

@@ -81,10 +81,17 @@ Turn is Sink {
   fn truncate(self, file: File, size: Size) { @files.named(file).resize(size) }
 
   fn sync(self, file: File) {
+    claim if succeeds { Disk.sync returned :done }
+
     opened = @files.named(file)
     if Disk.sync(opened.handle, whole: false) is :failed(reason) { fail opened.error(reason) }
   }
 
-  fn hold(self, version: page.Version) { @set_lock(version, :exclusive) }
+  fn hold(self, version: page.Version) {
+    claim if succeeds { Disk.lock(_, version, 1, :exclusive) returned :done }
+
+    @set_lock(version, :exclusive)
+  }
+
   fn release(self, version: page.Version) { @set_lock(version, :unlock) }
 }
