@@ -125,6 +125,8 @@ fn Reader.find_leaf(edit self, key: [u8]) -> Node {
     last stored.load returned :found(found) and found.node == result
   }
 
+  // The store is only called busy if it was seen to change.
+  claim if fails Busy(_) { saw_a_change() }
   claim if fails Busy { @lost_races - old @lost_races > @retries }
   claim if succeeds { @lost_races - old @lost_races <= @retries }
 
@@ -140,6 +142,17 @@ fn Reader.find_leaf(edit self, key: [u8]) -> Node {
     invariant stored.load.calls.size
         + loads_left(@retries - losses + inherited, was_overtaken, @path.size)
       <= 512 * (@retries + 256)
+    invariant every i in 0..@path.size { @path[i].node.covers(key) or i < inherited }
+    invariant every i in inherited..@path.size { was_loaded(@path[i]) }
+    invariant if was_overtaken {
+      saw_a_change()
+        or (dispute is some(bad) and any stored.load(l, _) returned :found(was) {
+          l == link
+            and was.version == bad.parent_version
+            and is_sound_step(@path.last(), was.node, key)
+        })
+    }
+
     decreases loads_left(@retries - losses + inherited, was_overtaken, @path.size)
 
     match take stored.load(link, number => @view.read(number)) {
@@ -168,6 +181,12 @@ fn Reader.find_leaf(edit self, key: [u8]) -> Node {
   }
 }
 
+spec fn saw_a_change() -> Bool {
+  stored.load returned :raced or any stored.load(link, _) returned first {
+    any stored.load(again, _) returned second { again == link and second != first }
+  }
+}
+
 // A search goes down at most 255 levels and back up again, and then has to use a turn: it loses a
 // race, or drops a branch that an earlier search left.
 spec fn loads_left(turns: Int, is_backing_up: Bool, depth: Int) -> Int {
@@ -178,4 +197,8 @@ fn Reader.lose_race(edit self, edit losses: Int) {
   tally.add_one(edit @lost_races)
   tally.add_one(edit losses)
   if losses > @retries { fail Busy {} }
+}
+
+spec fn was_loaded(branch: Stored) -> Bool {
+  any stored.load(link, _) returned :found(found) { link == branch.link and found == branch }
 }

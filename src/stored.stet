@@ -29,7 +29,31 @@ pub fn load<E>(link: Link, read: fn(page.Number) -> Page? fails E) -> Loaded {
   claim terminates
   claim cost.wait_time() <= 0s
 
-  Page { kind, version, born, next, payload } = read(link.page) else return :raced
+  // A node comes from the page that the link meant, and all of its pages are from one commit.
+  claim if succeeds and result is :found(found) {
+    found.link == link
+      and (any fetch(number, _) returned some(first) {
+        number == link.page and first.kind == :node and first.born == link.born
+      })
+      and every fetch returned image { image is some(part) and part.version == found.version }
+  }
+
+  claim if succeeds and result is :recycled {
+    any fetch(number, _) returned some(first) {
+      number == link.page and (first.kind != :node or first.born != link.born)
+    }
+  }
+
+  // It's only a race if a read lost one, or the node's first page changed.
+  claim if succeeds and result is :raced {
+    fetch returned none or any fetch(number, _) returned some(first) {
+      any fetch(again, _) returned some(second) {
+        number == link.page and again == number and second.version != first.version
+      }
+    }
+  }
+
+  Page { kind, version, born, next, payload } = fetch(link.page, read) else return :raced
   if kind != :node or born != link.born { return :recycled }
 
   var encoded = payload, spills = Set<page.Number>(), following = next
@@ -37,9 +61,9 @@ pub fn load<E>(link: Link, read: fn(page.Number) -> Page? fails E) -> Loaded {
     // No page is followed twice, and there are only so many page numbers.
     decreases (1 << 32) - spills.size
 
-    spill = read(number) else return :raced
+    spill = fetch(number, read) else return :raced
     if spill.kind != :spill or spill.version != version or spills.has(number) {
-      if read(link.page)?.version != version { return :raced }
+      if fetch(link.page, read)?.version != version { return :raced }
       fail Damaged { page: number, problem: :misplaced }
     }
 
@@ -52,6 +76,9 @@ pub fn load<E>(link: Link, read: fn(page.Number) -> Page? fails E) -> Loaded {
     else fail Damaged { page: link.page, problem: :malformed }
   :found(Stored { link, version, node: content, spills: spills.keys() })
 }
+
+// Claims can't name a closure's calls, so they all go through this.
+fn fetch<E>(number: page.Number, read: fn(page.Number) -> Page? fails E) -> Page? { read(number) }
 
 // For the writer, whom nobody races.
 pub fn load_settled(link: Link) -> Stored {

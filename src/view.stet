@@ -17,6 +17,21 @@ pub fn View.new() -> View { View {} }
 // Returns an image that was the committed one at some moment during this call, or none if it lost
 // a race with the writer.
 pub fn View.read(edit self, number: page.Number) -> Page? uses Source {
+  claim before storage.read_page(asked) { asked == number or asked == header.number }
+  claim if succeeds and result is some(found) {
+    page.inspect(number, _) returned :settled(found)
+      or View.consult_journal(_, number, _) returned some(found)
+  }
+
+  // It's only a race if the page's bytes changed between two reads.
+  claim if succeeds and result is none {
+    any storage.read_page(first) returned earlier {
+      any storage.read_page(second) returned later {
+        first == number and second == number and later != earlier
+      }
+    }
+  }
+
   tally.add_one(edit @pages_read)
   bytes = storage.read_page(number)
   if page.inspect(number, bytes) is :settled(found) {
@@ -35,6 +50,12 @@ fn View.consult_journal(edit self, number: page.Number, first_bytes: [u8]) -> Pa
       or (page.inspect(number, _) returned :unsettled(found)
         and has_committed(found.version) returned true)
   }
+
+  claim if succeeds and result is none {
+    last storage.read_page(number) returned later and later != first_bytes
+  }
+
+  claim if fails Damaged(_) { last storage.read_page(number) returned first_bytes }
 
   @journal = journal.load(@journal.take())
   var ended: page.Version? = none
