@@ -6,7 +6,8 @@ import ./journal
 import ./page { Page }
 import ./storage { Damaged }
 
-pub type Draft { work: Commit }
+// `reused` has the pages that were taken off the free list. They look free until they're written.
+pub type Draft { work: Commit, reused: Set<page.Number> = Set() }
 
 // Page numbers have 32 bits, which is enough for 16 TiB.
 pub data OutOfPages {}
@@ -44,7 +45,11 @@ pub fn Draft.allocate(edit self) -> page.Number {
   }
 
   found = @work.pages.get(number) else storage.read_settled(number)
-  if found.kind != :free { fail Damaged { page: number, problem: :misplaced } }
+  if found.kind != :free or @reused.has(number) {
+    fail Damaged { page: number, problem: :misplaced }
+  }
+
+  @reused.add(number)
   @work.header = Header { ..fields, first_free: found.next }
   number
 }
@@ -52,6 +57,7 @@ pub fn Draft.allocate(edit self) -> page.Number {
 // The page is overwritten, and not just listed. Otherwise a reader with a stale link to it would
 // take its old contents for current.
 pub fn Draft.free(edit self, number: page.Number) {
+  @reused.swap_remove(number)
   @write(number, :free, @version(), @work.header.first_free, [])
   @work.header = Header { ..@work.header, first_free: number }
 }

@@ -1,4 +1,5 @@
 import random
+import ./damage
 import ./memory { Files, Memory }
 import ./storage { Sink, Source }
 import ./workload { Model, key_of }
@@ -71,4 +72,18 @@ test "a tree that's emptied shrinks to its root, and filling it again takes no m
 
 test "deleting a key that isn't there writes nothing" {
   expect prepare([:delete("a".bytes)]) is none
+}
+
+// One change needs pages for several nodes, and the other for several parts of a value.
+test "a free list that loops is damage, and no page is given out twice" {
+  puts = List.filled_by(30, index => Change.put(key_of(index), []))
+  apply(puts + List.filled_by(30, index => Change.delete(key_of(index))))
+  var files = copy Source.files
+  first = damage.header_of(files).first_free else panic("pages were freed")
+  damage.set_page(edit files, first, page.Page { ..damage.page_of(files, first), next: first })
+  Source.files = files
+
+  long_value: List<Change> = [:put("k".bytes, List.filled(10_000, u8(1)))]
+  expect apply(each(puts, long_value)) fails Damaged { page: first, problem: :misplaced }
+  expect Source.files == files
 }
