@@ -16,6 +16,12 @@ pub data OutOfPages {}
 pub fn Draft.begin() -> Draft {
   current = storage.read_settled(header.number)
   fields = header.decode(current)
+
+  // Pages past the count would be given out as new, and overwritten with no image in the journal.
+  if page.inspect(fields.page_count, storage.read_page(fields.page_count)) is :settled(_) {
+    fail Damaged { page: header.number, problem: :malformed }
+  }
+
   version = max(current.version, journal.last_version() else current.version) + 1
   Draft {
     work: Commit { version, old_page_count: fields.page_count, header: fields, pages: Map() },

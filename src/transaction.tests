@@ -1,5 +1,6 @@
 import random
 import ./damage
+import ./header { Header }
 import ./memory { Files, Memory }
 import ./storage { Sink, Source }
 import ./workload { Model, key_of }
@@ -85,5 +86,21 @@ test "a free list that loops is damage, and no page is given out twice" {
 
   long_value: List<Change> = [:put("k".bytes, List.filled(10_000, u8(1)))]
   expect apply(each(puts, long_value)) fails Damaged { page: first, problem: :misplaced }
+  expect Source.files == files
+}
+
+test "a header that counts too few pages is damage, and no page in use is given out" {
+  apply(List.filled_by(30, index => Change.put(key_of(index), [])))
+  var files = copy Source.files
+  fields = damage.header_of(files)
+  page_count: page.Number = each(2, fields.page_count - 1)
+  damage.set_header(edit files, Header { ..fields, page_count })
+  Source.files = files
+
+  expect apply([:put(key_of(each(0, 29)), List.filled(3000, u8(1)))]) fails Damaged {
+    page: 0,
+    problem: :malformed,
+  }
+
   expect Source.files == files
 }
