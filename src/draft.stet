@@ -22,7 +22,10 @@ pub fn Draft.begin() -> Draft {
     fail Damaged { page: header.number, problem: :malformed }
   }
 
-  version = max(current.version, journal.last_version() else current.version) + 1
+  // No writer lives long enough to use up the versions.
+  latest = max(current.version, journal.last_version() else current.version)
+  version = page.Version.of(latest + 1)
+    else fail Damaged { page: header.number, problem: :malformed }
   Draft {
     work: Commit { version, old_page_count: fields.page_count, header: fields, pages: Map() },
   }

@@ -1,3 +1,4 @@
+import ./damage
 import ./memory { Files, Memory }
 import ./storage { Sink, Source }
 import ./stored
@@ -28,4 +29,26 @@ test "a free list that leads to a page in use is damage" {
   Sink.write(:pages, 0, Header { page_count: 2, first_free: 1 }.to_page(1).settled_bytes(0))
   var work = Draft.begin()
   expect work.allocate() fails Damaged { page: 1, problem: :misplaced }
+}
+
+test "a store that claims to have used up every version is damaged" {
+  last: page.Version = (1 << 62) - 1
+  var files = copy Source.files
+  if each(true, false) {
+    files.journal = journal.idle_bytes(last)
+  } else {
+    damage.set_page(edit files, header.number, damage.header_of(files).to_page(last))
+  }
+
+  Source.files = files
+  expect Draft.begin() fails Damaged { page: 0, problem: :malformed }
+}
+
+test "a store that has every page number in use can't grow" {
+  var files = copy Source.files
+  damage.set_header(edit files, Header { page_count: (1 << 32) - 2, first_free: none })
+  Source.files = files
+  var work = Draft.begin()
+  expect work.allocate() == (1 << 32) - 2
+  expect work.allocate() fails OutOfPages {}
 }

@@ -173,6 +173,9 @@ fn Transaction.grow_root(edit self, is_appending: Bool) {
   while shape.split_point(@node(root.page), is_appending) is not none {
     @mark_changed(root.page)
     level = @node(root.page).level
+
+    // Branches have two children or more, so a sound tree runs out of pages long before levels.
+    if level == u8.max_value() { fail Damaged { page: root.page, problem: :malformed } }
     child = @add_node(replace(edit @node(root.page), Node.empty_root()))
     @node(root.page) = Node.root_above(level, child)
     _ = @split(root.page, child.page, is_appending)

@@ -104,3 +104,31 @@ test "a header that counts too few pages is damage, and no page in use is given 
 
   expect Source.files == files
 }
+
+// Every node on the way to key 0 is too big, so a put splits all 256. The other links lead nowhere.
+fn save_tallest_tree() {
+  var work = Draft.begin(), content = Node.empty_root()
+  for index in 0..=4 {
+    _ = content.put(Entry { key: long_key(index), target: :value([]) })
+  }
+
+  for level in 0..255 {
+    _ = content.split_off(content.entries.size - 1)
+    link = Link { page: work.allocate(), born: work.version() }
+    stored.save(edit work, link, content)
+    content = Node.root_above(u8(level), link)
+    for index in 4..=8 {
+      _ = content.put(Entry { key: long_key(4 * level + index), target: :child(link) })
+    }
+  }
+
+  stored.save(edit work, root, content)
+  (work.finish() else panic("it has changes")).perform()
+}
+
+fn long_key(index: Int) -> List<u8> { concat(["-".repeat(1500), u16(index).be_bytes()]) }
+
+test "a tree that has no level left to grow into is damaged" {
+  save_tallest_tree()
+  expect prepare([:put(long_key(0), [])]) fails Damaged { page: 1, problem: :malformed }
+}
