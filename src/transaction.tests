@@ -2,6 +2,7 @@ import random
 import ./damage
 import ./header { Header }
 import ./memory { Files, Memory }
+import ./reader { Reader }
 import ./storage { Sink, Source }
 import ./workload { Model, key_of }
 
@@ -131,4 +132,48 @@ fn long_key(index: Int) -> List<u8> { concat(["-".repeat(1500), u16(index).be_by
 test "a tree that has no level left to grow into is damaged" {
   save_tallest_tree()
   expect prepare([:put(long_key(0), [])]) fails Damaged { page: 1, problem: :malformed }
+}
+
+// What a reader gets for each key. Those that it reports as damaged are left out.
+fn readable(tree: workload.Tree) -> Map<List<u8>, List<u8>?> {
+  var found = Map<List<u8>, List<u8>?>(), searcher = Reader(0)
+  for index in 0..workload.key_count {
+    key = key_of(index, tree)
+    found[key] = searcher.get(key) catch Damaged(_) { continue }
+  }
+
+  found
+}
+
+test "in a damaged store, a write is refused, or else is kept and spoils no other key" (seed: u64) {
+  tree = each(workload.Tree.all)
+  var rng = random.new(seed)
+  for _ in 0..6 { apply(workload.random_changes(edit rng, tree)) }
+  sound = copy Source.files
+
+  for _ in 0..20 {
+    var files = copy sound
+    for _ in 0..=rng.below(3) { damage.spoil(edit files, edit rng) }
+    Source.files = files
+    var expected = readable(tree)
+    changes = workload.random_changes(edit rng, tree)
+    apply(changes) catch Damaged(_) {
+      expect Source.files == files
+      continue
+    }
+
+    for change in changes {
+      match change {
+        :put(key, value) => expected[key] = value
+        :delete(key) => expected[key] = none
+      }
+    }
+
+    found = readable(tree)
+    for key, value in expected {
+      // Rewriting a node frees its spill pages, and nothing in them says that another has them too.
+      if not found.has(key) and damage.has_shared_spill(files) { continue }
+      expect found.get(key) == some(value)
+    }
+  }
 }
