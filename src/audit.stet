@@ -1,11 +1,13 @@
 // Verifies the whole of one commit, as a reader: the tree fits together, and every page is either
 // in it once or free.
+import cost
 import ./header
 import ./node { Link, Node }
 import ./page { Page }
 import ./reader { Busy }
 import ./storage { Damaged, Source }
 import ./stored { root }
+import ./tally
 import ./view { View }
 
 pub data Summary { version: page.Version, keys: Int, height: Int, pages: Int, free_pages: Int }
@@ -17,6 +19,9 @@ data Overtaken {}
 
 // Starts again each time that a writer changes a page before it has been read.
 pub fn run(retries: Size) -> Summary uses Source {
+  claim terminates
+  claim cost.wait_time() <= 0s
+
   for _ in 0..=retries {
     return attempt() catch Overtaken(_) { continue }
   }
@@ -69,24 +74,37 @@ fn Audit.read(edit self, number: page.Number) -> Page {
 }
 
 fn Audit.load(edit self, link: Link) -> Node {
+  claim if succeeds { old @seen.size < @seen.size }
+
   match take stored.load(link, number => some(@read(number))) {
     :found(found) => found.node
     :recycled | :raced => fail Damaged { page: link.page, problem: :misplaced }
   }
 }
 
-fn Audit.count_keys(edit self, parent: Node) -> Int {
-  if parent.is_leaf() { return parent.entries.size }
+// Walks the tree in key order. `pending` has each node that's left, with its next child's index.
+fn Audit.count_keys(edit self, take top: Node) -> Int {
+  var keys = 0, pending: List<(Node, Size)> = [(top, 0)]
+  while pending.pop() is some((parent, index)) {
+    invariant every (each, at) in pending { each.is_leaf() or at < each.entries.size }
 
-  var keys = 0
-  for index in 0..parent.entries.size {
+    // No page is seen twice, and there are only so many page numbers.
+    invariant @seen.size <= 1 << 32
+    decreases ((1 << 32) - @seen.size, pending.size)
+
+    if parent.is_leaf() {
+      tally.add(edit keys, parent.entries.size)
+      continue
+    }
+
     link = parent.child(index)
     child = @load(link)
     if not parent.is_parent_of(index, child) {
       fail Damaged { page: link.page, problem: :misplaced }
     }
 
-    keys += @count_keys(child)
+    if index + 1 < parent.entries.size { pending.push((parent, index + 1)) }
+    pending.push((child, 0))
   }
 
   keys
@@ -95,9 +113,11 @@ fn Audit.count_keys(edit self, parent: Node) -> Int {
 fn Audit.count_free(edit self, first: page.Number?) -> Int {
   var count = 0, next = first
   while next is some(number) {
+    decreases (1 << 32) - @seen.size
+
     found = @read(number)
     if found.kind != :free { fail Damaged { page: number, problem: :misplaced } }
-    count += 1
+    tally.add_one(edit count)
     next = found.next
   }
 

@@ -1,6 +1,10 @@
+import bytes
 import random
+import ./cursor { Cursor }
+import ./damage
 import ./header { Header }
 import ./memory { Files, History, Memory }
+import ./reader { Reader }
 import ./transaction { Change }
 import ./workload { key_of }
 
@@ -40,6 +44,52 @@ test "a leaf in its sibling's place is found" {
   top = stored.load_settled(root).node
   overwrite(top.child(0).page, storage.read_settled(top.child(1).page))
   expect run(0) fails Damaged { problem: :misplaced, .. }
+}
+
+test "a root that doesn't answer for every key is found" {
+  var left = stored.load_settled(root).node
+  right = left.split_off(1)
+  payload = bytes.encode(if each(true, false) { left } else { right })
+  overwrite(root.page, Page { ..storage.read_settled(root.page), payload })
+  expect run(0) fails Damaged { page: 1, problem: :malformed }
+}
+
+test "a page of the wrong kind is found" {
+  first = fields().first_free else panic("the sample has a free page")
+  leaf = stored.load_settled(root).node.child(0).page
+  (number, problem) =
+    each<(page.Number, storage.Problem)>((0, :malformed), (leaf, :misplaced), (first, :misplaced))
+  overwrite(number, Page { ..storage.read_settled(number), kind: :spill })
+  expect run(0) fails Damaged { page: number, problem }
+}
+
+test "a page that doesn't hold a header or a node is found" {
+  number = each(header.number, root.page)
+  overwrite(number, Page { ..storage.read_settled(number), payload: [] })
+  expect run(0) fails Damaged { page: number, problem: :malformed }
+}
+
+test "a page past the header's count is found" {
+  last = fields().page_count - 1
+  overwrite(header.number, Header { ..fields(), page_count: last }.to_page(2))
+  expect run(0) fails Damaged { page: last, problem: :misplaced }
+}
+
+test "a store that's spoiled is found to be damaged, or else can be read and written" (seed: u64) {
+  tree = each(workload.Tree.all)
+  var rng = random.new(seed)
+  (history, _) = workload.random_history(edit rng, tree)
+  for _ in 0..20 {
+    var files = copy history.files
+    damage.spoil(edit files, edit rng)
+    Source.files = files
+    found = run(0) catch Damaged(_) { continue }
+
+    var keys = 0, searcher = Reader(0), cursor = Cursor([], none)
+    searcher.scan(edit cursor, (_, _) => keys += 1)
+    expect keys == found.keys
+    expect transaction.prepare(workload.random_changes(edit rng, tree)) succeeds
+  }
 }
 
 test "a page from the future is damage, and not a busy store" {

@@ -163,6 +163,8 @@ fn scan(store: Path, range: Scanning, edit searcher: Reader) uses files.read, St
 }
 
 fn check(store: Path, retries: Size) uses files.read, Console {
+  claim never panics except [tally.add_one, tally.add]
+
   found = with Source = read_only.open(store) { audit.run(retries) }
   Console.print("version: {found.version}")
   Console.print("keys: {found.keys}")
