@@ -23,6 +23,8 @@ pub type Recovery = clean | rolled_back | finished
 
 // After a failure, the transaction may or may not have happened, and `recover` has to run.
 pub fn Commit.perform(self) {
+  proved require not @pages.has(header.number)
+  claim never panics except [header.overflow_page]
   claim before overwrite(_) { journal.save returned _ }
   claim before publish(_) { overwrite returned _ }
   claim before Sink.release(_) { publish returned _ }
@@ -35,9 +37,7 @@ pub fn Commit.perform(self) {
   }
 
   claim before Sink.write(file, at, _) {
-    if file == :pages and at < page.size and not @pages.has(header.number) {
-      Sink.hold(@version) returned _
-    }
+    if file == :pages and at < page.size { Sink.hold(@version) returned _ }
   }
 
   claim before Sink.release(_) {
@@ -45,6 +45,7 @@ pub fn Commit.perform(self) {
   }
 
   var saved = @pages.keys().filter(number => number < @old_page_count)
+  proof pigeonhole_in_range(saved, number => number, 1, max(@old_page_count, 1))
   saved.push(header.number)
   saved.sort()
   journal.save(@version, @old_page_count, saved)

@@ -8,6 +8,7 @@ import ./storage { Damaged }
 
 // `reused` has the pages that were taken off the free list. They look free until they're written.
 pub type Draft { work: Commit, reused: Set<page.Number> = Set() }
+  claim not @work.pages.has(header.number)
 
 // Page numbers have 32 bits, which is enough for 16 TiB.
 pub data OutOfPages {}
@@ -41,6 +42,8 @@ pub fn Draft.write(
   next: page.Number?,
   payload: [u8],
 ) {
+  // The header's write is the commit, so it mustn't be written early with the other pages.
+  if number == header.number { fail Damaged { page: number, problem: :misplaced } }
   @work.pages[number] = Page { kind, version: @version(), born, next, payload }
 }
 
@@ -73,5 +76,7 @@ pub fn Draft.free(edit self, number: page.Number) {
 
 // Returns none if nothing changes.
 pub fn Draft.finish(take self) -> Commit? {
+  claim if result is some(work) { not work.pages.has(header.number) }
+
   if @work.pages.is_empty() { none } else { @work }
 }

@@ -31,6 +31,11 @@ test "a free list that leads to a page in use is damage" {
   expect work.allocate() fails Damaged { page: 1, problem: :misplaced }
 }
 
+test "the header's page is never freed" {
+  var work = Draft.begin()
+  expect work.free(header.number) fails Damaged { page: 0, problem: :misplaced }
+}
+
 test "a store that claims to have used up every version is damaged" {
   last: page.Version = (1 << 62) - 1
   var files = copy Source.files

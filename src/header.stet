@@ -11,8 +11,13 @@ pub data Header { page_count: page.Number, first_free: page.Number? }
 Header is Bytes { is_saved = true }
 
 pub fn Header.to_page(self, version: page.Version) -> Page {
-  Page { kind: :header, version, born: 1, next: none, payload: bytes.encode(self) }
+  payload = bytes.encode(self)
+  if payload.size > page.capacity { overflow_page() }
+  Page { kind: :header, version, born: 1, next: none, payload }
 }
+
+// The prover doesn't know how long an encoding is, so the writer's claims let off this one panic.
+pub fn overflow_page() -> never { panic("a header is only two numbers") }
 
 pub fn decode(found: Page) -> Header {
   if found.kind == :header and bytes.try_decode<Header>(found.payload) is some(header) {

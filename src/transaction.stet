@@ -1,6 +1,7 @@
 // The writer's changes to the tree. They're made in memory, and then turned into pages.
 import ./commit { Commit }
 import ./draft { Draft }
+import ./header
 import ./node { Entry, Link, Node }
 import ./page
 import ./shape
@@ -14,6 +15,8 @@ type Transaction { work: Draft, nodes: Map<page.Number, Stored>, changed: Set<pa
 // Works out the pages that these changes come to, or none if they change nothing. The store has to
 // have been recovered.
 pub fn prepare(take changes: List<Change>) -> Commit? {
+  claim if succeeds and result is some(work) { not work.pages.has(header.number) }
+
   var transaction = Transaction.begin()
   for change in take changes {
     match take change {

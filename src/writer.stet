@@ -20,6 +20,8 @@ type Turn { files: OpenFiles }
 
 // Makes an empty store, unless the folder has one.
 pub fn create(folder: Path) {
+  claim never panics
+
   io.make_folders(folder)
   _lock = io.lock("{folder}/")
   if not io.exists("{folder}/pages") {
@@ -45,6 +47,8 @@ pub fn apply(folder: Path, take changes: List<Change>) {
 }
 
 pub fn recover(folder: Path) -> Recovery {
+  claim never panics
+
   turn = Turn.wait_for(folder)
   with Source = turn.files, Sink = turn { commit.recover() }
 }
