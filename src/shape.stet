@@ -2,6 +2,7 @@
 // too big for its page spills into others.
 import ./node { Entry, Node }
 import ./page
+import ./tally
 
 // The most that the encoding adds to a node, and to the bytes of a key or a value, within a page.
 const node_overhead = 40
@@ -19,7 +20,9 @@ fn entry_size(entry: Entry) -> Int {
 }
 
 fn size_of(content: Node) -> Int {
-  node_overhead + content.low.size + (content.high?.size else 0) + content.entries.sum(entry_size)
+  var size = node_overhead + content.low.size + (content.high?.size else 0)
+  for entry in content.entries { tally.add(edit size, entry_size(entry)) }
+  size
 }
 
 // A branch needs two children, or the tree's height would have no bound.
@@ -55,5 +58,5 @@ pub fn is_hollow(content: Node) -> Bool { content.entries.size < min_entries(con
 
 // A hollow node is merged even if the result has to be split again.
 pub fn should_merge(left: Node, right: Node) -> Bool {
-  is_hollow(left) or is_hollow(right) or size_of(left) + size_of(right) <= page.capacity
+  is_hollow(left) or is_hollow(right) or size_of(left) <= page.capacity - size_of(right)
 }

@@ -59,7 +59,7 @@ fn Transaction.delete(edit self, key: [u8]) {
   // A merge that's split again may give the parent a longer key, so a branch can grow here too.
   for depth in reverse 1..path.size {
     parent = path[depth - 1]
-    merged = @merge(parent, @node(parent).child_index(key))
+    merged = @merge(parent, path[depth], key)
     was_split = @split(parent, merged else path[depth], false)
     if merged is none and not was_split { return }
   }
@@ -118,6 +118,7 @@ fn Transaction.free_spills(edit self, number: page.Number) {
 
 fn Transaction.add_node(edit self, take content: Node) -> Link {
   link = Link { page: @work.allocate(), born: @work.version() }
+  if @nodes.has(link.page) { fail Damaged { page: link.page, problem: :misplaced } }
   @nodes[link.page] = Stored { link, version: link.born, node: content, spills: [] }
   @changed.add(link.page)
   link
@@ -137,28 +138,48 @@ fn Transaction.split(
   child: page.Number,
   is_appending: Bool,
 ) -> Bool {
-  var was_split = false
-  while shape.split_point(@node(child), is_appending) is some(index) {
-    @mark_changed(child)
-    @mark_changed(parent)
-    link = @add_node(@node(child).split_off(index))
-    low = copy @node(link.page).low
-
-    // allow(slow-guard): it only compares the key with the ends of the range.
-    _ = @node(parent).put(Entry { key: low, target: :child(link) })
-    _ = @split(parent, link.page, is_appending)
-    was_split = true
+  // A left part waits until the part to its right has been split as far as it needs.
+  var part = child, waiting = List<page.Number>(), was_split = false
+  loop {
+    if shape.split_point(@node(part), is_appending) is some(index) {
+      waiting.push(part)
+      part = @split_at(parent, part, index)
+      was_split = true
+    } else {
+      part = waiting.pop() else return was_split
+    }
   }
-
-  was_split
 }
 
-// If the child is sparse, joins it with a sibling, and returns the page that has both.
-fn Transaction.merge(edit self, parent: page.Number, index: Size) -> page.Number? {
-  if not shape.is_sparse(@node(@node(parent).child(index).page)) { return none }
+// Moves the child's entries from `index` on into a new sibling, and returns the sibling's page.
+fn Transaction.split_at(
+  edit self,
+  parent: page.Number,
+  child: page.Number,
+  index: Size,
+) -> page.Number {
+  @mark_changed(child)
+  @mark_changed(parent)
+  link = @add_node(@node(child).split_off(index))
+  low = copy @node(link.page).low
+
+  // allow(slow-guard): it only compares the key with the ends of the range.
+  _ = @node(parent).put(Entry { key: low, target: :child(link) })
+  link.page
+}
+
+// If the child that answers for the key is sparse, joins it with a sibling, and returns the page
+// that has both.
+fn Transaction.merge(
+  edit self,
+  parent: page.Number,
+  child: page.Number,
+  key: [u8],
+) -> page.Number? {
+  if not shape.is_sparse(@node(child)) { return none }
   if shape.is_hollow(@node(parent)) { fail Damaged { page: parent, problem: :malformed } }
 
-  right_index = max(index, 1)
+  right_index = max(@node(parent).child_index(key), 1)
   left = @load_child(parent, right_index - 1)
   right = @load_child(parent, right_index)
   if not shape.should_merge(@node(left), @node(right)) { return none }

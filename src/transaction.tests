@@ -106,6 +106,19 @@ test "a header that counts too few pages is damage, and no page in use is given 
   expect Source.files == files
 }
 
+// The torn page hides that the count is too low.
+test "a page that the transaction has loaded is never given to a new node" {
+  apply(List.filled_by(14, index => Change.put(key_of(index), [])))
+  var files = copy Source.files
+  last = damage.header_of(files).page_count - 1
+  damage.set_header(edit files, Header { page_count: last - 1, first_free: none })
+  files.pages[page.offset(last - 1)] ^= 1
+  Source.files = files
+
+  puts = List.filled_by(20, index => Change.put(key_of(20 + index), []))
+  expect apply(puts) fails Damaged { page: last, problem: :misplaced }
+}
+
 // Every node on the way to key 0 is too big, so a put splits all 256. The other links lead nowhere.
 fn save_tallest_tree() {
   var work = Draft.begin(), content = Node.empty_root()
