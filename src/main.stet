@@ -5,6 +5,7 @@ import system
 import ./audit
 import ./cursor { Cursor }
 import ./draft { OutOfPages }
+import ./header
 import ./lines { BadLine }
 import ./read_only
 import ./reader { Busy, Reader }
@@ -62,6 +63,8 @@ table Outcome | exit_code: u8 {
 }
 
 fn main() -> u8 {
+  claim never panics except [tally.add_one, tally.add, header.overflow_page]
+
   options = cli.read<Options>("pagetree") catch e { return cli.report(e) }
   var searcher = Reader(options.retries)
   outcome = run(options.store.path(), options, edit searcher) catch e {

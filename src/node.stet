@@ -111,6 +111,7 @@ pub fn Node.is_parent_of(self, index: Size, child: Node) -> Bool {
 // Adds the entry, or replaces the one with its key, and returns its index.
 pub fn Node.put(edit self, take entry: Entry) -> Size {
   require @covers(entry.key), (entry.target is :value(_)) == @is_leaf()
+  claim @low == old @low and @high == old @high and @level == old @level
   claim result < @entries.size and @entries[result] == old entry
   claim @entries[..result] == (old @entries)[..result]
   claim @entries[result + 1..] == (old @entries)[result..]
@@ -124,6 +125,7 @@ pub fn Node.put(edit self, take entry: Entry) -> Size {
 
 pub fn Node.remove_at(edit self, index: Size) {
   require index < @entries.size, @is_leaf() or index > 0
+  claim @low == old @low and @high == old @high and @level == old @level
   claim @entries == (old @entries)[..index] + (old @entries)[index + 1..]
 
   _ = @entries.remove(index)
@@ -155,6 +157,7 @@ pub fn Node.split_off(edit self, index: Size) -> Node {
   claim @entries == (old @entries)[..index] and result.entries == (old @entries)[index..]
   claim @low == old @low and @high == result.low and result.high == old @high
   claim @level == old @level and result.level == @level
+  claim (old self).covers(result.low)
 
   low = if @is_leaf() {
     separator(@entries[index - 1].key, @entries[index].key)

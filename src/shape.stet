@@ -20,6 +20,8 @@ fn entry_size(entry: Entry) -> Int {
 }
 
 fn size_of(content: Node) -> Int {
+  claim result >= 0
+
   var size = node_overhead + content.low.size + (content.high?.size else 0)
   for entry in content.entries { tally.add(edit size, entry_size(entry)) }
   size

@@ -2,6 +2,7 @@
 import ./commit { Commit }
 import ./draft { Draft }
 import ./header
+import ./loaded { Nodes, is_path, is_under, keeps_nodes, keeps_others, keeps_ranges }
 import ./node { Entry, Link, Node }
 import ./page
 import ./shape
@@ -10,7 +11,9 @@ import ./stored { Stored, root }
 
 pub type Change = put(key: List<u8>, value: List<u8>) | delete(key: List<u8>)
 
-type Transaction { work: Draft, nodes: Map<page.Number, Stored>, changed: Set<page.Number> }
+type Transaction { work: Draft, nodes: Nodes, changed: Set<page.Number> }
+  claim @nodes.has(root.page)
+  claim every number in @changed { @nodes.has(number) }
 
 // Works out the pages that these changes come to, or none if they change nothing. The store has to
 // have been recovered.
@@ -35,6 +38,7 @@ fn Transaction.begin() -> Transaction {
 
 fn Transaction.put(edit self, take key: List<u8>, take value: List<u8>) {
   path = @path_to(key)
+  spec found = @nodes
   leaf = path[path.size - 1]
   @mark_changed(leaf)
 
@@ -43,6 +47,8 @@ fn Transaction.put(edit self, take key: List<u8>, take value: List<u8>) {
   is_appending = @node(leaf).high is none and index + 1 == @node(leaf).entries.size
 
   for depth in reverse 1..path.size {
+    invariant keeps_ranges(found, @nodes, path.size - depth)
+
     if not @split(path[depth - 1], path[depth], is_appending) { return }
   }
 
@@ -51,6 +57,7 @@ fn Transaction.put(edit self, take key: List<u8>, take value: List<u8>) {
 
 fn Transaction.delete(edit self, key: [u8]) {
   path = @path_to(key)
+  spec found = @nodes
   leaf = path[path.size - 1]
   index = @node(leaf).index_of(key) else return
   @mark_changed(leaf)
@@ -58,6 +65,8 @@ fn Transaction.delete(edit self, key: [u8]) {
 
   // A merge that's split again may give the parent a longer key, so a branch can grow here too.
   for depth in reverse 1..path.size {
+    invariant keeps_ranges(found, @nodes, path.size - depth)
+
     parent = path[depth - 1]
     merged = @merge(parent, path[depth], key)
     was_split = @split(parent, merged else path[depth], false)
@@ -69,12 +78,16 @@ fn Transaction.delete(edit self, key: [u8]) {
 }
 
 fn Transaction.finish(take self) -> Commit? {
-  for number in @changed.keys().sorted() {
-    Stored { link, node: content, .. } = @nodes.swap_remove(number) else panic("it was loaded")
-    stored.save(edit @work, link, content)
+  numbers = @changed.keys().sorted()
+  var work = take @work, nodes = take @nodes
+  for at, number in numbers {
+    invariant every later in at..numbers.size { nodes.has(numbers[later]) }
+
+    Stored { link, node: content, .. } = nodes.swap_remove(number) else panic("it was loaded")
+    stored.save(edit work, link, content)
   }
 
-  @work.finish()
+  work.finish()
 }
 
 fn Transaction.entry(self, number: page.Number) -> edit Stored {
@@ -86,9 +99,15 @@ fn Transaction.node(self, number: page.Number) -> edit Node { @entry(number).nod
 
 // The pages from the root down to the leaf that answers for the key.
 fn Transaction.path_to(edit self, key: [u8]) -> List<page.Number> {
+  claim if succeeds {
+    is_path(@nodes, result, key) and @nodes[root.page].node.level == result.size - 1
+  }
+
   var path: List<page.Number> = [root.page], number = root.page
   if not @node(number).covers(key) { fail Damaged { page: number, problem: :malformed } }
   while not @node(number).is_leaf() {
+    invariant is_path(@nodes, path, key) and path.last() == number
+
     number = @load_child(number, @node(number).child_index(key))
     path.push(number)
   }
@@ -97,6 +116,15 @@ fn Transaction.path_to(edit self, key: [u8]) -> List<page.Number> {
 }
 
 fn Transaction.load_child(edit self, parent: page.Number, index: Size) -> page.Number {
+  proved require @nodes.has(parent),
+    not @nodes[parent].node.is_leaf(),
+    index < @nodes[parent].node.entries.size
+  claim keeps_nodes(old @nodes, @nodes)
+  claim if succeeds {
+    is_under(@nodes, parent, result)
+      and @nodes[parent].node.is_parent_of(index, @nodes[result].node)
+  }
+
   link = @node(parent).child(index)
   if not @nodes.has(link.page) { @nodes[link.page] = stored.load_settled(link) }
   if not @node(parent).is_parent_of(index, @node(link.page)) {
@@ -107,16 +135,33 @@ fn Transaction.load_child(edit self, parent: page.Number, index: Size) -> page.N
 }
 
 fn Transaction.mark_changed(edit self, number: page.Number) {
+  proved require @nodes.has(number)
+  claim keeps_nodes(old @nodes, @nodes)
+
   @changed.add(number)
   @free_spills(number)
 }
 
 // They're freed last first, so that they're allocated again in the same order.
 fn Transaction.free_spills(edit self, number: page.Number) {
-  while @entry(number).spills.pop() is some(spill) { @work.free(spill) }
+  proved require @nodes.has(number)
+  claim keeps_nodes(old @nodes, @nodes)
+
+  while @entry(number).spills.pop() is some(spill) {
+    invariant keeps_nodes(old @nodes, @nodes)
+
+    @work.free(spill)
+  }
 }
 
 fn Transaction.add_node(edit self, take content: Node) -> Link {
+  claim keeps_nodes(old @nodes, @nodes)
+  claim if succeeds {
+    not (old @nodes).has(result.page)
+      and @nodes.get(result.page) is some(added)
+      and identical(added.node, old content)
+  }
+
   link = Link { page: @work.allocate(), born: @work.version() }
   if @nodes.has(link.page) { fail Damaged { page: link.page, problem: :misplaced } }
   @nodes[link.page] = Stored { link, version: link.born, node: content, spills: [] }
@@ -125,6 +170,10 @@ fn Transaction.add_node(edit self, take content: Node) -> Link {
 }
 
 fn Transaction.remove_node(edit self, number: page.Number) -> Node {
+  proved require @nodes.has(number), number != root.page
+  claim if succeeds { identical(result, (old @nodes)[number].node) }
+  claim keeps_others(old @nodes, @nodes, number, number)
+
   @free_spills(number)
   @work.free(number)
   _ = @changed.swap_remove(number)
@@ -138,9 +187,18 @@ fn Transaction.split(
   child: page.Number,
   is_appending: Bool,
 ) -> Bool {
+  proved require is_under(@nodes, parent, child)
+  claim if succeeds {
+    keeps_ranges(old @nodes, @nodes, (old @nodes)[parent].node.level)
+  }
+
   // A left part waits until the part to its right has been split as far as it needs.
   var part = child, waiting = List<page.Number>(), was_split = false
   loop {
+    invariant keeps_ranges(old @nodes, @nodes, (old @nodes)[parent].node.level)
+    invariant is_under(@nodes, parent, part)
+    invariant every number in waiting { is_under(@nodes, parent, number) }
+
     if shape.split_point(@node(part), is_appending) is some(index) {
       waiting.push(part)
       part = @split_at(parent, part, index)
@@ -158,10 +216,24 @@ fn Transaction.split_at(
   child: page.Number,
   index: Size,
 ) -> page.Number {
+  proved require is_under(@nodes, parent, child), 0 < index < @nodes[child].node.entries.size
+  claim if succeeds {
+    keeps_ranges(old @nodes, @nodes, (old @nodes)[parent].node.level)
+  }
+
+  claim if succeeds {
+    is_under(@nodes, parent, child) and is_under(@nodes, parent, result)
+  }
+
+  claim if succeeds { keeps_others(old @nodes, @nodes, parent, child) }
+
   @mark_changed(child)
   @mark_changed(parent)
   link = @add_node(@node(child).split_off(index))
   low = copy @node(link.page).low
+  prove keeps_others(old @nodes, @nodes, child, child)
+  prove identical(@nodes[parent].node, (old @nodes)[parent].node)
+  prove (old @nodes)[child].node.covers(low)
 
   // allow(slow-guard): it only compares the key with the ends of the range.
   _ = @node(parent).put(Entry { key: low, target: :child(link) })
@@ -176,6 +248,14 @@ fn Transaction.merge(
   child: page.Number,
   key: [u8],
 ) -> page.Number? {
+  proved require is_under(@nodes, parent, child), @nodes[parent].node.covers(key)
+  proved require @nodes[parent].node.level <= @nodes[root.page].node.level
+  claim if succeeds {
+    keeps_ranges(old @nodes, @nodes, (old @nodes)[parent].node.level)
+  }
+
+  claim if succeeds { is_under(@nodes, parent, result else child) }
+
   if not shape.is_sparse(@node(child)) { return none }
   if shape.is_hollow(@node(parent)) { fail Damaged { page: parent, problem: :malformed } }
 
@@ -184,12 +264,33 @@ fn Transaction.merge(
   right = @load_child(parent, right_index)
   if not shape.should_merge(@node(left), @node(right)) { return none }
 
-  @mark_changed(left)
   @mark_changed(parent)
-  absorbed = @remove_node(right)
-  @node(left).absorb(absorbed)
+  prove keeps_nodes(old @nodes, @nodes)
+  prove is_under(@nodes, parent, left) and is_under(@nodes, parent, right)
+  spec level = @nodes[parent].node.level
+  spec before = @nodes
+  @absorb(left, right)
+  prove keeps_ranges(before, @nodes, level)
+  prove keeps_ranges(old @nodes, @nodes, level)
   @node(parent).remove_at(right_index)
   left
+}
+
+fn Transaction.absorb(edit self, left: page.Number, right: page.Number) {
+  proved require @nodes.has(left), @nodes.has(right), right != root.page
+  proved require @nodes[left].node.is_left_of(@nodes[right].node)
+  claim keeps_others(old @nodes, @nodes, left, right)
+
+  claim if succeeds {
+    @nodes.get(left) is some(both)
+      and both.node.level == (old @nodes)[left].node.level
+      and both.node.low == (old @nodes)[left].node.low
+      and both.node.high == (old @nodes)[right].node.high
+  }
+
+  @mark_changed(left)
+  absorbed = @remove_node(right)
+  @node(left).absorb(absorbed)
 }
 
 // The root can't move, so it's the root's contents that move down into a new child.
