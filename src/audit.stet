@@ -1,6 +1,5 @@
 // Verifies the whole of one commit, as a reader: the tree fits together, and every page is either
 // in it once or free.
-import cost
 import ./header
 import ./node { Link, Node }
 import ./page { Page }
@@ -19,9 +18,6 @@ data Overtaken {}
 
 // Starts again each time that a writer changes a page before it has been read.
 pub fn run(retries: Size) -> Summary uses Source {
-  claim terminates
-  claim cost.wait_time() <= 0s
-
   for _ in 0..=retries {
     return attempt() catch Overtaken(_) { continue }
   }

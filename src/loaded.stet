@@ -61,3 +61,18 @@ pub spec fn keeps_others(
       or later.get(number) is some(now) and identical(now.node, was.node)
   }
 }
+
+// Work on the levels below a step of a path leaves that step as it was.
+pub proof fn step_is_kept(
+  earlier: Nodes,
+  later: Nodes,
+  path: [page.Number],
+  key: [u8],
+  depth: Int,
+) {
+  require is_path(earlier, path, key), earlier[root.page].node.level == path.size - 1
+  require 1 <= depth < path.size, keeps_ranges(earlier, later, path.size - 1 - depth)
+  claim is_under(later, path[depth - 1], path[depth]) and later[path[depth - 1]].node.covers(key)
+  claim later[path[depth - 1]].node.level == path.size - depth
+  claim later.get(root.page) is some(top) and top.node.level == path.size - 1
+}

@@ -1,4 +1,6 @@
 // pagetree STORE COMMAND
+must terminate
+
 import cli
 import io
 import system
@@ -111,6 +113,8 @@ fn run(store: Path, options: Options, edit searcher: Reader) -> Outcome {
 // Unlike `each_line`, this leaves carriage returns and byte-order marks alone.
 fn each_input_line<E>(handle: fn([u8], Int) fails E) {
   var input = io.stdin(), line_number = 0
+
+  // allow(may-not-terminate): it goes on for as long as there's input.
   while input.read_until('\n') is some(line) {
     tally.add_one(edit line_number)
     handle(line, line_number)

@@ -3,7 +3,6 @@
 // Only the leaf has to be current. The writer overwrites every page that leaves the tree, so a leaf
 // that was committed at some moment was in the tree then, and answered for all of its range. The
 // branches above it are only directions, which may be stale, and so are kept between searches.
-import cost
 import ./cursor { Cursor }
 import ./node { Entry, Node }
 import ./page
@@ -40,8 +39,6 @@ pub fn Reader.new(retries: Size = default_retries) -> Reader { Reader { retries 
 
 // The key's value at some moment during this call.
 pub fn Reader.get(edit self, key: [u8]) -> List<u8>? uses Source {
-  claim terminates
-  claim cost.wait_time() <= 0s
   claim if succeeds {
     last Reader.find_leaf(_, key) returned leaf and result == leaf.value_of(key)
   }
@@ -52,9 +49,6 @@ pub fn Reader.get(edit self, key: [u8]) -> List<u8>? uses Source {
 // Passes on each key and value in the cursor's range, in order. Each leaf's are as they were at one
 // moment, but different leaves may be from different commits. After Busy, the cursor can go on.
 pub fn Reader.scan<E>(edit self, edit cursor: Cursor, handle: fn([u8], [u8]) fails E) {
-  claim terminates
-  claim cost.wait_time() <= 0s
-
   // It never comes back to a range that it has read.
   claim before Reader.find_leaf(_, key) {
     every Reader.find_leaf returned leaf { leaf.high is some(high) and high <= key }
@@ -117,8 +111,6 @@ fn is_sound_step(parent: read Stored?, child: Node, key: [u8]) -> Bool {
 
 // Returns the leaf that answered for the key at some moment during this call.
 fn Reader.find_leaf(edit self, key: [u8]) -> Node {
-  claim terminates
-  claim cost.wait_time() <= 0s
   claim stored.load.calls.size <= 512 * (@retries + 256)
   claim if succeeds { result.is_leaf() and result.covers(key) }
   claim if succeeds {

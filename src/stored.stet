@@ -1,7 +1,6 @@
 // How a node lies in pages. Most take one. A node with a long key or value spills into a chain of
 // further pages, which are always rewritten with it, and so have its version.
 import bytes
-import cost
 import ./draft { Draft }
 import ./header { Header }
 import ./node { Link, Node }
@@ -26,9 +25,6 @@ pub fn empty_store() -> List<u8> {
 
 // `read` gives a page's committed image, or none if it lost a race.
 pub fn load<E>(link: Link, read: fn(page.Number) -> Page? fails E) -> Loaded {
-  claim terminates
-  claim cost.wait_time() <= 0s
-
   // A node comes from the page that the link meant, and all of its pages are from one commit.
   claim if succeeds and result is :found(found) {
     found.link == link

@@ -49,6 +49,8 @@ fn Transaction.put(edit self, take key: List<u8>, take value: List<u8>) {
   for depth in reverse 1..path.size {
     invariant keeps_ranges(found, @nodes, path.size - depth)
 
+    proof loaded.step_is_kept(found, @nodes, path, old key, depth)
+
     if not @split(path[depth - 1], path[depth], is_appending) { return }
   }
 
@@ -66,6 +68,8 @@ fn Transaction.delete(edit self, key: [u8]) {
   // A merge that's split again may give the parent a longer key, so a branch can grow here too.
   for depth in reverse 1..path.size {
     invariant keeps_ranges(found, @nodes, path.size - depth)
+
+    proof loaded.step_is_kept(found, @nodes, path, key, depth)
 
     parent = path[depth - 1]
     merged = @merge(parent, path[depth], key)
@@ -107,6 +111,7 @@ fn Transaction.path_to(edit self, key: [u8]) -> List<page.Number> {
   if not @node(number).covers(key) { fail Damaged { page: number, problem: :malformed } }
   while not @node(number).is_leaf() {
     invariant is_path(@nodes, path, key) and path.last() == number
+    decreases @nodes[number].node.level
 
     number = @load_child(number, @node(number).child_index(key))
     path.push(number)
@@ -136,7 +141,7 @@ fn Transaction.load_child(edit self, parent: page.Number, index: Size) -> page.N
 
 fn Transaction.mark_changed(edit self, number: page.Number) {
   proved require @nodes.has(number)
-  claim keeps_nodes(old @nodes, @nodes)
+  claim keeps_nodes(old @nodes, @nodes) and @nodes.size == old @nodes.size
 
   @changed.add(number)
   @free_spills(number)
@@ -145,10 +150,11 @@ fn Transaction.mark_changed(edit self, number: page.Number) {
 // They're freed last first, so that they're allocated again in the same order.
 fn Transaction.free_spills(edit self, number: page.Number) {
   proved require @nodes.has(number)
-  claim keeps_nodes(old @nodes, @nodes)
+  claim keeps_nodes(old @nodes, @nodes) and @nodes.size == old @nodes.size
 
   while @entry(number).spills.pop() is some(spill) {
-    invariant keeps_nodes(old @nodes, @nodes)
+    invariant keeps_nodes(old @nodes, @nodes) and @nodes.size == old @nodes.size
+    decreases @nodes[number].spills.size
 
     @work.free(spill)
   }
@@ -158,6 +164,7 @@ fn Transaction.add_node(edit self, take content: Node) -> Link {
   claim keeps_nodes(old @nodes, @nodes)
   claim if succeeds {
     not (old @nodes).has(result.page)
+      and @nodes.size > old @nodes.size
       and @nodes.get(result.page) is some(added)
       and identical(added.node, old content)
   }
@@ -199,6 +206,10 @@ fn Transaction.split(
     invariant is_under(@nodes, parent, part)
     invariant every number in waiting { is_under(@nodes, parent, number) }
 
+    // Each split adds a node, and there are only so many page numbers.
+    invariant @nodes.size <= 1 << 32
+    decreases ((1 << 32) - @nodes.size, waiting.size)
+
     if shape.split_point(@node(part), is_appending) is some(index) {
       waiting.push(part)
       part = @split_at(parent, part, index)
@@ -225,7 +236,9 @@ fn Transaction.split_at(
     is_under(@nodes, parent, child) and is_under(@nodes, parent, result)
   }
 
-  claim if succeeds { keeps_others(old @nodes, @nodes, parent, child) }
+  claim if succeeds {
+    keeps_others(old @nodes, @nodes, parent, child) and @nodes.size > old @nodes.size
+  }
 
   @mark_changed(child)
   @mark_changed(parent)
@@ -296,6 +309,8 @@ fn Transaction.absorb(edit self, left: page.Number, right: page.Number) {
 // The root can't move, so it's the root's contents that move down into a new child.
 fn Transaction.grow_root(edit self, is_appending: Bool) {
   while shape.split_point(@node(root.page), is_appending) is not none {
+    decreases 255 - @nodes[root.page].node.level
+
     @mark_changed(root.page)
     level = @node(root.page).level
 
@@ -304,11 +319,14 @@ fn Transaction.grow_root(edit self, is_appending: Bool) {
     child = @add_node(replace(edit @node(root.page), Node.empty_root()))
     @node(root.page) = Node.root_above(level, child)
     _ = @split(root.page, child.page, is_appending)
+    prove @nodes[root.page].node.level == level + 1
   }
 }
 
 fn Transaction.shrink_root(edit self) {
   while not @node(root.page).is_leaf() and @node(root.page).entries.size == 1 {
+    decreases @nodes[root.page].node.level
+
     @mark_changed(root.page)
     only_child = @remove_node(@load_child(root.page, 0))
     @node(root.page) = only_child

@@ -64,6 +64,7 @@ fn Turn.wait_for(folder: Path) -> Turn {
     files: OpenFiles { pages, journal: io.open_to_write("{folder}/journal", create: false) },
   }
 
+  // allow(may-not-terminate): it waits for as long as another writer has its turn.
   loop {
     turn.set_lock(turn_byte, :exclusive) catch io.Error { reason: :busy, .. } {
       if tasks.sleep(1ms) is not :woke { fail turn.files.pages.error(:canceled) }
