@@ -31,6 +31,19 @@ pub fn Commit.perform(self) {
   claim before settle(_, _, _) { Sink.release returned _ }
   claim if succeeds { publish returned _ and Sink.release(@version) returned _ }
 
+  // Every page that's overwritten can be restored.
+  claim before journal.save(version, page_count, saved) {
+    version == @version
+      and page_count == @old_page_count
+      and saved.has(header.number)
+      and every number, _ in @pages { number >= @old_page_count or saved.has(number) }
+  }
+
+  // Nothing looks committed before the header is durable.
+  claim before Sink.write(file, _, bytes) {
+    if file == :pages { page.is_unsealed(bytes) or Sink.release(@version) returned _ }
+  }
+
   // Readers rely on the hold to cover the header from before it's written until it's durable.
   claim before publish(written) {
     written.version == @version and Sink.hold(@version) returned _ and Sink.release never called
@@ -96,6 +109,17 @@ fn settle(version: page.Version, saved: [page.Number], added: (page.Number, page
 //
 // It writes everything again, even if it looks done, since bytes whose sync failed still read back.
 pub fn recover() -> Recovery {
+  // It undoes a transaction only if the header's write wasn't complete, and keeps it only if it
+  // was.
+  claim before roll_back(left) {
+    last header.latest returned latest
+      and (latest is none or latest is some(found) and found.version < left.version())
+  }
+
+  claim before finish(left, header_page) {
+    last header.latest returned some(header_page) and header_page.version == left.version()
+  }
+
   if journal.is_idle() { return :clean }
 
   left = journal.load() else {

@@ -15,6 +15,15 @@ pub data OutOfPages {}
 
 // The store has to have been recovered.
 pub fn Draft.begin() -> Draft {
+  // Its version is after the last commit's, and after any that was rolled back since.
+  claim if succeeds {
+    last storage.read_settled(header.number) returned current and current.version < result.version()
+  }
+
+  claim if succeeds {
+    last journal.last_version returned used and (used else 0) < result.version()
+  }
+
   current = storage.read_settled(header.number)
   fields = header.decode(current)
 

@@ -81,6 +81,9 @@ pub fn Journal.saved_pages(self) -> List<page.Number> { @images.keys() }
 // The page as it was before this transaction. Returns none if it wasn't saved, or if the journal
 // has moved on since it was loaded.
 pub fn Journal.image(self, number: page.Number) -> Page? uses Source {
+  // The block may hold an image from an earlier journal, or from a later one.
+  claim if succeeds and result is some(found) { @images.get(number)?.version == found.version }
+
   image = try @images.get(number)
   bytes = Source.read(:journal, page.offset(image.block), page.size)
   :settled(found) = page.inspect(number, bytes) else return none

@@ -37,9 +37,14 @@ pub fn offset(number: Number) -> Size { number * size }
 // the old flag on the new contents, whereas the old seal never fits the new version.
 pub fn seal(version: Version) -> [u8; 8] { u64(version).le_bytes() }
 
+// Bytes that start like this are never taken for a settled page, since no version is 0.
+pub spec fn is_unsealed(bytes: [u8]) -> Bool { bytes.size == size and bytes.load_le64(0) == 0 }
+
 fn checksum(number: Number, bytes: [u8]) -> u64 { xxh.xxh64(bytes[16..], u64(number)) }
 
 pub fn Page.unsettled_bytes(self, number: Number) -> List<u8> {
+  claim is_unsealed(result)
+
   var bytes = List.filled(size, u8(0))
   bytes.store_le64(16, u64(@version))
   bytes.store_le64(24, u64(@born))
@@ -72,6 +77,7 @@ fn parse(number: Number, bytes: [u8]) -> Page? {
 
 pub fn inspect(number: Number, bytes: [u8]) -> Sighting {
   claim never panics
+  claim if is_unsealed(bytes) { result is not :settled(_) }
 
   page = parse(number, bytes) else return :torn
   if bytes.load_le64(0) == u64(page.version) { :settled(page) } else { :unsettled(page) }

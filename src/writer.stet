@@ -22,6 +22,10 @@ type Turn { files: OpenFiles }
 pub fn create(folder: Path) {
   claim never panics
 
+  // Replacing the journal of a store that's in use could lose a transaction.
+  claim before io.exists(_) { io.lock returned _ }
+  claim before io.save(_, _, _) { io.exists returned false }
+
   io.make_folders(folder)
   _lock = io.lock("{folder}/")
   if not io.exists("{folder}/pages") {
@@ -98,5 +102,10 @@ Turn is Sink {
     @set_lock(version, :exclusive)
   }
 
-  fn release(self, version: page.Version) { @set_lock(version, :unlock) }
+  fn release(self, version: page.Version) {
+    claim before Disk.lock(_, at, count, mode) { at == version and count == 1 and mode == :unlock }
+    claim if succeeds { Disk.lock returned :done }
+
+    @set_lock(version, :unlock)
+  }
 }
