@@ -34,6 +34,13 @@ test "a page that has dropped off the free list is found" {
   expect run(0) fails Damaged { problem: :lost, .. }
 }
 
+test "a last page that nothing links to is found" {
+  last = fields().page_count
+  overwrite(last, Page { kind: :free, version: 2, born: 2, next: none, payload: [] })
+  overwrite(header.number, Header { ..fields(), page_count: last + 1 }.to_page(2))
+  expect run(0) fails Damaged { page: last, problem: :lost }
+}
+
 test "a free list that loops is found" {
   first = fields().first_free else panic("the sample has a free page")
   overwrite(first, Page { ..storage.read_settled(first), next: first })
@@ -95,6 +102,41 @@ test "a store that's spoiled is found to be damaged, or else can be read and wri
 test "a page from the future is damage, and not a busy store" {
   overwrite(root.page, Page { ..storage.read_settled(root.page), version: 3 })
   expect run(0) fails Damaged { page: 1, problem: :malformed }
+}
+
+// Commits a change to the root's leaves before each of the first few reads of the root.
+type Rival { files: Files, commits: Size }
+
+Rival is Source {
+  fn read(edit self, file: storage.File, at: Size, size: Size) -> List<u8> {
+    if @commits > 0 and at == page.offset(root.page) {
+      @commits -= 1
+      var history = History(@files)
+      {
+        work = workload.commit_of(@files, [:put(key_of(13), [])]) else panic("it has changes")
+        history.commit(work)
+      } catch e {
+        panic("{e}")
+      }
+
+      @files = history.files
+    }
+
+    @files.read(file, at, size)
+  }
+
+  fn is_held(self, _version: page.Version) -> Bool { false }
+}
+
+test "an audit starts again as often as it may, and then says that the store is busy" {
+  retries = each(0, 1, 5)
+  with Source = Rival { files: sample(), commits: retries } {
+    expect run(retries).version == 2 + retries
+  }
+
+  with Source = Rival { files: sample(), commits: retries + 1 } {
+    expect run(retries) fails Busy {}
+  }
 }
 
 test "wherever a writer stops, the store is sound and has the committed keys" (seed: u64) {

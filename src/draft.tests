@@ -25,6 +25,12 @@ test "a version isn't used again after a rollback" {
   expect Draft.begin().version() == 3
 }
 
+test "a version isn't used again if the journal is older than the pages, or is empty" {
+  Sink.write(:pages, 0, Header { page_count: 2, first_free: none }.to_page(7).settled_bytes(0))
+  Source.files.journal = if each(true, false) { journal.idle_bytes(1) } else { [] }
+  expect Draft.begin().version() == 8
+}
+
 test "a free list that leads to a page in use is damage" {
   Sink.write(:pages, 0, Header { page_count: 2, first_free: 1 }.to_page(1).settled_bytes(0))
   var work = Draft.begin()

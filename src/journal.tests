@@ -40,3 +40,26 @@ test "a later transaction's image isn't taken for an earlier one's" {
   expect earlier.image(2) is none
   expect load(earlier)?.image(2) == sample(4)
 }
+
+// A power cut can keep a journal's heading and index, and lose the write of one of its images.
+test "an earlier transaction's image isn't taken for a later one's" {
+  save(4, 3, [2])
+  stale = Source.files.read(:journal, page.offset(1), page.size)
+  Sink.write(:pages, page.offset(2), sample(4).settled_bytes(2))
+  retire()
+  save(5, 3, [2])
+  Sink.write(:journal, page.offset(1), stale)
+  expect (load() else panic("it was saved")).image(2) is none
+}
+
+test "a journal with any one byte of its heading or its index changed doesn't load" {
+  save(4, 3, [0, 2])
+  at = if each(true, false) {
+    each(0..heading_size)
+  } else {
+    index_offset(2) + each(0..2 * index_entry_size)
+  }
+
+  Source.files.journal[at] ^= 2
+  expect load() is none
+}

@@ -124,6 +124,19 @@ test "a damaged page is reported, and neither read nor written" with scenarios {
   })
 }
 
+test "a write that needs a page when every number is taken fails, and changes nothing"
+    with scenarios {
+  with_store(() => {
+    var pages = read_file_bytes("s/pages") else panic("the store exists")
+    full = header.Header { page_count: (1 << 32) - 1, first_free: none }
+    pages[..4096].copy_from(full.to_page(3).settled_bytes(header.number))
+    write_file("s/pages", pages)
+    expect run_command("s put a {"x".repeat(9000)}")
+      == CommandResult { exit_code: 5, stderr: "pagetree: the store has no page numbers left\n" }
+    expect read_file_bytes("s/pages") == pages
+  })
+}
+
 table Concurrent | arguments: Str {
   get            | "s get a"
   scan           | "s scan"
@@ -141,6 +154,12 @@ test "two commands at once act as if one ran after the other" (
 ) with scenarios {
   with_store(() => check_concurrent(first.arguments, second.arguments, reads: [
     "s get a", "s get b",
+  ]))
+}
+
+test "two commands that create the same store both succeed" with scenarios {
+  scenarios.run(main, autostart: false, () => check_concurrent("s create", "s create", reads: [
+    "s get a",
   ]))
 }
 
@@ -261,6 +280,38 @@ test "a reader that's overtaken retries, or says that the store is busy if it ma
     if retries == 0 { expected.push(busy) }
     expected.push(CommandResult { stdout: "{old_value}\n" })
     expect outcomes == expected
+  })
+}
+
+test "a check that's overtaken starts again, or says that the store is busy if it may not"
+    with scenarios {
+  with_store(() => {
+    retries = each(0, 1)
+    var exit_codes = List<Int>()
+    for operation in 1..=10 {
+      (result, _) = sim.pause_at_file_operation(
+        operation,
+        1m,
+        () => run_command("s check --retries {retries}"),
+        _ => succeed("s put a 1"),
+      )
+      exit_codes.push_unique(result.exit_code)
+    }
+
+    expect exit_codes == if retries == 0 { [0, 3] } else { [0] }
+  })
+}
+
+// The second sync is of the pages, and the third is of the header.
+test "recover says whether it undid a transaction or finished it" with scenarios {
+  with_store(() => {
+    (sync, report, value) = each(
+      (2, "rolled back an unfinished transaction\n", "1\n"),
+      (3, "finished a committed transaction\n", "9\n"),
+    )
+    expect simulate(replay: "crash(Disk.sync, {sync})", () => run_command("s put a 9")).exit_code
+      == 137
+    expect succeed("s recover") == report and succeed("s get a") == value
   })
 }
 

@@ -1,5 +1,6 @@
 import bytes
 import random
+import ./damage
 import ./memory { Files, History, Memory }
 import ./storage { File }
 import ./transaction { Change }
@@ -170,15 +171,28 @@ test "a bad link under an unchanged parent is damage, and not a busy store" {
   expect reader.get_in(files, 31) fails Damaged { problem: :misplaced, .. }
 }
 
+test "a root that isn't a node, or doesn't answer for the key, is damage" {
+  var files = full_store(), reader = Reader(each(0, 100))
+  var left = copy leftmost_nodes(files)[0].node
+  top = damage.page_of(files, root.page)
+  spoiled = each(
+    page.Page { ..top, kind: :free },
+    page.Page { ..top, born: 2 },
+    page.Page { ..top, payload: bytes.encode(left.split_off(1)) },
+  )
+  damage.set_page(edit files, root.page, spoiled)
+  expect reader.get_in(files, 0) fails Damaged { page: 1, problem: :malformed }
+}
+
 // Points the first link of a branch at another node, and leaves the page's checksum right.
 fn relink(edit files: Files, branch: Stored, target: node.Link) {
   var content = copy branch.node
   _ = content.put(Entry { key: content.low, target: :child(target) })
-  with Source = Memory { files } {
-    number = branch.link.page
-    written = page.Page { ..storage.read_settled(number), payload: bytes.encode(content) }
-    files.apply(:write(:pages, page.offset(number), written.settled_bytes(number)))
-  }
+  original = damage.page_of(files, branch.link.page)
+  damage.set_page(edit files, branch.link.page, page.Page {
+    ..original,
+    payload: bytes.encode(content),
+  })
 }
 
 // The root, a branch and a leaf, which all answer for the first key.
@@ -216,8 +230,7 @@ test "a link to another branch of the same level is damage" {
   var files = full_store()
   branch = leftmost_nodes(files)[each(0, 1)]
   twin: page.Number = files.pages.size / page.size
-  original = with Source = Memory { files } { storage.read_settled(branch.link.page) }
-  files.apply(:write(:pages, page.offset(twin), original.settled_bytes(twin)))
+  damage.set_page(edit files, twin, damage.page_of(files, branch.link.page))
   relink(edit files, branch, node.Link { page: twin, born: branch.link.born })
   expect_misplaced(files, twin)
 }
