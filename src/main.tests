@@ -346,6 +346,48 @@ test "a power cut undoes all of a commit whose writer was killed while syncing i
   })
 }
 
+// An index of more than 341 pages is longer than a page, and is read in another way.
+test "after a writer dies in a transaction of many pages, readers see all of it or none"
+    with scenarios {
+  scenarios.run(main, autostart: false, () => {
+    _ = succeed("s create")
+    _ = succeed("s apply", set_many("a"))
+    (sync, kept) = each((2, "a"), (3, "b"))
+    written = simulate(
+      replay: "crash(Disk.sync, {sync})",
+      () => run_command("s apply", input: set_many("b")),
+    )
+    expect written.exit_code == 137
+
+    seen = succeed("s scan")
+    expect letters(seen) == kept.repeat(400)
+    _ = succeed("s recover")
+    expect succeed("s scan") == seen
+  })
+}
+
+// Changes that give each of 400 keys a page of this letter.
+fn set_many(letter: Str) -> Text {
+  List.filled_by(400, index => "put\t{index.zero_pad(3)}\t{letter.repeat(3000)}\n").join("")
+}
+
+// An earlier build wrote these, and was killed before it committed a change to a. They have a
+// branch, a spill page and a free page. If this fails, people's stores can no longer be read.
+const golden_pages: [u8] = embed "golden/pages"
+const golden_journal: [u8] = embed "golden/journal"
+
+test "a store that an earlier build left can be read and recovered" with scenarios {
+  with_store(() => {
+    write_file("s/pages", golden_pages)
+    write_file("s/journal", golden_journal)
+    rows = "a\t{"a".repeat(2500)}\nb\t{"b".repeat(2500)}\nlong\t{"l".repeat(5000)}\n"
+    expect succeed("s scan") == rows
+    expect succeed("s recover") == "rolled back an unfinished transaction\n"
+    expect succeed("s scan") == rows
+    expect succeed("s check") == "version: 3\nkeys: 3\nheight: 2\npages: 7\nfree pages: 1\n"
+  })
+}
+
 test "two writers and two readers can all run at once" with scenarios {
   with_tall_store(() => {
     keys = "k00\nk11\nk00\nk11\n"
