@@ -59,6 +59,13 @@ pub fn Reader.scan<E>(edit self, edit cursor: Cursor, handle: fn([u8], [u8]) fai
     every give(earlier, _) returned _ { earlier.key < entry.key }
   }
 
+  // Nothing is given that's outside the range, or that wasn't in the leaf.
+  claim before give(entry, _) {
+    (old cursor).is_ahead(entry.key)
+      and last Reader.find_leaf returned leaf
+      and leaf.entries.has(entry)
+  }
+
   // An entry in the range is given, unless it was gone from the leaf that answered for it.
   claim every kept: Entry {
     if succeeds
@@ -70,6 +77,10 @@ pub fn Reader.scan<E>(edit self, edit cursor: Cursor, handle: fn([u8], [u8]) fai
 
   while cursor.next is some(key) {
     decreases cursor.keys_left()
+    invariant every ahead: List<u8> {
+      if cursor.is_ahead(ahead) { (old cursor).is_ahead(ahead) }
+    }
+
     invariant every Reader.find_leaf returned earlier {
       if cursor.next is some(next) { earlier.high is some(high) and high <= next }
     }
