@@ -35,9 +35,5 @@ proof fn count_falls(earlier: [u8], later: [u8], room: Int) {
   require earlier < later, later.size <= room
   claim count_after(later, room) < count_after(earlier, room)
 
-  less_past(earlier, later, 0)
-  if earlier.size > 0 and earlier[0] == later[0] {
-    less_past(earlier, later, 1)
-    count_falls(earlier[1..], later[1..], room - 1)
-  }
+  if earlier.size > 0 and earlier[0] == later[0] { count_falls(earlier[1..], later[1..], room - 1) }
 }

@@ -122,11 +122,13 @@ fn is_sound_step(parent: read Stored?, child: Node, key: [u8]) -> Bool {
 
 // Returns the leaf that answered for the key at some moment during this call.
 fn Reader.find_leaf(edit self, key: [u8]) -> Node {
-  claim stored.load.calls.size <= 512 * (@retries + 256)
   claim if succeeds { result.is_leaf() and result.covers(key) }
   claim if succeeds {
     last stored.load returned :found(found) and found.node == result
   }
+
+  // However the races are counted, it can't go round forever.
+  claim stored.load.calls.size <= 512 * (@retries + 256)
 
   // The store is only called busy if it was seen to change.
   claim if fails Busy(_) { saw_a_change() }
@@ -145,18 +147,21 @@ fn Reader.find_leaf(edit self, key: [u8]) -> Node {
     invariant stored.load.calls.size
         + loads_left(@retries - losses + inherited, was_overtaken, @path.size)
       <= 512 * (@retries + 256)
-    invariant every i in 0..@path.size { @path[i].node.covers(key) or i < inherited }
-    invariant every i in inherited..@path.size { was_loaded(@path[i]) }
+    decreases loads_left(@retries - losses + inherited, was_overtaken, @path.size)
+
+    // A branch that this search backs up to is either found to differ, or is reported as damage.
+    invariant every i in inherited..@path.size {
+      @path[i].node.covers(key) and was_loaded(@path[i])
+    }
+
     invariant if was_overtaken {
       saw_a_change()
-        or (dispute is some(bad) and any stored.load(l, _) returned :found(was) {
-          l == link
+        or (dispute is some(bad) and any stored.load(earlier, _) returned :found(was) {
+          earlier == link
             and was.version == bad.parent_version
             and is_sound_step(@path.last(), was.node, key)
         })
     }
-
-    decreases loads_left(@retries - losses + inherited, was_overtaken, @path.size)
 
     match take stored.load(link, number => @view.read(number)) {
       :found(found) if is_sound_step(@path.last(), found.node, key) => {
@@ -184,6 +189,11 @@ fn Reader.find_leaf(edit self, key: [u8]) -> Node {
   }
 }
 
+spec fn was_loaded(branch: Stored) -> Bool {
+  any stored.load(link, _) returned :found(found) { link == branch.link and found == branch }
+}
+
+// A load met a write, or two loads of one link found different things.
 spec fn saw_a_change() -> Bool {
   stored.load returned :raced or any stored.load(link, _) returned first {
     any stored.load(again, _) returned second { again == link and second != first }
@@ -200,8 +210,4 @@ fn Reader.lose_race(edit self, edit losses: Int) {
   tally.add_one(edit @lost_races)
   tally.add_one(edit losses)
   if losses > @retries { fail Busy {} }
-}
-
-spec fn was_loaded(branch: Stored) -> Bool {
-  any stored.load(link, _) returned :found(found) { link == branch.link and found == branch }
 }

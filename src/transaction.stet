@@ -47,6 +47,7 @@ fn Transaction.put(edit self, take key: List<u8>, take value: List<u8>) {
   is_appending = @node(leaf).high is none and index + 1 == @node(leaf).entries.size
 
   for depth in reverse 1..path.size {
+    // Only the levels that have been dealt with differ from what was found.
     invariant keeps_ranges(found, @nodes, path.size - depth)
 
     proof loaded.step_is_kept(found, @nodes, path, old key, depth)
@@ -202,6 +203,7 @@ fn Transaction.split(
   // A left part waits until the part to its right has been split as far as it needs.
   var part = child, waiting = List<page.Number>(), was_split = false
   loop {
+    // The parent keeps its range, so it answers for the key at which any part is split.
     invariant keeps_ranges(old @nodes, @nodes, (old @nodes)[parent].node.level)
     invariant is_under(@nodes, parent, part)
     invariant every number in waiting { is_under(@nodes, parent, number) }
@@ -281,9 +283,7 @@ fn Transaction.merge(
   prove keeps_nodes(old @nodes, @nodes)
   prove is_under(@nodes, parent, left) and is_under(@nodes, parent, right)
   spec level = @nodes[parent].node.level
-  spec before = @nodes
   @absorb(left, right)
-  prove keeps_ranges(before, @nodes, level)
   prove keeps_ranges(old @nodes, @nodes, level)
   @node(parent).remove_at(right_index)
   left
