@@ -39,6 +39,12 @@ pub fn Commit.perform(self) {
       and every number, _ in @pages { number >= @old_page_count or saved.has(number) }
   }
 
+  claim before Sink.write(file, _, _) {
+    if file == :pages {
+      Sink.write(:journal, 0, _) returned _ and Sink.sync(:journal) returned _
+    }
+  }
+
   // Nothing looks committed before the header is durable.
   claim before Sink.write(file, _, bytes) {
     if file == :pages { page.is_unsealed(bytes) or Sink.release(@version) returned _ }
@@ -74,6 +80,10 @@ pub fn Commit.perform(self) {
 
 fn overwrite(pages: Map<page.Number, Page>) {
   claim if succeeds {
+    every number, _ in pages { Sink.write(:pages, page.offset(number), _) returned _ }
+  }
+
+  claim if succeeds {
     after Sink.write(_, _, _) returned _ { Sink.sync(:pages) returned _ }
   }
 
@@ -85,6 +95,10 @@ fn overwrite(pages: Map<page.Number, Page>) {
 }
 
 fn publish(header_page: Page) {
+  claim if succeeds {
+    Sink.write(:pages, 0, header_page.unsettled_bytes(header.number)) returned _
+  }
+
   claim if succeeds {
     after Sink.write(_, _, _) returned _ { Sink.sync(:pages) returned _ }
   }

@@ -94,6 +94,10 @@ pub fn Journal.image(self, number: page.Number) -> Page? uses Source {
 pub fn save(version: page.Version, page_count: page.Number, numbers: [page.Number]) {
   claim before Sink.write(file, _, _) { file == :journal }
   claim if succeeds {
+    Sink.write(:journal, 0, _) returned _ and Sink.sync(:journal) returned _
+  }
+
+  claim if succeeds {
     after Sink.write(_, _, _) returned _ { Sink.sync(:journal) returned _ }
   }
 

@@ -132,6 +132,7 @@ fn Reader.find_leaf(edit self, key: [u8]) -> Node {
 
   // The store is only called busy if it was seen to change.
   claim if fails Busy(_) { saw_a_change() }
+  claim if fails Busy(_) { not stored.fetch returned none or View.read returned none }
   claim if fails Busy { @lost_races - old @lost_races > @retries }
   claim if succeeds { @lost_races - old @lost_races <= @retries }
 
@@ -143,6 +144,7 @@ fn Reader.find_leaf(edit self, key: [u8]) -> Node {
   var link = if @path.last() is some(start) { start.node.child_for(key) } else { root }
   loop {
     invariant @lost_races == old @lost_races + losses and losses <= @retries
+    invariant not stored.fetch returned none or View.read returned none
     invariant 0 <= inherited <= @path.size <= 255
     invariant stored.load.calls.size
         + loads_left(@retries - losses + inherited, was_overtaken, @path.size)
