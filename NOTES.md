@@ -11,6 +11,7 @@
    power cut undoes it.
 7. Whatever a writer does to a sound store, of any size, my lookup or scan gives a right answer or
    says busy. It never crashes.
+8. No command crashes or goes round forever on a damaged store, even if its checksums are right.
 
 ## Other rules
 - A scan isn't a snapshot. Each leaf is from one commit, but a later leaf may be from a later one.
@@ -26,5 +27,7 @@
 - The file of pages never shrinks. Freed pages are used again, and there can be up to 2^32 pages.
 - Damage is reported and never repaired. If the journal is lost or spoiled after a crash, the pages
   that depended on it are damaged, so copy both files together, while nobody writes.
+- A writer refuses the damage that it meets, but reads only the pages that it needs. If two nodes share
+  a spill page, rewriting one can leave the other damaged, so run `check` on a store that's in doubt.
 - Readers and the writer have to be on one machine. A write that's torn by a power cut is assumed to
   leave alone the bytes that it didn't cover.
