@@ -1,0 +1,48 @@
+// These tests run the writer on a fake disk, where a power cut may garble a write that it tears.
+import system { FakeDisk }
+import ./audit
+import ./cursor { Cursor }
+import ./reader { Reader }
+
+fn garbling_disk() -> FakeDisk {
+  var disk = FakeDisk.new()
+  disk.garbles_torn_writes = true
+  disk
+}
+
+with Fs, Disk, FileInfo, FileControl = garbling_disk()
+
+const keys = "abc"
+
+// Gives every key this number, padded so that some numbers add a page or free one.
+fn set_all(number: Int) {
+  value = "{number}".pad_end([1500, 10, 2500][number % 3])
+  apply("s", keys.bytes.map(key => Change.put([key], value.bytes)))
+}
+
+// The number that a reader finds under every key of a sound store.
+fn read_all() -> Int {
+  var numbers = List<Int?>(), searcher = Reader(0), cursor = Cursor([], none)
+  with Source = read_only.open("s") {
+    _ = audit.run(0)
+    searcher.scan(edit cursor, (_, value) => numbers.push(value.trim().to_int()))
+  }
+
+  expect numbers == List.filled(keys.size, numbers[0])
+  numbers[0] else panic("only numbers are put")
+}
+
+fn recover_until_a_power_cut() {
+  Disk.power_loss_after = each(0..10)
+  _ = recover("s") catch io.Error(_) { :clean }
+  Disk.restart(each(0..12))
+}
+
+test "a power cut during recovery doesn't undo a commit that was acknowledged" {
+  create("s")
+  set_all(1)
+  set_all(2)
+  Disk.restart(0)  // This brings the journal back.
+  recover_until_a_power_cut()
+  expect read_all() == 2
+}
