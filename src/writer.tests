@@ -46,3 +46,12 @@ test "a power cut during recovery doesn't undo a commit that was acknowledged" {
   recover_until_a_power_cut()
   expect read_all() == 2
 }
+
+test "a power cut during recovery spoils no page that a failed writer never got to" {
+  create("s")
+  set_all(1)
+  Disk.failing_changes = [each(0..8)]
+  expect set_all(2) fails io.Error { .. }
+  recover_until_a_power_cut()
+  expect read_all() == 1
+}
