@@ -1,4 +1,5 @@
 // These tests run the writer on a fake disk, where a power cut may garble a write that it tears.
+import random
 import system { FakeDisk }
 import ./audit
 import ./cursor { Cursor }
@@ -54,4 +55,38 @@ test "a power cut during recovery spoils no page that a failed writer never got 
   expect set_all(2) fails io.Error { .. }
   recover_until_a_power_cut()
   expect read_all() == 1
+}
+
+// Runs the work with a disk error, a power cut, both or neither. Returns whether it succeeded.
+fn run_with_faults<E>(edit rng: random.Rng, max_changes: Size, work: fn() fails E) -> Bool {
+  if rng.below(3) == 0 { Disk.failing_changes = [rng.below(max_changes)] }
+  is_cut = rng.below(3) > 0
+  if is_cut { Disk.power_loss_after = rng.below(max_changes) }
+
+  var has_succeeded = true
+  work() catch _ { has_succeeded = false }
+  Disk.failing_changes = []
+  if is_cut { Disk.restart(rng.below(1000)) }
+  has_succeeded
+}
+
+test "no run of disk errors and power cuts splits a transaction, or undoes one that succeeded" (
+  seed: u64,
+) {
+  create("s")
+  set_all(0)
+
+  // `possible` has the last number that was acknowledged, and those that were tried since.
+  var rng = random.new(seed), seen = 0, possible: List<Int> = [0]
+  for number in 1..=100 {
+    if rng.below(4) == 0 {
+      possible.push(number)
+      if run_with_faults(edit rng, 30, () => set_all(number)) { possible = [number] }
+    } else if run_with_faults(edit rng, 8, () => _ = recover("s")) {
+      possible = [seen]
+    }
+
+    seen = read_all()
+    expect possible.has(seen)
+  }
 }
