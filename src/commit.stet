@@ -121,7 +121,9 @@ fn settle(version: page.Version, saved: [page.Number], added: (page.Number, page
 
 // Finishes or undoes what an earlier writer left. It doesn't change what readers see.
 //
-// It writes everything again, even if it looks done, since bytes whose sync failed still read back.
+// It writes pages again even if they look done, since bytes whose sync failed still read back. But
+// a power cut may garble any write, so it writes only what it could then repair. The pages show how
+// far the writer got, and before it changes them it marks the journal, to tell the next recovery.
 pub fn recover() -> Recovery {
   // It undoes a transaction only if the header's write wasn't complete, and keeps it only if it
   // was.
@@ -151,25 +153,80 @@ pub fn recover() -> Recovery {
 }
 
 fn finish(left: Journal, header_page: Page) {
-  claim before settle(_, _, _) { publish returned _ }
+  // A torn header undoes the transaction, so one that's known to be durable is left alone.
+  claim before publish(_) {
+    Journal.is_marked returned false and has_sealed_page returned false
+  }
 
+  claim before Journal.mark(_) {
+    publish returned _ or Journal.is_marked returned true or has_sealed_page returned true
+  }
+
+  claim before settle(_, _, _) { Journal.mark returned _ }
+
+  saved = left.saved_pages()
   added = (left.page_count(), header.decode(header_page).page_count)
-  publish(header_page)
-  settle(left.version(), left.saved_pages(), added)
+  if not left.is_marked() and not has_sealed_page(left.version(), saved, added) {
+    publish(header_page)
+  }
+
+  left.mark()
+  settle(left.version(), saved, added)
+}
+
+fn has_sealed_page(
+  version: page.Version,
+  saved: [page.Number],
+  added: (page.Number, page.Number),
+) -> Bool {
+  for number in saved {
+    if settled_version(number) == version { return true }
+  }
+
+  for number in added.0..added.1 {
+    if settled_version(number) == version { return true }
+  }
+
+  false
+}
+
+fn settled_version(number: page.Number) -> page.Version? {
+  :settled(found) = page.inspect(number, storage.read_page(number)) else return none
+  found.version
 }
 
 fn roll_back(left: Journal) {
+  // A page is overwritten only from its image, and only once the journal has been synced.
+  claim before Sink.write(file, at, bytes) {
+    if file == :pages {
+      Journal.mark returned _
+        and any Journal.image(_, number) returned some(image) {
+          at == page.offset(number) and bytes == image.settled_bytes(number)
+        }
+    }
+  }
+
   claim before journal.retire() {
     after Sink.write(_, _, _) returned _ { Sink.sync(:pages) returned _ }
   }
 
-  for number in left.saved_pages() {
-    // A power cut can lose an image before the journal's sync, but then the page is untouched.
-    committed = left.image(number) else storage.read_settled(number)
-    Sink.write(:pages, page.offset(number), committed.settled_bytes(number))
+  // This comes first, since it may free the room for the mark.
+  Sink.truncate(:pages, page.offset(left.page_count()))
+
+  // If no page was ever touched, the journal's own sync may have failed.
+  saved = left.saved_pages()
+  if left.is_marked() or saved.any(number => settled_version(number) is none) {
+    left.mark()
+    for number in saved {
+      if left.image(number) is some(committed) {
+        Sink.write(:pages, page.offset(number), committed.settled_bytes(number))
+      } else {
+        // A power cut can lose an image that no page depends on.
+        _ = storage.read_settled(number)
+      }
+    }
   }
 
-  Sink.truncate(:pages, page.offset(left.page_count()))
   Sink.sync(:pages)
   journal.retire()
 }

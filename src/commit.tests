@@ -60,6 +60,20 @@ test "recovery gives the old pages or the new, wherever the writer and the last 
   expect Source.files.pages == expected and journal.is_idle()
 }
 
+test "a header that was durable isn't written again, even if a power cut garbles every seal" {
+  second_commit().perform()
+  die_after(first_files(), Source.steps.size - 1)
+  crashed = Source.files
+  _ = recover()
+  die_after(crashed, Source.steps.size - 1)
+  for number in [0, 2, 3] { Source.files.pages[page.offset(number)] = 99 }
+
+  expect recover() == :finished and Source.files.pages == settled_pages(2, [1, 2, 2])
+  for step in Source.steps {
+    if step is :write(:pages, at, bytes) { expect at % page.size + bytes.size <= page.seal(2).size }
+  }
+}
+
 test "recovery keeps the journal, and reports damage, if an image that it needs is spoiled" {
   second_commit().perform()
   die_after(first_files(), steps_until_hold())

@@ -4,6 +4,7 @@
 //                  of pages before it, the number of images, and the index's checksum, 8 bytes each
 //   blocks 1 to n  the images
 //   then           the index: each image's page number (4 bytes) and version (8 bytes)
+//   then           the mark, if a recovery has added it: one byte, of any value
 //
 // Between transactions it's cut back to the heading. That remembers the version, so not even one
 // that was rolled back is used twice.
@@ -88,6 +89,25 @@ pub fn Journal.image(self, number: page.Number) -> Page? uses Source {
   bytes = Source.read(:journal, page.offset(image.block), page.size)
   :settled(found) = page.inspect(number, bytes) else return none
   if found.version == image.version { found } else { none }
+}
+
+fn Journal.mark_offset(self) -> Size {
+  index_offset(@heading.images) + @heading.images * index_entry_size
+}
+
+// Only the file's length counts, so a mark can't be spoiled by writing it again.
+pub fn Journal.is_marked(self) -> Bool { not Source.read(:journal, @mark_offset(), 1).is_empty() }
+
+// Durably records that what decides a recovery is on the disk: this journal, and the new header if
+// there is one. A longer, earlier journal can leave a mark too, but only through a power cut, and
+// then all that can be read is on the disk.
+pub fn Journal.mark(self) {
+  claim if succeeds {
+    after Sink.write(_, _, _) returned _ { Sink.sync(:journal) returned _ }
+  }
+
+  Sink.write(:journal, @mark_offset(), [1])
+  Sink.sync(:journal)
 }
 
 // Durably saves these pages as they are now.

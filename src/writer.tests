@@ -57,6 +57,23 @@ test "a power cut during recovery spoils no page that a failed writer never got 
   expect read_all() == 1
 }
 
+test "a recovery that looks done, but whose sync failed, is done again" {
+  create("s")
+  set_all(1)
+  Disk.power_loss_after = each(0..24)
+  set_all(2) catch io.Error(_) {}
+  Disk.restart(0)
+  seen = read_all()
+
+  Disk.failing_changes = [each(0..14)]
+  _ = recover("s") catch io.Error(_) { :clean }
+  Disk.failing_changes = []
+  _ = recover("s")
+  io.sync("s/journal")  // Otherwise the journal would come back, and hide what's missing.
+  Disk.restart(0)
+  expect read_all() == seen
+}
+
 // Runs the work with a disk error, a power cut, both or neither. Returns whether it succeeded.
 fn run_with_faults<E>(edit rng: random.Rng, max_changes: Size, work: fn() fails E) -> Bool {
   if rng.below(3) == 0 { Disk.failing_changes = [rng.below(max_changes)] }
