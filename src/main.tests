@@ -113,6 +113,24 @@ test "only create makes a store" with scenarios {
   })
 }
 
+const diary = "Monday: walked to the harbor, and saw the boats come in.\n"
+
+test "create doesn't replace somebody's file named journal" with scenarios {
+  scenarios.run(main, autostart: false, () => {
+    write_file("s/journal", diary)
+    expect run_command("s create").exit_code == 5
+    expect read_file_bytes("s/journal") == diary.bytes
+  })
+}
+
+test "files that only have a store's names aren't taken for one, and aren't cut" with scenarios {
+  scenarios.run(main, autostart: false, () => {
+    for name in ["pages", "journal"] { write_file("s/{name}", diary) }
+    expect run_command(each("s create", "s put a 1", "s recover")).exit_code == 4
+    expect read_file_bytes("s/journal") == diary.bytes
+  })
+}
+
 test "a damaged page is reported, and neither read nor written" with scenarios {
   with_store(() => {
     var pages = read_file_bytes("s/pages") else panic("the store exists")
