@@ -131,6 +131,24 @@ test "files that only have a store's names aren't taken for one, and aren't cut"
   })
 }
 
+test "in a folder with no store, a write changes no file, and succeeds only by making a store" (
+  pages: List<u8>?,
+  journal: List<u8>?,
+) with scenarios {
+  scenarios.run(main, autostart: false, () => {
+    start = diary.repeat(each(0, 1, 200))
+    var files = Map<Text, List<u8>>()
+    if pages is some(rest) { files["s/pages"] = concat([start, rest]) }
+    if journal is some(rest) { files["s/journal"] = concat([start, rest]) }
+    for name, contents in files { write_file(name, contents) }
+
+    for command in ["s put a 1", "s delete a", "s apply", "s recover", "s create"] {
+      expect (run_command(command).exit_code == 0) == (files.is_empty() and command == "s create")
+      for name, contents in files { expect read_file_bytes(name) == contents }
+    }
+  })
+}
+
 test "a damaged page is reported, and neither read nor written" with scenarios {
   with_store(() => {
     var pages = read_file_bytes("s/pages") else panic("the store exists")

@@ -22,9 +22,12 @@ type Turn { files: OpenFiles }
 pub fn create(folder: Path) {
   claim never panics
 
-  // Replacing the journal of a store that's in use could lose a transaction.
+  // It replaces no file, and writes into none.
+  claim never uses files except [
+    files.read, io.make_folders, io.lock, io.save_new, io.sync, io.sync_parent,
+  ]
+
   claim before io.exists(_) { io.lock returned _ }
-  claim before io.save(_, _, _) { io.exists returned false }
 
   io.make_folders(folder)
   _lock = io.lock("{folder}/")
