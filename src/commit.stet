@@ -136,10 +136,13 @@ pub fn recover() -> Recovery {
     last header.latest returned some(header_page) and header_page.version == left.version()
   }
 
-  if journal.is_idle() { return :clean }
-
   left = journal.load() else {
-    journal.retire()  // It was never complete, so no page was touched.
+    // No page is touched until a journal is complete. So if the header isn't settled, then the
+    // journal was spoiled, or these aren't a store's files at all.
+    _ = storage.read_settled(header.number)
+    if journal.is_idle() { return :clean }
+
+    journal.retire()
     return :rolled_back
   }
 

@@ -10,6 +10,7 @@ import ./read_only { OpenFiles }
 import ./storage { File, Sink, Source }
 import ./stored
 import ./transaction { Change }
+import ./view { View }
 
 // A turn is a lock on this byte of the pages, which is no version's. It's on the same open file as
 // a hold, so a writer that fails or dies can't keep its hold into the next one's turn.
@@ -24,19 +25,41 @@ pub fn create(folder: Path) {
 
   // It replaces no file, and writes into none.
   claim never uses files except [
-    files.read, io.make_folders, io.lock, io.save_new, io.sync, io.sync_parent,
+    files.read,
+    io.make_folders,
+    io.lock,
+    io.save_new,
+    io.sync,
+    io.sync_parent,
   ]
 
+  // A new journal mustn't hide that a store has lost its own.
   claim before io.exists(_) { io.lock returned _ }
+  claim before io.save_new(_, _, _) { io.exists returned false }
 
   io.make_folders(folder)
   _lock = io.lock("{folder}/")
-  if not io.exists("{folder}/pages") {
-    io.save("{folder}/journal", journal.idle_bytes(1))
+  if io.exists("{folder}/pages") {
+    // This fails unless they're a store's. Only a store has a writer to lose a race with.
+    var view = View()
+    with Source = read_only.open(folder) { _ = view.read(header.number) }
+  } else {
+    create_journal(folder)
     io.save_new("{folder}/pages", stored.empty_store())
   }
 
   sync_names(folder)
+}
+
+// A create that was cut short may have left the journal already.
+fn create_journal(folder: Path) {
+  path: Path = "{folder}/journal"
+  empty = journal.idle_bytes(1)
+  if io.stat(path)?.size == empty.size and io.read(path) == empty {
+    io.sync(folder)
+  } else {
+    io.save_new(path, empty)
+  }
 }
 
 // Makes all of the changes, durably. If it fails, it has made all or none.
