@@ -89,3 +89,24 @@ test "a journal from an earlier commit undoes nothing" {
   expect recover() == :finished
   expect Source.files.pages == settled_pages(3, [1, 3, 2])
 }
+
+test "a journal isn't rolled back onto an older copy of the pages" {
+  second_commit().perform()
+  start = Source.files
+  Source.steps = []
+  pages = Map.of_pairs([(page.Number(2), sample(3))])
+  Commit { ..second_commit(), version: 3, old_page_count: 4, pages }.perform()
+  die_after(start, steps_until_hold())
+
+  Source.files.pages = first_files().pages
+  expect recover() fails Damaged { page: 0, .. }
+  expect Source.steps.is_empty()
+}
+
+test "a commit isn't undone when its header is damaged after it was sealed" {
+  second_commit().perform()
+  die_after(first_files(), Source.steps.size - 1)
+  Source.files.pages[100] ^= 1
+  expect recover() fails Damaged { page: 2, .. }
+  expect Source.steps.is_empty()
+}
