@@ -1,5 +1,8 @@
+import random
 import ./memory { Files, Memory }
 import ./storage { Damaged, Source }
+import ./stored
+import ./workload
 
 fn sample(version: page.Version) -> Page {
   Page { kind: :node, version, born: 1, next: none, payload: List.filled(100, u8(version)) }
@@ -109,4 +112,27 @@ test "a commit isn't undone when its header is damaged after it was sealed" {
   Source.files.pages[100] ^= 1
   expect recover() fails Damaged { page: 2, .. }
   expect Source.steps.is_empty()
+}
+
+test "a journal from any other moment leaves a sound copy of the pages as it is" (seed: u64) {
+  var rng = random.new(seed), files = Files { pages: stored.empty_store() }
+  (history, _) = workload.random_history(edit rng)
+  var copies = List<List<u8>>(), journals = List<List<u8>>()
+  for step in history.steps {
+    if step is :truncate(:journal, _) {
+      copies.push(files.pages)
+      journals.push(files.journal)
+    }
+
+    files.apply(step)
+  }
+
+  for pages in copies {
+    for left in journals {
+      Source.files = Files { pages, journal: left }
+      Source.steps = []
+      _ = recover() catch Damaged(_) { :clean }
+      expect Source.files.pages == pages
+    }
+  }
 }
