@@ -9,7 +9,7 @@
 import ./header { Header }
 import ./journal { Journal }
 import ./page { Page }
-import ./storage { Sink }
+import ./storage { Damaged, Sink }
 
 // `pages` has every page that changes except the header, and that includes all the new ones.
 pub data Commit {
@@ -213,14 +213,15 @@ fn roll_back(left: Journal) {
     after Sink.write(_, _, _) returned _ { Sink.sync(:pages) returned _ }
   }
 
-  // This comes first, since it may free the room for the mark.
+  is_needed = has_touched_page(left) or left.is_marked()
+
+  // This may free the room for the mark.
   Sink.truncate(:pages, page.offset(left.page_count()))
 
   // If no page was ever touched, the journal's own sync may have failed.
-  saved = left.saved_pages()
-  if left.is_marked() or saved.any(number => settled_version(number) is none) {
+  if is_needed {
     left.mark()
-    for number in saved {
+    for number in left.saved_pages() {
       if left.image(number) is some(committed) {
         Sink.write(:pages, page.offset(number), committed.settled_bytes(number))
       } else {
@@ -232,4 +233,19 @@ fn roll_back(left: Journal) {
 
   Sink.sync(:pages)
   journal.retire()
+}
+
+// Until a transaction commits, each page that it saved is either as it was, or isn't settled.
+fn has_touched_page(left: Journal) -> Bool {
+  var is_touched = false
+  for number in left.saved_pages() {
+    version = settled_version(number)
+    if version is none {
+      is_touched = true
+    } else if version != left.saved_version(number) {
+      fail Damaged { page: number, problem: :mismatched }
+    }
+  }
+
+  is_touched
 }

@@ -1,6 +1,6 @@
 import random
 import ./memory { Files, Memory }
-import ./storage { Damaged, Source }
+import ./storage { Source }
 import ./stored
 import ./workload
 
@@ -102,7 +102,7 @@ test "a journal isn't rolled back onto an older copy of the pages" {
   die_after(start, steps_until_hold())
 
   Source.files.pages = first_files().pages
-  expect recover() fails Damaged { page: 0, .. }
+  expect recover() fails Damaged { page: 0, problem: :mismatched }
   expect Source.steps.is_empty()
 }
 
@@ -110,7 +110,7 @@ test "a commit isn't undone when its header is damaged after it was sealed" {
   second_commit().perform()
   die_after(first_files(), Source.steps.size - 1)
   Source.files.pages[100] ^= 1
-  expect recover() fails Damaged { page: 2, .. }
+  expect recover() fails Damaged { page: 2, problem: :mismatched }
   expect Source.steps.is_empty()
 }
 

@@ -79,6 +79,10 @@ pub fn Journal.page_count(self) -> page.Number { @heading.page_count }
 
 pub fn Journal.saved_pages(self) -> List<page.Number> { @images.keys() }
 
+pub fn Journal.saved_version(self, number: page.Number) -> page.Version? {
+  @images.get(number)?.version
+}
+
 // The page as it was before this transaction. Returns none if it wasn't saved, or if the journal
 // has moved on since it was loaded.
 pub fn Journal.image(self, number: page.Number) -> Page? uses Source {

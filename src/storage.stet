@@ -30,6 +30,7 @@ pub table Problem | message: LogLine {
   unsettled       | "is torn or unsettled, and the journal doesn't explain it"
   malformed       | "doesn't hold what it should"
   misplaced       | "doesn't fit the page that points to it"
+  mismatched      | "isn't the one that the journal saved"
   lost            | "is neither in the tree nor free"
 }
 
