@@ -95,3 +95,13 @@ test "however writers race with a read, the image was committed during it" {
 
   expect lost_races > 0
 }
+
+test "a page that never committed stays damage when a lost journal's version is used again" {
+  Source.files.pages[page.offset(1)..].copy_from(sample(2).unsettled_bytes(1))
+  start = Source.files
+  Commit { ..overwrite(2), pages: Map() }.perform()
+  Source.files = start.after(Source.steps[..=position_of_release()])
+
+  var view = View()
+  expect view.read(1) fails Damaged { page: 1, problem: :unsettled }
+}
