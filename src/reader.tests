@@ -309,3 +309,32 @@ test "a scan that races with writers repeats no key, and misses none that stayed
     replay.advance(1)
   }
 }
+
+test "after a crash that loses the journal, every answer is still one that was committed" (
+  seed: u64,
+) {
+  var rng = random.new(seed), files = full_store()
+  (lost, later) = (rng.below(key_count), rng.below(key_count))
+  var dying = History(files)
+  dying.commit(workload.commit_of(files, puts(lost, lost + 1, "lost")) else panic("it's a change"))
+  hold = dying.steps.find_where(step => step is :hold(_)) else panic("a commit holds its version")
+  files = files.after(dying.steps[..hold - rng.below(3)])
+  files.journal.truncate(rng.below(40))
+
+  var history = History(files)
+  work = workload.commit_of(files, puts(later, later + 1, "new")) catch Damaged(_) { return }
+  history.commit(work else panic("it's a change"))
+  var replay = history.replay(0, [])
+  while replay.position < history.steps.size {
+    replay.advance(1)
+    is_committed = history.commits_at(replay.position) == 1
+    for index in [lost, later] {
+      var reader = Reader(0)
+      value = with Source = edit replay {
+        reader.get(key_of(index)) catch Damaged(_) { continue }
+      }
+
+      expect value == (if is_committed and index == later { "new" } else { "old" }).bytes
+    }
+  }
+}
