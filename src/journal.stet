@@ -83,6 +83,12 @@ pub fn Journal.saved_version(self, number: page.Number) -> page.Version? {
   @images.get(number)?.version
 }
 
+// Whether this transaction overwrites the page or adds it. The page's version doesn't show that,
+// since the version of a journal that was lost is used again.
+pub fn Journal.explains(self, number: page.Number) -> Bool {
+  @images.has(number) or number >= @heading.page_count
+}
+
 // The page as it was before this transaction. Returns none if it wasn't saved, or if the journal
 // has moved on since it was loaded.
 pub fn Journal.image(self, number: page.Number) -> Page? uses Source {

@@ -48,6 +48,7 @@ fn View.consult_journal(edit self, number: page.Number, first_bytes: [u8]) -> Pa
     Journal.image(_, number) returned some(found)
       or page.inspect(number, _) returned :settled(found)
       or (page.inspect(number, _) returned :unsettled(found)
+        and Journal.explains(_, number) returned true
         and has_committed(found.version) returned true)
   }
 
@@ -59,7 +60,7 @@ fn View.consult_journal(edit self, number: page.Number, first_bytes: [u8]) -> Pa
 
   @journal = journal.load(@journal.take())
   var ended: page.Version? = none
-  if @journal is some(latest) {
+  if @journal is some(latest) and latest.explains(number) {
     if has_committed(latest.version()) {
       ended = latest.version()
     } else if latest.image(number) is some(image) {
