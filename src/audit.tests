@@ -82,6 +82,19 @@ test "a page past the header's count is found" {
   expect run(0) fails Damaged { page: last, problem: :misplaced }
 }
 
+test "a branch with one child is found, since a delete would refuse it" {
+  damage.add_needless_root(edit Source.files)
+  deletes = List.filled_by(14, index => Change.delete(key_of(index)))
+  expect transaction.prepare(deletes) fails Damaged { page: 1, problem: :malformed }
+  expect run(0) fails Damaged { page: 1, problem: :malformed }
+}
+
+test "a page in use that nothing counts is found, since every write would refuse it" {
+  damage.add_stray_page(edit Source.files)
+  expect transaction.prepare([]) fails Damaged { page: 0, problem: :malformed }
+  expect run(0) fails Damaged { page: 0, problem: :malformed }
+}
+
 test "a store that's spoiled is found to be damaged, or else can be read and written" (seed: u64) {
   tree = each(workload.Tree.all)
   var rng = random.new(seed)

@@ -2,9 +2,11 @@
 import bytes
 import random
 import ./header { Header }
-import ./memory { Files }
+import ./memory { Files, Memory }
 import ./node { Entry, Link, Node }
 import ./page { Page }
+import ./storage { Source }
+import ./stored
 
 pub fn page_of(files: Files, number: page.Number) -> Page {
   :settled(found) = page.inspect(number, files.read(:pages, page.offset(number), page.size))
@@ -49,6 +51,21 @@ fn spoil_node(edit content: Node, link: Link, edit rng: random.Rng) {
       _ = content.put(Entry { key: content.entries[rng.below(size)].key, target: :child(link) })
     }
   }
+}
+
+// Moves the root's first page to the end of the store, under a new root that has no other child.
+pub fn add_needless_root(edit files: Files) {
+  (fields, found) = (header_of(files), page_of(files, stored.root.page))
+  level = with Source = Memory { files } { stored.load_settled(stored.root).node.level }
+  payload = bytes.encode(Node.root_above(level, Link { page: fields.page_count, born: found.born }))
+  set_page(edit files, fields.page_count, found)
+  set_page(edit files, stored.root.page, Page { ..found, next: none, payload })
+  set_header(edit files, Header { ..fields, page_count: fields.page_count + 1 })
+}
+
+// Adds a copy of the root past the header's count.
+pub fn add_stray_page(edit files: Files) {
+  set_page(edit files, header_of(files).page_count, page_of(files, stored.root.page))
 }
 
 pub fn spoil(edit files: Files, edit rng: random.Rng) {
