@@ -5,7 +5,7 @@ import ./header { Header }
 import ./memory { Files, Memory }
 import ./node { Entry, Link, Node }
 import ./page { Page }
-import ./storage { Source }
+import ./storage { Damaged, Source }
 import ./stored
 
 pub fn page_of(files: Files, number: page.Number) -> Page {
@@ -56,7 +56,10 @@ fn spoil_node(edit content: Node, link: Link, edit rng: random.Rng) {
 // Moves the root's first page to the end of the store, under a new root that has no other child.
 pub fn add_needless_root(edit files: Files) {
   (fields, found) = (header_of(files), page_of(files, stored.root.page))
-  level = with Source = Memory { files } { stored.load_settled(stored.root).node.level }
+  level = with Source = Memory { files } {
+    stored.load_settled(stored.root).node.level catch Damaged(_) { return }
+  }
+
   payload = bytes.encode(Node.root_above(level, Link { page: fields.page_count, born: found.born }))
   set_page(edit files, fields.page_count, found)
   set_page(edit files, stored.root.page, Page { ..found, next: none, payload })
@@ -72,7 +75,7 @@ pub fn spoil(edit files: Files, edit rng: random.Rng) {
   (number, other) = (any_page(files, edit rng), any_page(files, edit rng))
   (found, other_page) = (page_of(files, number), page_of(files, other))
   fields = header_of(files)
-  match rng.below(10) {
+  match rng.below(12) {
     0 => set_header(edit files, Header { ..fields, first_free: other })
     1 => set_header(edit files, Header { ..fields, page_count: other + 1 })
     2 => set_page(edit files, number, other_page)
@@ -82,6 +85,8 @@ pub fn spoil(edit files: Files, edit rng: random.Rng) {
     6 => if fields.first_free is some(first) {
       set_page(edit files, number, Page { ..found, next: first })
     }
+    7 => add_needless_root(edit files)
+    8 => add_stray_page(edit files)
     else => {
       var content = bytes.try_decode<Node>(found.payload) else return
       spoil_node(edit content, Link { page: other, born: other_page.born }, edit rng)
