@@ -4,6 +4,7 @@ import ./header
 import ./node { Link, Node }
 import ./page { Page }
 import ./reader { Busy }
+import ./shape
 import ./storage { Damaged, Source }
 import ./stored { root }
 import ./tally
@@ -42,6 +43,11 @@ fn attempt() -> Summary {
     if not audit.seen.has(number) { fail Damaged { page: number, problem: :lost } }
   }
 
+  // A later commit may have added the page, but then the header has changed too.
+  if fields.counts_too_few() and audit.view.read(header.number)?.version == first.version {
+    fail Damaged { page: header.number, problem: :malformed }
+  }
+
   Summary {
     version: first.version,
     keys,
@@ -72,10 +78,16 @@ fn Audit.read(edit self, number: page.Number) -> Page {
 fn Audit.load(edit self, link: Link) -> Node {
   claim if succeeds { old @seen.size < @seen.size }
 
-  match take stored.load(link, number => some(@read(number))) {
+  content = match take stored.load(link, number => some(@read(number))) {
     :found(found) => found.node
     :recycled | :raced => fail Damaged { page: link.page, problem: :misplaced }
   }
+
+  if not content.is_leaf() and shape.is_hollow(content) {
+    fail Damaged { page: link.page, problem: :malformed }
+  }
+
+  content
 }
 
 // Walks the tree in key order. `pending` has each node that's left, with its next child's index.

@@ -141,6 +141,16 @@ Rival is Source {
   fn is_held(self, _version: page.Version) -> Bool { false }
 }
 
+test "pages that a later commit adds aren't taken for strays" {
+  var history = History(sample())
+  puts = List.filled_by(20, index => Change.put(key_of(20 + index), []))
+  history.commit(workload.commit_of(history.files, puts) else panic("it has changes"))
+
+  // The whole commit happens just before one of the audit's reads.
+  pace = List.filled(each(0..10), Size(0)) + [history.steps.size]
+  with Source = history.replay(0, pace) { expect run(1).keys is 8 | 28 }
+}
+
 test "an audit starts again as often as it may, and then says that the store is busy" {
   retries = each(0, 1, 5)
   with Source = Rival { files: sample(), commits: retries } {

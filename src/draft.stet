@@ -28,9 +28,7 @@ pub fn Draft.begin() -> Draft {
   fields = header.decode(current)
 
   // Pages past the count would be given out as new, and overwritten with no image in the journal.
-  if page.inspect(fields.page_count, storage.read_page(fields.page_count)) is :settled(_) {
-    fail Damaged { page: header.number, problem: :malformed }
-  }
+  if fields.counts_too_few() { fail Damaged { page: header.number, problem: :malformed } }
 
   // No writer lives long enough to use up the versions.
   latest = max(current.version, journal.last_version() else current.version)

@@ -27,6 +27,11 @@ pub fn decode(found: Page) -> Header {
   fail Damaged { page: number, problem: :malformed }
 }
 
+// Whether the first page past the count is in use.
+pub fn Header.counts_too_few(self) -> Bool {
+  page.inspect(@page_count, storage.read_page(@page_count)) is :settled(_)
+}
+
 // The header page as it's written now, settled or not. Returns none if it's torn.
 pub fn latest() -> Page? {
   match page.inspect(number, storage.read_page(number)) {
