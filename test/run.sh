@@ -24,3 +24,15 @@ expect 2 '' fruit get
 odd=$(printf 'a\377\tb')
 expect 0 '' fruit put "$odd" "$odd"
 expect 0 "$odd" fruit get "$odd"
+
+# Output that can't be written is a failed file operation, and doesn't exit as a panic would.
+for command in 'get apple' lookup scan check recover apply; do
+  input=apple
+  if [ "$command" = apply ]; then input='delete\tpear'; fi
+  code=0
+  printf "$input\n" | "$PROGRAM" fruit $command > /dev/full || code=$?
+  if [ "$code" != 5 ]; then
+    echo "$command: expected 5 when its output is lost, but got $code"
+    exit 1
+  fi
+done
