@@ -96,11 +96,7 @@ fn run(store: Path, options: Options, edit searcher: Reader) -> Outcome {
     :put(key, value) => writer.apply(store, [:put(bytes_of(key), bytes_of(value))])
     :delete(key) => writer.apply(store, [:delete(bytes_of(key))])
     :apply(applying) => apply(store, applying.batch)
-    :recover => Console.print(match writer.recover(store) {
-      :clean => "nothing to recover"
-      :rolled_back => "rolled back an unfinished transaction"
-      :finished => "finished a committed transaction"
-    })
+    :recover => recover(store)
     :get(key) => return get(store, bytes_of(key), edit searcher)
     :lookup => lookup(store, edit searcher)
     :scan(range) => scan(store, range, edit searcher)
@@ -140,6 +136,16 @@ fn commit_batch(store: Path, take batch: List<Change>, total: Int) {
   io.write_stdout("committed {total}\n")
 }
 
+fn recover(store: Path) {
+  message = match writer.recover(store) {
+    :clean => "nothing to recover"
+    :rolled_back => "rolled back an unfinished transaction"
+    :finished => "finished a committed transaction"
+  }
+
+  io.with_stdout(add => add("{message}\n"))
+}
+
 fn get(store: Path, key: [u8], edit searcher: Reader) -> Outcome uses files.read, Stdout {
   claim never panics except [tally.add_one]
 
@@ -169,15 +175,17 @@ fn scan(store: Path, range: Scanning, edit searcher: Reader) uses files.read, St
   }
 }
 
-fn check(store: Path, retries: Size) uses files.read, Console {
+fn check(store: Path, retries: Size) uses files.read, Stdout {
   claim never panics except [tally.add_one, tally.add]
 
   found = with Source = read_only.open(store) { audit.run(retries) }
-  Console.print("version: {found.version}")
-  Console.print("keys: {found.keys}")
-  Console.print("height: {found.height}")
-  Console.print("pages: {found.pages}")
-  Console.print("free pages: {found.free_pages}")
+  io.with_stdout(add => {
+    add("version: {found.version}\n")
+    add("keys: {found.keys}\n")
+    add("height: {found.height}\n")
+    add("pages: {found.pages}\n")
+    add("free pages: {found.free_pages}\n")
+  })
 }
 
 fn report_stats(searcher: Reader) {
