@@ -1,5 +1,26 @@
 # Notes
 
+## Open questions
+1. **Should an open `lookup` or `scan` notice that its store was replaced?** It keeps the files that it
+   opened. If another folder is moved into its place, it gives the old store's answers with no warning.
+   Noticing would cost a `stat` for each key.
+2. **May other programs lock `pages`?** Today they mustn't. Even a shared lock on the whole file holds
+   up writers, and looks like a live writer's. If the real one died while sealing, readers then see
+   only part of its commit, until the lock goes. Locking a third file would avoid that, but old and new
+   builds couldn't then share a store.
+3. **Should `recover` read the whole store when the journal is incomplete?** A journal that's spoiled
+   after a crash can look like one that was never finished. If the header is sound, `recover` discards it
+   and says "rolled back", and only `check` or a read finds the pages that depended on it.
+4. **Should `apply` refuse a last line with no newline?** It accepts one, so if the program that feeds it
+   dies partway through a value, the shortened value is committed.
+5. **Should a writer notice two nodes that share a spill page?** No writer makes that. If it's there,
+   rewriting one node damages the other. `check` finds it beforehand, but a writer would need a new page
+   format, or to read the whole store.
+6. **Should a scan stop at the key that was last when it began?** It doesn't, so a scan that's piped into
+   an `apply --batch` which adds later keys can go on until the disk is full. `--before` bounds it.
+7. **Does `check` have to finish under a steady writer?** It needs one whole commit, so on a large store
+   it may only ever say busy. It did on two million keys. Finishing would take a lock or a copy.
+
 ## Rules that must always hold
 1. A lookup gives me only an answer that was committed at some moment during my call.
 2. A scan never gives me a key twice, and never misses one that stayed put while it ran.
@@ -17,17 +38,23 @@
 - A scan isn't a snapshot. Each leaf is from one commit, but a later leaf may be from a later one.
 - A scan has its retries afresh for each leaf. If it stops as busy, what it printed is right, and
   `--from` the last key goes on from there, starting with that key.
-- `check` needs one whole commit, so under a steady writer it may say that a large store is busy.
+- `create` replaces no file. If the folder has a `pages` or a `journal` but isn't a store, it exits with
+  4 or 5. To start again, remove both.
 - A second writer waits, for as long as it takes, until the first one's transaction ends.
 - A write that exits with 5 or is killed may or may not have committed.
 - A bad line stops `apply` or `lookup`. Earlier batches stay committed, and none of that line's is.
 - Deleting a key that isn't there succeeds.
-- A transaction is held in memory until it commits, at about 200 bytes for each short key. `--batch`
-  bounds that.
+- A transaction is held in memory until it commits, with every node that it touches. That's about 200
+  bytes for each short key that it loads, and 20 KB for each that it changes alone in a full leaf.
+  `--batch` bounds that.
 - The file of pages never shrinks. Freed pages are used again, and there can be up to 2^32 pages.
 - Damage is reported and never repaired. If the journal is lost or spoiled after a crash, the pages
   that depended on it are damaged, so copy both files together, while nobody writes.
-- A writer refuses the damage that it meets, but reads only the pages that it needs. If two nodes share
-  a spill page, rewriting one can leave the other damaged, so run `check` on a store that's in doubt.
+- If an older `pages` is put beside the journal of a later crash, writes exit with 4 until that copy's
+  own journal is put back too.
+- If the header is damaged between a crash and its recovery, readers take the transaction for
+  unfinished, and may see part of it. `check` reports that, and writers refuse it.
+- A writer refuses the damage that it meets, but reads only the pages that it needs, so run `check` on a
+  store that's in doubt.
 - Readers and the writer have to be on one machine. A write that's torn by a power cut is assumed to
-  leave alone the bytes that it didn't cover.
+  leave alone the bytes that it didn't cover, though it may garble those that it did.
