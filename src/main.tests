@@ -1,6 +1,7 @@
 // These tests run the real main on a simulated machine.
 import file_details
 import sim
+import system { Disk }
 import tasks
 import server/scenarios {
   CommandResult, HostProcess, becomes_true, check_all_or_nothing, check_concurrent, main_host,
@@ -448,5 +449,40 @@ test "two writers and two readers can all run at once" with scenarios {
     }
 
     _ = succeed("s check")
+  })
+}
+
+// Runs the scene with a store named s, in which the keys k0000 to k0999 are all old.
+fn with_thousand_keys(scene: fn()) {
+  scenarios.run(main, autostart: false, () => {
+    _ = succeed("s create")
+    _ = succeed("s apply", List.filled_by(1000, key => "put\tk{key.zero_pad(4)}\told\n").join(""))
+    scene()
+  })
+}
+
+// Another program's shared lock on a file's first bytes. It lasts until the result is dropped.
+fn lock_shared(name: Str, size: Int = 1 << 61) -> io.File {
+  main_host().run_function(() => {
+    file = io.open("s/{name}") catch e { panic("{e}") }
+    expect Disk.lock(file.handle, 0, size, :shared) == :done
+    file
+  })
+}
+
+// The writer's last three writes, of eleven, seal the header and two leaves.
+test "another program's shared lock hides no part of a commit whose writer died sealing it"
+    with scenarios {
+  with_thousand_keys(() => {
+    written = simulate(
+      replay: "crash(Disk.write_at, {each(11, 10)})",
+      () => run_command("s apply", input: "put\tk0000\tnew\nput\tk0999\tnew\n"),
+    )
+    expect written.exit_code == 137
+
+    (keys, answers) = ("k0000\nk0999\n", "k0000\tnew\nk0999\tnew\n")
+    expect succeed("s lookup", keys) == answers
+    _lock = lock_shared("pages")
+    expect succeed("s lookup", keys) == answers
   })
 }
