@@ -463,11 +463,13 @@ fn with_thousand_keys(scene: fn()) {
 
 // Another program's shared lock on a file's first bytes. It lasts until the result is dropped.
 fn lock_shared(name: Str, size: Int = 1 << 61) -> io.File {
-  main_host().run_function(() => {
-    file = io.open("s/{name}") catch e { panic("{e}") }
-    expect Disk.lock(file.handle, 0, size, :shared) == :done
-    file
-  })
+  file = main_host().run_function(() => io.open("s/{name}") catch e { panic("{e}") })
+  set_lock(file, :shared, size)
+  file
+}
+
+fn set_lock(file: io.File, mode: system.Lock, size: Int = 1 << 61) {
+  expect main_host().run_function(() => Disk.lock(file.handle, 0, size, mode)) == :done
 }
 
 // The writer's last three writes, of eleven, seal the header and two leaves.
@@ -484,5 +486,54 @@ test "another program's shared lock hides no part of a commit whose writer died 
     expect succeed("s lookup", keys) == answers
     _lock = lock_shared("pages")
     expect succeed("s lookup", keys) == answers
+  })
+}
+
+fn every_reader() -> List<Text> {
+  ["s get k00", "s lookup", "s scan", "s check"].map(command => succeed(command, "k00\nk11\n"))
+}
+
+// Kills the command just before this file operation. Returns false if it ended first.
+fn kill_at(operation: Int, command: fn() -> CommandResult) -> Bool {
+  (_, killed) = sim.pause_at_file_operation(operation, 1m, command, caller => sim.kill(caller))
+  killed is not none
+}
+
+test "wherever a writer died, shared locks on whole files change no reader's answer"
+    with scenarios {
+  with_tall_store(() => {
+    operation = each(1..=70)
+    is_killed = kill_at(operation, write_b)
+    if operation == 70 { expect not is_killed }  // So no operation was left out.
+
+    answers = every_reader()
+    pages_size = read_file_bytes("s/pages")?.size else panic("the store exists")
+    for names in ["pages", "journal", "pages journal"] {
+      for size in [pages_size, 1 << 61] {
+        _locks = names.words().map(name => lock_shared(name, size))
+        expect every_reader() == answers
+      }
+    }
+  })
+}
+
+test "a shared lock that comes or goes at any point in a read doesn't change its answer"
+    with scenarios {
+  with_store(() => {
+    expect simulate(replay: "crash(Disk.sync, 3)", () => run_command("s put a 9")).exit_code == 137
+    file = lock_shared("pages")
+    (first, second) = each((system.Lock.shared, system.Lock.unlock), (:unlock, :shared))
+    for operation in 1..=20 {
+      set_lock(file, first)
+      (seen, changed) = sim.pause_at_file_operation(
+        operation,
+        1m,
+        () => succeed("s get a"),
+        _ => set_lock(file, second),
+      )
+
+      if operation == 20 { expect changed is none }  // So no operation was left out.
+      expect seen == "9\n"
+    }
   })
 }

@@ -39,6 +39,11 @@ pub OpenFiles is Source {
       if result { Disk.is_locked returned :locked } else { Disk.is_locked returned :unlocked }
     }
 
+    // A lock on the whole file isn't a hold.
+    claim if succeeds and result {
+      any Disk.is_locked(_, at, _) returned :unlocked { at < version }
+    }
+
     match Disk.is_locked(@pages.handle, version, 1) {
       :locked => true
       :unlocked => false
