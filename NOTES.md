@@ -4,10 +4,6 @@
 1. **Should an open `lookup` or `scan` notice that its store was replaced?** It keeps the files that it
    opened. If another folder is moved into its place, it gives the old store's answers with no warning.
    Noticing would cost a `stat` for each key.
-2. **May other programs lock `pages`?** Today they mustn't. Even a shared lock on the whole file holds
-   up writers, and looks like a live writer's. If the real one died while sealing, readers then see
-   only part of its commit, until the lock goes. Locking a third file would avoid that, but old and new
-   builds couldn't then share a store.
 3. **Should `recover` read the whole store when the journal is incomplete?** A journal that's spoiled
    after a crash can look like one that was never finished. If the header is sound, `recover` discards it
    and says "rolled back", and only `check` or a read finds the pages that depended on it.
@@ -33,6 +29,7 @@
 7. Whatever a writer does to a sound store, of any size, my lookup or scan gives a right answer or
    says busy. It never crashes.
 8. No command crashes or goes round forever on a damaged store, even if its checksums are right.
+9. Another program's shared lock on a whole file never changes the answer that I read.
 
 ## Other rules
 - A scan isn't a snapshot. Each leaf is from one commit, but a later leaf may be from a later one.

@@ -4,6 +4,11 @@ import system { Disk }
 import ./page
 import ./storage { File, Source }
 
+// Two bytes can't be asked about at once, so a lock that comes and goes could be there for one
+// question and gone for the next. A reader asks many times, in an order with no steady rhythm:
+// about the hold's byte at each h, and the byte before it at each b.
+const questions = "hbbhbhhbbhhbhbbhbhhbhbbhhbbhbhhb"
+
 pub data OpenFiles { pages: io.File, journal: io.File }
 
 pub fn open(folder: Path) -> OpenFiles uses files.read {
@@ -32,11 +37,18 @@ pub OpenFiles is Source {
     bytes
   }
 
-  // A hold is a lock on the byte whose offset is the version. Asking about it takes no lock.
+  // A hold is a lock on the byte whose offset is the version. The system doesn't say whose a lock
+  // is, or whether it's shared. But the last version's hold is over, so a lock on the byte before
+  // is another program's, and if that covers the whole file, no writer can have a lock in it.
   fn is_held(self, version: page.Version) -> Bool {
-    claim before Disk.is_locked(_, at, count) { at == version and count == 1 }
-    claim if succeeds {
-      if result { Disk.is_locked returned :locked } else { Disk.is_locked returned :unlocked }
+    claim if succeeds and result { OpenFiles.is_locked(_, version) returned true }
+    claim if succeeds and result {
+      every OpenFiles.is_locked(_, byte) returned locked { locked == (byte == version) }
+    }
+
+    claim if succeeds and not result {
+      OpenFiles.is_locked(_, version) returned false
+        or OpenFiles.is_locked(_, version - 1) returned true
     }
 
     // A lock on the whole file isn't a hold.
@@ -44,10 +56,26 @@ pub OpenFiles is Source {
       any Disk.is_locked(_, at, _) returned :unlocked { at < version }
     }
 
-    match Disk.is_locked(@pages.handle, version, 1) {
-      :locked => true
-      :unlocked => false
-      :failed(reason) => fail @pages.error(reason)
+    for question in questions.bytes {
+      byte = if question == 'h' { version } else { version - 1 }
+      if @is_locked(byte) != (byte == version) { return false }
     }
+
+    true
+  }
+}
+
+// Asking takes no lock.
+fn OpenFiles.is_locked(self, byte: Int) -> Bool {
+  require 0 <= byte < 1 << 62
+  claim before Disk.is_locked(_, at, count) { at == byte and count == 1 }
+  claim if succeeds {
+    if result { Disk.is_locked returned :locked } else { Disk.is_locked returned :unlocked }
+  }
+
+  match Disk.is_locked(@pages.handle, byte, 1) {
+    :locked => true
+    :unlocked => false
+    :failed(reason) => fail @pages.error(reason)
   }
 }
