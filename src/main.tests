@@ -537,3 +537,46 @@ test "a shared lock that comes or goes at any point in a read doesn't change its
     }
   })
 }
+
+fn store_files() -> List<List<u8>> {
+  ["s/pages", "s/journal"].map(name => read_file_bytes(name) else panic("the store exists"))
+}
+
+// Kills a put at this sync, and flips a bit of its journal, which has two images.
+fn spoil_journal_of_put(sync: Int, at: Size) {
+  expect simulate(
+    replay: "crash(Disk.sync, {sync})",
+    () => run_command("s put k0500 new"),
+  ).exit_code == 137
+
+  var bytes = read_file_bytes("s/journal") else panic("the store exists")
+  bytes[at] ^= 1
+  write_file("s/journal", bytes)
+}
+
+const in_heading = 10
+const in_leaf_image = 2 * 4096 + 100
+const in_index = 3 * 4096 + 5
+
+test "a spoiled journal that a page depends on stops every write, and nothing changes"
+    with scenarios {
+  with_thousand_keys(() => {
+    spoil_journal_of_put(2, each(in_heading, in_index, in_leaf_image))
+    (files, refusal) = (store_files(), run_command("s get k0500"))
+    expect refusal.exit_code == 4 and refusal.stderr.contains("damaged: page ")
+    for command in ["s recover", "s put k0000 new", "s delete k0999", "s apply"] {
+      expect run_command(command) == refusal
+      expect store_files() == files
+    }
+  })
+}
+
+// The fourth sync is of the seals.
+test "a commit that was sealed isn't said to be rolled back when its journal is spoiled"
+    with scenarios {
+  with_thousand_keys(() => {
+    spoil_journal_of_put(4, each(in_heading, in_index))
+    expect succeed("s recover") == "finished a committed transaction\n"
+    expect succeed("s get k0500") == "new\n"
+  })
+}
