@@ -136,6 +136,12 @@ pub fn recover() -> Recovery {
     last header.latest returned some(header_page) and header_page.version == left.version()
   }
 
+  // If it refuses, it has changed nothing.
+  claim if fails Damaged(_) { Sink.write never called and Sink.truncate never called }
+
+  // Before it cuts a file with no transaction to finish or undo, it has found every page settled.
+  claim before Sink.truncate(_, _) { finish called or roll_back called or has_read_every_page() }
+
   left = journal.load() else {
     // No page is touched until a journal is complete. So if the header isn't settled, then the
     // journal was spoiled, or these aren't a store's files at all.
@@ -153,6 +159,16 @@ pub fn recover() -> Recovery {
 
   roll_back(left)
   :rolled_back
+}
+
+spec fn has_read_every_page() -> Bool {
+  any storage.read_settled(first) returned header_page {
+    any header.decode(decoded) returned fields {
+      first == header.number
+        and decoded == header_page
+        and every number in 0..fields.page_count { storage.read_settled(number) returned _ }
+    }
+  }
 }
 
 fn finish(left: Journal, header_page: Page) {

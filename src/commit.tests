@@ -136,3 +136,59 @@ test "a journal from any other moment leaves a sound copy of the pages as it is"
     }
   }
 }
+
+// Flips a bit, most often in the heading or the index, or cuts the journal short. It leaves either
+// the index or the first image, since README.md gives the loss of both as a limit.
+fn spoil(edit bytes: List<u8>, edit rng: random.Rng) {
+  match rng.below(4) {
+    0 => bytes[rng.below(min(40, bytes.size))] ^= 1
+    1 => bytes[bytes.size - 1 - rng.below(12)] ^= 1
+    2 => bytes[rng.below(bytes.size)] ^= 1
+    else => bytes.truncate(page.offset(2) + rng.below(bytes.size))
+  }
+}
+
+fn is_settled(files: Files, number: page.Number) -> Bool {
+  page.inspect(number, files.read(:pages, page.offset(number), page.size)) is :settled(_)
+}
+
+test "with any journal spoiled, recovery does just what it reports, or refuses and changes nothing" (
+  seed: u64,
+) {
+  var rng = random.new(seed)
+  start = workload.random_history(edit rng).0.files
+  work = workload.commit_of(start, workload.random_changes(edit rng)) else return
+  Source.files = start
+  work.perform()
+  (steps, end) = (Source.steps, Source.files)
+
+  var crashed = copy start
+  for step in steps {
+    crashed.apply(step)
+    Source.files = Files { ..crashed, held: none }
+    Source.steps = []
+    spoil(edit Source.files.journal, edit rng)
+    outcome = recover() catch Damaged(damage) {
+      expect Source.steps.is_empty()
+      expect damage.page < work.header.page_count and not is_settled(crashed, damage.page)
+      continue
+    }
+
+    expect journal.is_idle()
+    match outcome {
+      :rolled_back => expect Source.files.pages == start.pages
+      :finished => expect Source.files.pages == end.pages
+      :clean => expect crashed == end
+    }
+  }
+}
+
+test "a journal from an earlier commit isn't discarded while a page is unsettled" {
+  second_commit().perform()
+  die_after(first_files(), steps_until_hold())
+  Source.files.pages = settled_pages(3, [1, 3, 2])
+  number = each(0..4)
+  Source.files.pages[page.offset(number)] = 0
+  expect recover() fails Damaged { page: number, problem: :unsettled }
+  expect Source.steps.is_empty()
+}
