@@ -4,9 +4,6 @@
 1. **Should an open `lookup` or `scan` notice that its store was replaced?** It keeps the files that it
    opened. If another folder is moved into its place, it gives the old store's answers with no warning.
    Noticing would cost a `stat` for each key.
-3. **Should `recover` read the whole store when the journal is incomplete?** A journal that's spoiled
-   after a crash can look like one that was never finished. If the header is sound, `recover` discards it
-   and says "rolled back", and only `check` or a read finds the pages that depended on it.
 4. **Should `apply` refuse a last line with no newline?** It accepts one, so if the program that feeds it
    dies partway through a value, the shortened value is committed.
 5. **Should a writer notice two nodes that share a spill page?** No writer makes that. If it's there,
@@ -30,6 +27,7 @@
    says busy. It never crashes.
 8. No command crashes or goes round forever on a damaged store, even if its checksums are right.
 9. Another program's shared lock on a whole file never changes the answer that I read.
+10. I'm never told that a transaction was rolled back while a page still holds its changes.
 
 ## Other rules
 - A scan isn't a snapshot. Each leaf is from one commit, but a later leaf may be from a later one.
@@ -47,6 +45,8 @@
 - The file of pages never shrinks. Freed pages are used again, and there can be up to 2^32 pages.
 - Damage is reported and never repaired. If the journal is lost or spoiled after a crash, the pages
   that depended on it are damaged, so copy both files together, while nobody writes.
+- If no page depends on a journal that can't be used, `recover` discards it, with any pages that its
+  transaction had added. It says "finished" if the journal's image of the header is older than the header.
 - If an older `pages` is put beside the journal of a later crash, writes exit with 4 until that copy's
   own journal is put back too.
 - If the header is damaged between a crash and its recovery, readers take the transaction for

@@ -139,21 +139,21 @@ pub fn recover() -> Recovery {
   // If it refuses, it has changed nothing.
   claim if fails Damaged(_) { Sink.write never called and Sink.truncate never called }
 
-  // Before it cuts a file with no transaction to finish or undo, it has found every page settled.
-  claim before Sink.truncate(_, _) { finish called or roll_back called or has_read_every_page() }
+  // Unless the journal loads, it cuts no file before it has found every page settled.
+  claim before Sink.truncate(_, _) { journal.load returned some(_) or has_read_every_page() }
 
   left = journal.load() else {
-    // No page is touched until a journal is complete. So if the header isn't settled, then the
-    // journal was spoiled, or these aren't a store's files at all.
-    _ = storage.read_settled(header.number)
+    // If the header isn't settled, the journal was spoiled, or these aren't a store's files at all.
+    current = storage.read_settled(header.number)
     if journal.is_idle() { return :clean }
 
-    journal.retire()
-    return :rolled_back
+    has_committed = journal.began_before(current.version)
+    discard_journal()
+    return if has_committed { :finished } else { :rolled_back }
   }
 
   if header.latest() is some(latest) and latest.version >= left.version() {
-    if latest.version == left.version() { finish(left, latest) } else { journal.retire() }
+    if latest.version == left.version() { finish(left, latest) } else { discard_journal() }
     return :finished
   }
 
@@ -169,6 +169,27 @@ spec fn has_read_every_page() -> Bool {
         and every number in 0..fields.page_count { storage.read_settled(number) returned _ }
     }
   }
+}
+
+// For a journal that can't be used. No page is touched until a journal is complete, but one that
+// was spoiled later looks the same, and may have a page's only committed image.
+fn discard_journal() {
+  claim before Sink.truncate(_, _) { has_read_every_page() }
+  claim before journal.retire() { Sink.sync(:pages) returned _ }
+
+  fields = header.decode(storage.read_settled(header.number))
+  for number in 0..fields.page_count {
+    invariant every earlier in 0..number { storage.read_settled(earlier) returned _ }
+
+    _ = storage.read_settled(number)
+  }
+
+  if fields.counts_too_few() { fail Damaged { page: header.number, problem: :malformed } }
+
+  // The writer may have got as far as adding pages, or died before it synced its seals.
+  Sink.truncate(:pages, page.offset(fields.page_count))
+  Sink.sync(:pages)
+  journal.retire()
 }
 
 fn finish(left: Journal, header_page: Page) {
@@ -238,11 +259,9 @@ fn roll_back(left: Journal) {
   if is_needed {
     left.mark()
     for number in left.saved_pages() {
+      // A power cut can lose an image that no page depends on.
       if left.image(number) is some(committed) {
         Sink.write(:pages, page.offset(number), committed.settled_bytes(number))
-      } else {
-        // A power cut can lose an image that no page depends on.
-        _ = storage.read_settled(number)
       }
     }
   }
@@ -252,11 +271,13 @@ fn roll_back(left: Journal) {
 }
 
 // Until a transaction commits, each page that it saved is either as it was, or isn't settled.
+// This fails unless a rollback would leave them all as they were.
 fn has_touched_page(left: Journal) -> Bool {
   var is_touched = false
   for number in left.saved_pages() {
     version = settled_version(number)
     if version is none {
+      if left.image(number) is none { fail Damaged { page: number, problem: :unsettled } }
       is_touched = true
     } else if version != left.saved_version(number) {
       fail Damaged { page: number, problem: :mismatched }

@@ -192,3 +192,29 @@ test "a journal from an earlier commit isn't discarded while a page is unsettled
   expect recover() fails Damaged { page: number, problem: :unsettled }
   expect Source.steps.is_empty()
 }
+
+test "beside an idle journal, recovery reads no page but the header" {
+  expect recover() == :clean
+  expect Source.read.calls.all(call => call.args.file == :journal or call.args.at == 0)
+}
+
+test "a transaction that only got as far as adding a page is rolled back with no journal" {
+  Source.files.pages.extend(sample(2).unsettled_bytes(3))
+  Source.files.journal.push(0)
+  expect recover() == :rolled_back and Source.files == first_files()
+}
+
+test "discarding a journal cuts off no page that's in use past the header's count" {
+  Source.files.pages.extend(sample(1).settled_bytes(3))
+  Source.files.journal.push(0)
+  expect recover() fails Damaged { page: 0, problem: :malformed }
+  expect Source.steps.is_empty()
+}
+
+// A power cut can keep a new journal's heading, and the rest of the one before.
+test "an earlier journal's image doesn't make an unfinished transaction look committed" {
+  second_commit().perform()
+  die_after(first_files(), Source.steps.size - 1)
+  Sink.write(:journal, 0, journal.idle_bytes(3))
+  expect recover() == :rolled_back
+}

@@ -2,13 +2,14 @@
 //
 //   block 0        the heading: a checksum of the rest of it, the transaction's version, the number
 //                  of pages before it, the number of images, and the index's checksum, 8 bytes each
-//   blocks 1 to n  the images
+//   blocks 1 to n  the images, starting with the header's
 //   then           the index: each image's page number (4 bytes) and version (8 bytes)
 //   then           the mark, if a recovery has added it: one byte, of any value
 //
 // Between transactions it's cut back to the heading. That remembers the version, so not even one
 // that was rolled back is used twice.
 import xxh
+import ./header
 import ./page { Page }
 import ./storage { Sink, Source }
 
@@ -56,8 +57,8 @@ fn read_index(heading: Heading) -> Journal? {
   Journal { heading, images }
 }
 
-// Returns none if the journal is idle or incomplete, when no page depends on it. Passing the last
-// result as `known` saves reading a long index again.
+// Returns none if the journal is idle, incomplete or spoiled. Passing the last result as `known`
+// saves reading a long index again.
 pub fn load(take known: Journal? = none) -> Journal? uses Source {
   heading = try read_heading()
   if known?.heading == heading { known } else { read_index(heading) }
@@ -65,6 +66,16 @@ pub fn load(take known: Journal? = none) -> Journal? uses Source {
 
 // The version of the latest transaction that got as far as its journal.
 pub fn last_version() -> page.Version? { read_heading()?.version }
+
+// Whether what's left of a journal that doesn't load shows that its transaction began before this
+// version was committed. The heading alone can't: it's written last, so an unfinished journal still
+// has the one before. But a later heading shows that the image is stale, as after a power cut.
+pub fn began_before(version: page.Version) -> Bool {
+  if last_version() is some(latest) and latest > version { return false }
+
+  first_image = Source.read(:journal, page.offset(1), page.size)
+  page.inspect(header.number, first_image) is :settled(saved) and saved.version < version
+}
 
 pub fn is_idle() -> Bool { Source.read(:journal, heading_size, 1).is_empty() }
 

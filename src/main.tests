@@ -580,3 +580,22 @@ test "a commit that was sealed isn't said to be rolled back when its journal is 
     expect succeed("s get k0500") == "new\n"
   })
 }
+
+test "a journal that no page depends on is discarded" with scenarios {
+  with_store(() => {
+    write_file("s/journal", "This journal was never finished, and no page depends on it.\n")
+    expect succeed("s recover") == "rolled back an unfinished transaction\n"
+    expect succeed("s recover") == "nothing to recover\n"
+    expect succeed("s scan") == "a\t1\nb\t2\n"
+  })
+}
+
+test "giving up on a spoiled journal lets writes reach the pages that are sound" with scenarios {
+  with_thousand_keys(() => {
+    spoil_journal_of_put(2, in_index)
+    write_file("s/journal", store_files()[1][..each(0, 40)])
+    expect succeed("s recover") == "nothing to recover\n"
+    expect succeed("s put k0000 new") == "" and succeed("s get k0000") == "new\n"
+    expect run_command(each("s get k0500", "s put k0500 new", "s check")).exit_code == 4
+  })
+}
