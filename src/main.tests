@@ -59,6 +59,27 @@ test "a bad line stops apply, and none of its batch is committed" with scenarios
   })
 }
 
+fn no_newline(line_number: Int) -> Text {
+  "pagetree: line {line_number}: the line has no newline, so it may have been cut short\n"
+}
+
+test "apply refuses a last line with no newline, and lookup answers one" with scenarios {
+  scenarios.run(main, autostart: false, () => {
+    _ = succeed("s create")
+    expect succeed("s apply", "put\tbalance\t12500\nput\tlimit\t900\nput\tuser:12\tkeep\n")
+      == "committed 3\n"
+    expect run_command("s apply", input: "put\tbalance\t7\nput\tlimit\t90")
+      == CommandResult { exit_code: 2, stderr: no_newline(2) }
+    expect run_command(
+      "s apply --batch 2",
+      input: "put\ta\t1\nput\tb\t2\nput\tc\t3\ndelete\tuser:12",
+    ) == CommandResult { exit_code: 2, stdout: "committed 2\n", stderr: no_newline(4) }
+    expect succeed("s apply") == "committed 0\n"
+    expect succeed("s lookup", "c\nuser:12\nlimit") == "c\nuser:12\tkeep\nlimit\t900\n"
+    expect succeed("s scan") == "a\t1\nb\t2\nbalance\t12500\nlimit\t900\nuser:12\tkeep\n"
+  })
+}
+
 test "a lookup that stays open answers each key from the latest commit" with scenarios {
   with_store(() => {
     process = start_command("s lookup")
