@@ -80,6 +80,25 @@ test "apply refuses a last line with no newline, and lookup answers one" with sc
   })
 }
 
+test "wherever its input is cut, apply commits only whole lines, and no batch with a cut one"
+    with scenarios {
+  with_store(() => {
+    input = "put\ta\t34\ndelete\tbb\nput\tc\t\\n\n"
+    states = ["a\t1\nb\t2\n", "a\t34\nb\t2\n", "a\t34\nb\t2\n", "a\t34\nb\t2\nc\t\\n\n"]
+    (given, batch) = (input[..each(0..=input.size)], each(1..=4))
+    result = run_command("s apply --batch {batch}", input: given)
+
+    whole_lines = given.count("\n")
+    is_cut = not given.is_empty() and not given.ends_with("\n")
+    kept = if is_cut { whole_lines - whole_lines % batch } else { whole_lines }
+    expect succeed("s scan") == states[kept]
+    expect (result.exit_code, result.stderr)
+      == if is_cut { (2, no_newline(whole_lines + 1)) } else { (0, "") }
+    expect result.stdout.lines().last()
+      == if is_cut and kept == 0 { none } else { "committed {kept}" }
+  })
+}
+
 test "a lookup that stays open answers each key from the latest commit" with scenarios {
   with_store(() => {
     process = start_command("s lookup")
