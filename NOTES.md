@@ -4,8 +4,6 @@
 1. **Should an open `lookup` or `scan` notice that its store was replaced?** It keeps the files that it
    opened. If another folder is moved into its place, it gives the old store's answers with no warning.
    Noticing would cost a `stat` for each key.
-4. **Should `apply` refuse a last line with no newline?** It accepts one, so if the program that feeds it
-   dies partway through a value, the shortened value is committed.
 5. **Should a writer notice two nodes that share a spill page?** No writer makes that. If it's there,
    rewriting one node damages the other. `check` finds it beforehand, but a writer would need a new page
    format, or to read the whole store.
@@ -28,6 +26,7 @@
 8. No command crashes or goes round forever on a damaged store, even if its checksums are right.
 9. Another program's shared lock on a whole file never changes the answer that I read.
 10. I'm never told that a transaction was rolled back while a page still holds its changes.
+11. No part of a line that was cut short is ever committed.
 
 ## Other rules
 - A scan isn't a snapshot. Each leaf is from one commit, but a later leaf may be from a later one.

@@ -6,6 +6,7 @@ pub table BadLine | message: LogLine {
   bad_escape      | "a backslash has to be followed by t, n, r or another backslash"
   bare_control    | "a tab or a carriage return in a key or a value has to be escaped"
   not_a_change    | "expected put, a key and a value, or delete and a key, with tabs between them"
+  cut_short       | "the line has no newline, so it may have been cut short"
 }
 
 const escaped = ascii_set("\\\t\n\r")

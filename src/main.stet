@@ -106,21 +106,24 @@ fn run(store: Path, options: Options, edit searcher: Reader) -> Outcome {
   :done
 }
 
-// Unlike `each_line`, this leaves carriage returns and byte-order marks alone.
-fn each_input_line<E>(handle: fn([u8], Int) fails E) {
-  var input = io.stdin(), line_number = 0
+// Unlike `each_line`, this leaves carriage returns and byte-order marks alone. It passes on each
+// line, its number, and whether it ended with a newline.
+fn each_input_line<E>(handle: fn([u8], Int, Bool) fails E) {
+  var input = io.stdin(), line_number = 0, start: Size = 0
 
   // allow(may-not-terminate): it goes on for as long as there's input.
   while input.read_until('\n') is some(line) {
     tally.add_one(edit line_number)
-    handle(line, line_number)
+    handle(line, line_number, input.position() - start > line.size)
+    start = input.position()
   }
 }
 
 // A batch is read before its turn begins, so slow input holds up no other writer.
 fn apply(store: Path, batch_size: BatchSize?) {
   var batch = List<Change>(), total = 0
-  each_input_line((line, line_number) => {
+  each_input_line((line, line_number, has_newline) => {
+    if not has_newline { fail BadInput { line_number, problem: :cut_short } }
     batch.push(lines.parse_change(line) catch problem { fail BadInput { line_number, problem } })
     total = line_number
     if batch.size == batch_size { commit_batch(store, replace(edit batch, []), total) }
@@ -159,7 +162,7 @@ fn lookup(store: Path, edit searcher: Reader) uses files.read, Stdin, Stdout {
   claim never panics except [tally.add_one]
 
   with Source = read_only.open(store) {
-    io.with_stdout(add => each_input_line((line, line_number) => {
+    io.with_stdout(add => each_input_line((line, line_number, _) => {
       key = lines.parse_field(line) catch problem { fail BadInput { line_number, problem } }
       add(lines.record(key, searcher.get(key)))
     }))

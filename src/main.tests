@@ -36,7 +36,7 @@ test "keys can be put, replaced, read and deleted" with scenarios {
 
 test "apply, scan and lookup work with lines" with scenarios {
   with_store(() => {
-    expect succeed("s apply", "put\tc\tx\\ty\ndelete\ta\nput\t\t\nput\td\t4") == "committed 4\n"
+    expect succeed("s apply", "put\tc\tx\\ty\ndelete\ta\nput\t\t\nput\td\t4\n") == "committed 4\n"
     expect succeed("s scan") == "\t\nb\t2\nc\tx\\ty\nd\t4\n"
     expect succeed("s scan --from b --before d") == "b\t2\nc\tx\\ty\n"
     expect succeed("s scan --from d --before b") == ""

@@ -25,6 +25,12 @@ odd=$(printf 'a\377\tb')
 expect 0 '' fruit put "$odd" "$odd"
 expect 0 "$odd" fruit get "$odd"
 
+# A last line with no newline is refused, whether it comes from a file or a pipe.
+printf 'put\tfig\tpurple\ndelete\tapple' > cut_short
+expect 2 '' fruit apply < cut_short
+cat cut_short | expect 2 'committed 1' fruit apply --batch 1
+expect 0 red fruit get apple
+
 # Output that can't be written is a failed file operation, and doesn't exit as a panic would.
 for command in 'get apple' lookup scan check recover apply; do
   input=apple
