@@ -1,16 +1,9 @@
 # Notes
 
 ## Open questions
-1. **Should an open `lookup` or `scan` notice that its store was replaced?** It keeps the files that it
-   opened. If another folder is moved into its place, it gives the old store's answers with no warning.
-   Noticing would cost a `stat` for each key.
-5. **Should a writer notice two nodes that share a spill page?** No writer makes that. If it's there,
-   rewriting one node damages the other. `check` finds it beforehand, but a writer would need a new page
-   format, or to read the whole store.
-6. **Should a scan stop at the key that was last when it began?** It doesn't, so a scan that's piped into
-   an `apply --batch` which adds later keys can go on until the disk is full. `--before` bounds it.
-7. **Does `check` have to finish under a steady writer?** It needs one whole commit, so on a large store
-   it may only ever say busy. It did on two million keys. Finishing would take a lock or a copy.
+1. **Should `recover` use other words for a journal that tells it nothing?** It says "rolled back", as for any
+   unfinished journal. If that was the journal of a sealed commit, the commit stays, so the words bend rule 10.
+   No data is lost. README.md gives this as a limit.
 
 ## Rules that must always hold
 1. A lookup gives me only an answer that was committed at some moment during my call.
@@ -32,6 +25,11 @@
 - A scan isn't a snapshot. Each leaf is from one commit, but a later leaf may be from a later one.
 - A scan has its retries afresh for each leaf. If it stops as busy, what it printed is right, and
   `--from` the last key goes on from there, starting with that key.
+- A scan may go past the key that was last when it began. So one that's piped into an `apply --batch`
+  which adds later keys can go on until the disk is full. `--before` bounds it.
+- `check` may say busy under a steady writer. It needs one whole commit, so on a large store it may
+  never finish until the writer pauses.
+- An open `lookup` or `scan` keeps the store that it opened, even if another is moved into its place.
 - `create` replaces no file. If the folder has a `pages` or a `journal` but isn't a store, it exits with
   4 or 5. To start again, remove both.
 - A second writer waits, for as long as it takes, until the first one's transaction ends.
@@ -52,5 +50,7 @@
   unfinished, and may see part of it. `check` reports that, and writers refuse it.
 - A writer refuses the damage that it meets, but reads only the pages that it needs, so run `check` on a
   store that's in doubt.
+- A writer needn't notice two nodes that share a spill page. No writer makes that, and `check` finds it.
+  If it's there, rewriting one node damages the other.
 - Readers and the writer have to be on one machine. A write that's torn by a power cut is assumed to
   leave alone the bytes that it didn't cover, though it may garble those that it did.
