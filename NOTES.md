@@ -1,9 +1,9 @@
 # Notes
 
 ## Open questions
-1. **Should `recover` use other words for a journal that tells it nothing?** It says "rolled back", as for any
-   unfinished journal. If that was the journal of a sealed commit, the commit stays, so the words bend rule 10.
-   No data is lost. README.md gives this as a limit.
+1. **Should writes go on while what's kept is damaged?** A write needs the oldest kept commit's entry, to
+   know which version comes after it. If that's spoiled or lost, writes exit with 4 until `keep 1` has run.
+   Going on would mean guessing what `versions` should say.
 
 ## Rules that must always hold
 1. A lookup gives me only an answer that was committed at some moment during my call.
@@ -18,17 +18,30 @@
    says busy. It never crashes.
 8. No command crashes or goes round forever on a damaged store, even if its checksums are right.
 9. Another program's shared lock on a whole file never changes the answer that I read.
-10. I'm never told that a transaction was rolled back while a page still holds its changes.
+10. I'm never told that a transaction was rolled back while a page still holds its changes. The one
+    exception is a sealed commit whose journal has lost its first image as well as its heading or index.
+    `recover` then says "rolled back", as for any unfinished journal, and the commit stays.
 11. No part of a line that was cut short is ever committed.
+12. Everything that one read with `--at` tells me is from that one commit, whatever the writer does.
+13. A commit that's kept stays readable after any crash, with no right to write or lock.
 
 ## Other rules
-- A scan isn't a snapshot. Each leaf is from one commit, but a later leaf may be from a later one.
+- Without `--at`, a scan isn't a snapshot. Each leaf is from one commit, but a later leaf may be from a later one.
 - A scan has its retries afresh for each leaf. If it stops as busy, what it printed is right, and
   `--from` the last key goes on from there, starting with that key.
 - A scan may go past the key that was last when it began. So one that's piped into an `apply --batch`
   which adds later keys can go on until the disk is full. `--before` bounds it.
-- `check` may say busy under a steady writer. It needs one whole commit, so on a large store it may
-  never finish until the writer pauses.
+- Without `--at`, `check` may say busy under a steady writer. It needs one whole commit, so on a large
+  store it may never finish until the writer pauses.
+- `keep N` drops commits by the new N, so raising it drops none. It commits even if N is unchanged. A
+  write that changes nothing, such as an empty `apply`, is no commit, and drops none.
+- `--at` takes `latest` or decimal digits. A number that no commit can have, such as 0, is "not kept".
+- `--retries` doesn't apply to `versions` or a read with `--at`. They say busy only after losing 1,000
+  races in a row for one page, each to a different transaction.
+- A reader whose commit has been dropped goes on until it needs a page that has changed since.
+- Only a read with `--at` finds damage to what's kept, and only in the pages that it needs. A write exits
+  with 4 if the oldest kept commit's entry is damaged, or that of any other that it would drop.
+- Lowering N to 2 or more frees room for later commits, but only `keep 1` shrinks a file.
 - An open `lookup` or `scan` keeps the store that it opened, even if another is moved into its place.
 - `create` replaces no file. If the folder has a `pages` or a `journal` but isn't a store, it exits with
   4 or 5. To start again, remove both.
@@ -41,7 +54,7 @@
   `--batch` bounds that.
 - The file of pages never shrinks. Freed pages are used again, and there can be up to 2^32 pages.
 - Damage is reported and never repaired. If the journal is lost or spoiled after a crash, the pages
-  that depended on it are damaged, so copy both files together, while nobody writes.
+  that depended on it are damaged, so copy all of the files together, while nobody writes.
 - If no page depends on a journal that can't be used, `recover` discards it, with any pages that its
   transaction had added. It says "finished" if the journal's image of the header is older than the header.
 - If an older `pages` is put beside the journal of a later crash, writes exit with 4 until that copy's
