@@ -10,22 +10,35 @@ pub type Step =
   | hold(page.Version)
   | release
 
-pub data Files { pages: List<u8> = [], journal: List<u8> = [], held: page.Version? = none }
+pub data Files {
+  pages: List<u8> = [],
+  journal: List<u8> = [],
+  kept: List<u8> = [],
+  held: page.Version? = none,
+}
+
+fn Files.named(self, file: File) -> edit List<u8> {
+  match file {
+    :pages => @pages
+    :journal => @journal
+    :kept => @kept
+  }
+}
 
 pub fn Files.read(self, file: File, at: Size, size: Size) -> List<u8> {
-  bytes = if file == :pages { @pages } else { @journal }
+  bytes = @named(file)
   copy bytes[min(at, bytes.size)..min(at + size, bytes.size)]
 }
 
 pub fn Files.apply(edit self, step: Step) {
   match step {
     :write(file, at, written) => {
-      edit bytes = if file == :pages { @pages } else { @journal }
+      edit bytes = @named(file)
       bytes.grow_to(at + written.size, 0)
       bytes[at..at + written.size].copy_from(written)
     }
     :truncate(file, size) => {
-      edit bytes = if file == :pages { @pages } else { @journal }
+      edit bytes = @named(file)
       bytes.grow_to(size, 0)
       bytes.truncate(size)
     }

@@ -1,4 +1,5 @@
-// A store's files as a reader has them. A store is a folder that holds `pages` and `journal`.
+// A store's files as a reader has them. A store is a folder that holds `pages` and `journal`,
+// and `kept-pages` once it has kept more than its latest commit.
 import io
 import system { Disk }
 import ./page
@@ -9,7 +10,7 @@ import ./storage { File, Source }
 // about the hold's byte at each h, and the byte before it at each b.
 const questions = "hbbhbhhbbhhbhbbhbhhbhbbhhbbhbhhb"
 
-pub data OpenFiles { pages: io.File, journal: io.File }
+pub data OpenFiles { pages: io.File, journal: io.File, kept: io.File? = none }
 
 pub fn open(folder: Path) -> OpenFiles uses files.read {
   OpenFiles { pages: io.open("{folder}/pages"), journal: io.open("{folder}/journal") }
@@ -19,11 +20,13 @@ pub fn OpenFiles.named(self, file: File) -> read io.File {
   match file {
     :pages => @pages
     :journal => @journal
+    :kept => @kept else fail io.error("kept-pages", :missing)
   }
 }
 
 pub OpenFiles is Source {
   fn read(self, file: File, at: Size, size: Size) -> List<u8> {
+    if file == :kept and @kept is none { return [] }
     opened = @named(file)
 
     // A large size comes from the journal, so it's checked before it's allocated.

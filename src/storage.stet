@@ -1,11 +1,12 @@
-// All that the engine may do to a store's two files. A reader is given only a Source.
+// All that the engine may do to a store's files. A reader is given only a Source.
 import io
 import ./page
 
-pub type File = pages | journal
+pub type File = pages | journal | kept
 
 pub port Source {
-  // Returns fewer bytes if the file ends first. A read that races with a write may mix the two.
+  // Returns fewer bytes if the file ends first. A missing file of kept pages is empty. A read
+  // that races with a write may mix the two.
   read(file: File, at: Size, size: Size) -> List<u8> fails io.Error
 
   // Whether the writer of this version is alive, and has yet to call `Sink.release`.
