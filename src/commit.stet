@@ -1,11 +1,12 @@
 // How the writer changes pages in place. Each stage is synced before the next begins:
 //
-//   1. Save the committed images in the journal.
+//   1. Save the committed images in the journal, and in the archive if earlier commits are kept.
 //   2. Overwrite the pages, unsettled, with the new version.
 //   3. Overwrite the header page. From here on, recovery keeps the transaction.
 //   4. Seal the pages, and then retire the journal.
 //
 // So a settled page is always the committed one, and any other page is explained by the journal.
+import ./archive
 import ./header { Header }
 import ./journal { Journal }
 import ./page { Page }
@@ -63,11 +64,9 @@ pub fn Commit.perform(self) {
     after Sink.write(_, _, _) returned _ { Sink.sync(:pages) returned _ }
   }
 
-  var saved = @pages.keys().filter(number => number < @old_page_count)
-  proof pigeonhole_in_range(saved, number => number, 1, max(@old_page_count, 1))
-  saved.push(header.number)
-  saved.sort()
+  saved = @replaced_pages()
   journal.save(@version, @old_page_count, saved)
+  if @header.retention is some(kept) { archive.save(kept.ring, @version, saved) }
   overwrite(@pages)
 
   // Readers can see the header before it's durable. The hold tells them not to trust it yet.
@@ -76,6 +75,17 @@ pub fn Commit.perform(self) {
   Sink.release(@version)
 
   settle(@version, saved, (@old_page_count, @header.page_count))
+}
+
+// The pages that it overwrites, in order, starting with the header.
+pub fn Commit.replaced_pages(self) -> List<page.Number> {
+  proved require not @pages.has(header.number)
+
+  var numbers = @pages.keys().filter(number => number < @old_page_count)
+  proof pigeonhole_in_range(numbers, number => number, 1, max(@old_page_count, 1))
+  numbers.push(header.number)
+  numbers.sort()
+  numbers
 }
 
 fn overwrite(pages: Map<page.Number, Page>) {

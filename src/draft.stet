@@ -4,13 +4,14 @@ import ./commit { Commit }
 import ./header { Header }
 import ./journal
 import ./page { Page }
+import ./retention { Limit, Retention }
 import ./storage { Damaged }
 
 // `reused` has the pages that were taken off the free list. They look free until they're written.
-pub type Draft { work: Commit, reused: Set<page.Number> = Set() }
+pub type Draft { work: Commit, kept: Retention, reused: Set<page.Number> = Set() }
   claim not @work.pages.has(header.number)
 
-// Page numbers have 32 bits, which is enough for 16 TiB.
+// The numbers of pages and of slots have 32 bits, which is enough for 16 TiB.
 pub data OutOfPages {}
 
 // The store has to have been recovered.
@@ -36,6 +37,7 @@ pub fn Draft.begin() -> Draft {
     else fail Damaged { page: header.number, problem: :malformed }
   Draft {
     work: Commit { version, old_page_count: fields.page_count, header: fields, pages: Map() },
+    kept: header.retention_of(current),
   }
 }
 
@@ -83,7 +85,24 @@ pub fn Draft.free(edit self, number: page.Number) {
 
 // Returns none if nothing changes.
 pub fn Draft.finish(take self) -> Commit? {
-  claim if result is some(work) { not work.pages.has(header.number) }
+  claim if succeeds and result is some(work) { not work.pages.has(header.number) }
 
-  if @work.pages.is_empty() { none } else { @work }
+  if @work.pages.is_empty() { return none }
+
+  limit = @kept.limit
+  @finish_keeping(limit)
+}
+
+// The commit, after which the store keeps this many.
+pub fn Draft.finish_keeping(take self, limit: Limit) -> Commit {
+  claim if succeeds { not result.pages.has(header.number) }
+
+  var work = take @work
+  work.header.retention = if limit == 1 {
+    none
+  } else {
+    some(@kept.after_commit(limit, work.replaced_pages().size) else fail OutOfPages {})
+  }
+
+  work
 }

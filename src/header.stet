@@ -1,11 +1,13 @@
 // Page 0. Every transaction rewrites it last, and that write is the commit.
 import bytes { Bytes }
 import ./page { Page }
+import ./retention { Retention }
 import ./storage { Damaged }
 
 pub const number: page.Number = 0
 
-pub data Header { page_count: page.Number, first_free: page.Number? }
+// `retention` is none if only the latest commit is kept.
+pub data Header { page_count: page.Number, first_free: page.Number?, retention: Retention? = none }
   where page_count >= 2, first_free != number
 
 Header is Bytes { is_saved = true }
@@ -17,7 +19,7 @@ pub fn Header.to_page(self, version: page.Version) -> Page {
 }
 
 // The prover doesn't know how long an encoding is, so the writer's claims let off this one panic.
-pub fn overflow_page() -> never { panic("a header is only two numbers") }
+pub fn overflow_page() -> never { panic("a header is only a few numbers and runs") }
 
 pub fn decode(found: Page) -> Header {
   if found.kind == :header and bytes.try_decode<Header>(found.payload) is some(header) {
@@ -25,6 +27,10 @@ pub fn decode(found: Page) -> Header {
   }
 
   fail Damaged { page: number, problem: :malformed }
+}
+
+pub fn retention_of(found: Page) -> Retention {
+  decode(found).retention else Retention.only(found.version)
 }
 
 // Whether the first page past the count is in use.

@@ -11,7 +11,7 @@ import ./header
 import ./lines { BadLine }
 import ./read_only
 import ./reader { Busy, Reader }
-import ./storage { Damaged, Source }
+import ./storage { Damaged, Source, Unreadable }
 import ./tally
 import ./transaction { Change }
 import ./writer
@@ -74,6 +74,7 @@ fn main() -> u8 {
       BadInput(bad) => report(:bad_input, "line {bad.line_number}: {bad.problem.message}")
       Busy(busy) => report(:busy, "{busy}")
       Damaged(damage) => report(:damaged, "{damage}")
+      Unreadable(reason) => report(:damaged, "{reason}")
       OutOfPages(_) => report(:failed, "the store has no page numbers left")
       io.Error(failure) => report(:failed, "{failure}")
     }

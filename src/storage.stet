@@ -39,6 +39,18 @@ pub Damaged is Shown {
   fn text(self) -> LogLine { "the store is damaged: page {@page} {@problem.message}" }
 }
 
+// Why a commit can't be read.
+pub type Unreadable = spoiled(page.Version)
+
+pub Unreadable is Shown {
+  fn text(self) -> LogLine {
+    match self {
+      :spoiled(version) =>
+        "what's kept of version {version} is spoiled or lost, and `keep 1` gets rid of that damage"
+    }
+  }
+}
+
 pub fn read_page(number: page.Number) -> List<u8> {
   Source.read(:pages, page.offset(number), page.size)
 }

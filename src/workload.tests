@@ -1,7 +1,9 @@
 // Changes for generated tests to make, and a plain model of what they do.
 import random
 import ./commit { Commit }
+import ./draft { Draft }
 import ./memory { Files, History, Memory }
+import ./retention { Limit }
 import ./storage { Source }
 import ./stored
 import ./transaction { Change }
@@ -52,6 +54,10 @@ pub fn model_after(model: Model, changes: [Change]) -> Model {
 
 pub fn commit_of(files: Files, changes: [Change]) -> Commit? {
   with Source = Memory { files } { transaction.prepare(changes) }
+}
+
+pub fn keeping(files: Files, limit: Limit) -> Commit {
+  with Source = Memory { files } { Draft.begin().finish_keeping(limit) }
 }
 
 // A dozen transactions, of which some are rolled back, and the state after each that commits.
