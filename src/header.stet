@@ -12,8 +12,18 @@ pub data Header { page_count: page.Number, first_free: page.Number?, retention: 
 
 Header is Bytes { is_saved = true }
 
+// A header with no retention is written without the field, which earlier builds would refuse.
+data BareHeader { page_count: page.Number, first_free: page.Number? }
+
+BareHeader is Bytes
+
 pub fn Header.to_page(self, version: page.Version) -> Page {
-  payload = bytes.encode(self)
+  payload = if @retention is none {
+    bytes.encode(BareHeader { page_count: @page_count, first_free: @first_free })
+  } else {
+    bytes.encode(self)
+  }
+
   if payload.size > page.capacity { overflow_page() }
   Page { kind: :header, version, born: 1, next: none, payload }
 }

@@ -8,3 +8,8 @@ test "any header fits in its page, and reads back" (fields: Header, version: pag
   largest = Header { page_count: (1 << 32) - 1, first_free: (1 << 32) - 1, retention: kept }
   for header in [fields, largest] { expect decode(header.to_page(version)) == header }
 }
+
+test "a header that keeps only the latest commit is written as earlier builds wrote it" {
+  expect Header { page_count: 2, first_free: none }.to_page(1).payload
+    == [0x82, 0x5e, 0x99, 0x43, 0xa1, 0x02, 0xe0]
+}

@@ -11,6 +11,8 @@ import ./header
 import ./lines { BadLine }
 import ./read_only
 import ./reader { Busy, Reader }
+import ./retention { Limit }
+import ./snapshot
 import ./storage { Damaged, Source, Unreadable }
 import ./tally
 import ./transaction { Change }
@@ -29,11 +31,13 @@ type Command =
   | put(key: cli.AnyText, value: cli.AnyText)  // set a key's value
   | delete(key: cli.AnyText)                   // remove a key, if it's there
   | apply(Applying)                            // make the changes on standard input, all or none
+  | keep(commits: Limit)                       // keep this many of the latest commits readable
   | recover                                    // finish or undo what a dead writer left
   | get(key: cli.AnyText)                      // print a key's value
   | lookup                                     // look up each key on standard input as it arrives
   | scan(Scanning)                             // print keys and values in order
   | check                                      // verify every page, as a reader
+  | versions                                   // print which commits are kept
 
 type BatchSize = Int where it >= 1
 
@@ -74,7 +78,7 @@ fn main() -> u8 {
       BadInput(bad) => report(:bad_input, "line {bad.line_number}: {bad.problem.message}")
       Busy(busy) => report(:busy, "{busy}")
       Damaged(damage) => report(:damaged, "{damage}")
-      Unreadable(reason) => report(:damaged, "{reason}")
+      Unreadable(reason) => report(outcome_of(reason), "{reason}")
       OutOfPages(_) => report(:failed, "the store has no page numbers left")
       io.Error(failure) => report(:failed, "{failure}")
     }
@@ -82,6 +86,11 @@ fn main() -> u8 {
 
   if options.stats { report_stats(searcher) }
   outcome.exit_code
+}
+
+table outcome_of(reason: Unreadable) -> Outcome {
+  :spoiled(_) => :damaged
+  :busy       => :busy
 }
 
 fn report(outcome: Outcome, message: LogLine) -> Outcome {
@@ -97,11 +106,13 @@ fn run(store: Path, options: Options, edit searcher: Reader) -> Outcome {
     :put(key, value) => writer.apply(store, [:put(bytes_of(key), bytes_of(value))])
     :delete(key) => writer.apply(store, [:delete(bytes_of(key))])
     :apply(applying) => apply(store, applying.batch)
+    :keep(limit) => writer.keep(store, limit)
     :recover => recover(store)
     :get(key) => return get(store, bytes_of(key), edit searcher)
     :lookup => lookup(store, edit searcher)
     :scan(range) => scan(store, range, edit searcher)
     :check => check(store, options.retries)
+    :versions => versions(store)
   }
 
   :done
@@ -190,6 +201,13 @@ fn check(store: Path, retries: Size) uses files.read, Stdout {
     add("pages: {found.pages}\n")
     add("free pages: {found.free_pages}\n")
   })
+}
+
+fn versions(store: Path) uses files.read, Stdout {
+  claim never panics except [tally.add_one]
+
+  (kept, latest) = with Source = read_only.open(store) { snapshot.versions() }
+  io.with_stdout(add => add("oldest: {kept.oldest}\nlatest: {latest}\nkeep: {kept.limit}\n"))
 }
 
 fn report_stats(searcher: Reader) {

@@ -149,8 +149,18 @@ test "a lookup that stays open carries on after runs of keys are deleted" with s
 
 test "only create makes a store" with scenarios {
   with_store(() => {
-    expect run_command(each("t get a", "t put a 1", "t recover", "t scan", "t lookup", "t apply"))
-      == CommandResult { exit_code: 5, stderr: "pagetree: \"t/pages\": no such file or folder\n" }
+    expect run_command(
+      each(
+        "t get a",
+        "t put a 1",
+        "t recover",
+        "t scan",
+        "t lookup",
+        "t apply",
+        "t keep 2",
+        "t versions",
+      )
+    ) == CommandResult { exit_code: 5, stderr: "pagetree: \"t/pages\": no such file or folder\n" }
   })
 }
 
@@ -167,7 +177,7 @@ test "create doesn't replace somebody's file named journal" with scenarios {
 test "files that only have a store's names aren't taken for one, and aren't cut" with scenarios {
   scenarios.run(main, autostart: false, () => {
     for name in ["pages", "journal"] { write_file("s/{name}", diary) }
-    expect run_command(each("s create", "s put a 1", "s recover")).exit_code == 4
+    expect run_command(each("s create", "s put a 1", "s recover", "s keep 2")).exit_code == 4
     expect read_file_bytes("s/journal") == diary.bytes
   })
 }
@@ -223,6 +233,8 @@ table Concurrent | arguments: Str {
   delete         | "s delete a"
   create         | "s create"
   recover        | "s recover"
+  keep           | "s keep 2"
+  versions       | "s versions"
 }
 
 test "two commands at once act as if one ran after the other" (
@@ -637,5 +649,70 @@ test "giving up on a spoiled journal lets writes reach the pages that are sound"
     expect succeed("s recover") == "nothing to recover\n"
     expect succeed("s put k0000 new") == "" and succeed("s get k0000") == "new\n"
     expect run_command(each("s get k0500", "s put k0500 new", "s check")).exit_code == 4
+  })
+}
+
+fn kept_versions(oldest: Int, latest: Int, limit: Int) -> Text {
+  "oldest: {oldest}\nlatest: {latest}\nkeep: {limit}\n"
+}
+
+test "keep is a commit of its own, which drops commits at once and brings none back"
+    with scenarios {
+  with_store(() => {
+    expect succeed("s versions") == kept_versions(3, 3, 1)
+    for (command, oldest, latest, limit) in [
+      ("keep 1", 4, 4, 1),
+      ("keep 4", 4, 5, 4),
+      ("put a 2", 4, 6, 4),
+      ("delete c", 4, 6, 4),
+      ("keep 4", 4, 7, 4),
+      ("delete b", 5, 8, 4),
+      ("keep 2", 8, 9, 2),
+      ("keep 1000000", 8, 10, 1000000),
+      ("keep 1", 11, 11, 1),
+    ] {
+      expect succeed("s {command}") == ""
+      expect succeed("s versions") == kept_versions(oldest, latest, limit)
+    }
+
+    expect succeed("s scan") == "a\t2\n" and read_file_bytes("s/kept-pages")?.size == 0
+  })
+}
+
+test "keep takes only a whole number from 1 to a million" with scenarios {
+  with_store(() => {
+    limit = each("", "0", "-1", "1000001", "2.5", "1e3", "all", "99999999999999999999", "2 3")
+    expect run_command("s keep {limit}").exit_code == 2
+    expect succeed("s versions") == kept_versions(3, 3, 1)
+  })
+}
+
+test "a keep 1 that's killed has given its space back once the next write has run" with scenarios {
+  with_store(() => {
+    for command in ["s keep 5", "s put a 2"] { _ = succeed(command) }
+    operation = each(1..=50)
+    is_killed = kill_at(operation, () => run_command("s keep 1"))
+    if operation == 50 { expect not is_killed }  // So no operation was left out.
+
+    _ = succeed(each("s recover", "s delete c"))
+    is_empty = read_file_bytes("s/kept-pages")?.size == 0
+    expect succeed("s versions")
+      == if is_empty { kept_versions(6, 6, 1) } else { kept_versions(3, 5, 5) }
+  })
+}
+
+test "the file of kept pages gets the permissions of the pages, even if a keep was killed"
+    with scenarios {
+  with_store(() => {
+    mode = each(0o600, 0o664)
+    set_modes(0o755, mode)
+    operation = each(1..=60)
+    is_killed = kill_at(operation, () => run_command("s keep 2"))
+    if operation == 60 { expect not is_killed }  // So no operation was left out.
+
+    _ = succeed("s keep 2")
+    found = main_host()
+      .run_function(() => file_details.metadata("s/kept-pages", true) catch e { panic("{e}") })
+    expect found?.mode == mode
   })
 }

@@ -40,13 +40,14 @@ pub Damaged is Shown {
 }
 
 // Why a commit can't be read.
-pub type Unreadable = spoiled(page.Version)
+pub type Unreadable = spoiled(page.Version) | busy
 
 pub Unreadable is Shown {
   fn text(self) -> LogLine {
     match self {
       :spoiled(version) =>
         "what's kept of version {version} is spoiled or lost, and `keep 1` gets rid of that damage"
+      :busy => "the store is busy"
     }
   }
 }

@@ -2,11 +2,13 @@
 import io
 import system { Disk }
 import tasks
-import ./commit { Recovery }
+import ./commit { Commit, Recovery }
+import ./draft { Draft }
 import ./header
 import ./journal
 import ./page
 import ./read_only { OpenFiles }
+import ./retention { Limit }
 import ./storage { File, Sink, Source }
 import ./stored
 import ./transaction { Change }
@@ -68,11 +70,32 @@ pub fn apply(folder: Path, take changes: List<Change>) {
 
   turn = Turn.wait_for(folder)
   with Source = turn.files, Sink = turn {
-    _ = commit.recover()
-
-    // Whoever created the store may have died before its names were durable.
-    if storage.read_settled(header.number).version == 1 { sync_names(folder) }
+    turn.get_ready(folder)
     if transaction.prepare(changes) is some(work) { work.perform() }
+  }
+}
+
+// Commits a transaction after which the store keeps this many commits.
+pub fn keep(folder: Path, limit: Limit) {
+  claim before Draft.begin() { commit.recover returned _ }
+
+  // No commit depends on a file whose name a power cut could undo.
+  claim before Commit.perform(_) { limit == 1 or io.sync returned _ }
+
+  var turn = Turn.wait_for(folder)
+  work = with Source = turn.files, Sink = turn {
+    turn.get_ready(folder)
+    Draft.begin().finish_keeping(limit)
+  }
+
+  if limit > 1 {
+    if turn.files.kept is none { turn.files.kept = create_archive(folder) }
+    io.sync(folder)
+  }
+
+  with Source = turn.files, Sink = turn {
+    work.perform()
+    turn.reclaim_archive()
   }
 }
 
@@ -80,7 +103,49 @@ pub fn recover(folder: Path) -> Recovery {
   claim never panics
 
   turn = Turn.wait_for(folder)
-  with Source = turn.files, Sink = turn { commit.recover() }
+  with Source = turn.files, Sink = turn {
+    outcome = commit.recover()
+    turn.reclaim_archive()
+    outcome
+  }
+}
+
+fn Turn.get_ready(self, folder: Path) {
+  _ = commit.recover()
+  @reclaim_archive()
+
+  // Whoever created the store may have died before its names were durable.
+  if storage.read_settled(header.number).version == 1 { sync_names(folder) }
+}
+
+fn open_archive(folder: Path) -> io.File? {
+  io.open_to_write("{folder}/kept-pages", create: false) catch io.Error { reason: :missing, .. } {
+    return none
+  }
+}
+
+// It gets its name only once it has the pages' permissions, so that no crash shuts a reader out.
+fn create_archive(folder: Path) -> io.File {
+  unnamed: Path = "{folder}/kept-pages.new"
+  io.remove(unnamed)
+  io.stage("{folder}/pages", [], at: unnamed)
+  io.rename_new(unnamed, "{folder}/kept-pages")
+  io.open_to_write("{folder}/kept-pages", create: false)
+}
+
+// Gives back the space of kept pages that no commit needs. Every turn does this, since `keep 1` may
+// have died first. The file stays, because a reader may have it open for commits that are to come.
+fn Turn.reclaim_archive(self) {
+  claim before Sink.truncate(_, _) {
+    last header.decode returned fields and fields.retention is none
+  }
+
+  if @files.kept is some(kept)
+      and kept.size() > 0
+      and header.decode(storage.read_settled(header.number)).retention is none {
+    Sink.truncate(:kept, 0)
+    Sink.sync(:kept)
+  }
 }
 
 fn sync_names(folder: Path) {
@@ -90,7 +155,7 @@ fn sync_names(folder: Path) {
 
 fn Turn.wait_for(folder: Path) -> Turn {
   pages = io.open_to_write("{folder}/pages", create: false)
-  turn = Turn {
+  var turn = Turn {
     files: OpenFiles { pages, journal: io.open_to_write("{folder}/journal", create: false) },
   }
 
@@ -101,6 +166,8 @@ fn Turn.wait_for(folder: Path) -> Turn {
       continue
     }
 
+    // The writer before this one may have only just made it.
+    turn.files.kept = open_archive(folder)
     return turn
   }
 }
