@@ -66,6 +66,7 @@ table Outcome | exit_code: u8 {
   busy        | 3
   damaged     | 4
   failed      | 5
+  not_kept    | 6
 }
 
 fn main() -> u8 {
@@ -89,8 +90,9 @@ fn main() -> u8 {
 }
 
 table outcome_of(reason: Unreadable) -> Outcome {
-  :spoiled(_) => :damaged
-  :busy       => :busy
+  :not_kept                  => :not_kept
+  :spoiled(_) or :damaged(_) => :damaged
+  :busy                      => :busy
 }
 
 fn report(outcome: Outcome, message: LogLine) -> Outcome {
