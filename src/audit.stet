@@ -5,6 +5,7 @@ import ./node { Link, Node }
 import ./page { Page }
 import ./reader { Busy }
 import ./shape
+import ./snapshot { Choice, Snapshot }
 import ./storage { Damaged, Source }
 import ./stored { root }
 import ./tally
@@ -12,25 +13,39 @@ import ./view { View }
 
 pub data Summary { version: page.Version, keys: Int, height: Int, pages: Int, free_pages: Int }
 
-type Audit { view: View, version: page.Version, page_count: page.Number, seen: Set<page.Number> }
+type Audit {
+  view: View,
+  chosen: Snapshot?,
+  version: page.Version,
+  page_count: page.Number,
+  seen: Set<page.Number>,
+}
 
 // The commit that's being verified is no longer all there.
 data Overtaken {}
 
-// Starts again each time that a writer changes a page before it has been read.
-pub fn run(retries: Size) -> Summary uses Source {
+// Unless a commit is chosen, it starts again each time that a writer changes a page before it has
+// been read.
+pub fn run(retries: Size, at: Choice? = none) -> Summary uses Source {
   for _ in 0..=retries {
-    return attempt() catch Overtaken(_) { continue }
+    return attempt(at) catch Overtaken(_) { continue }
   }
 
   fail Busy {}
 }
 
-fn attempt() -> Summary {
+fn attempt(at: Choice?) -> Summary {
   var view = View()
-  first = view.read(header.number) else fail Overtaken {}
+  var chosen = if at is some(choice) { some(Snapshot.open(edit view, choice)) } else { none }
+  first = snapshot.read(edit view, edit chosen, header.number) else fail Overtaken {}
   fields = header.decode(first)
-  var audit = Audit { view, version: first.version, page_count: fields.page_count, seen: Set() }
+  var audit = Audit {
+    view,
+    chosen,
+    version: first.version,
+    page_count: fields.page_count,
+    seen: Set(),
+  }
 
   top = audit.load(root)
   if not top.low.is_empty() or top.high is not none {
@@ -59,7 +74,7 @@ fn attempt() -> Summary {
 
 // A page that's no newer than the commit is still as that commit left it.
 fn Audit.read(edit self, number: page.Number) -> Page {
-  found = @view.read(number) else fail Overtaken {}
+  found = snapshot.read(edit @view, edit @chosen, number) else fail Overtaken {}
   if found.version > @version {
     // The header's version is never below a committed page's.
     latest = @view.read(header.number) else fail Overtaken {}

@@ -90,9 +90,9 @@ fn main() -> u8 {
 }
 
 table outcome_of(reason: Unreadable) -> Outcome {
-  :not_kept                  => :not_kept
-  :spoiled(_) or :damaged(_) => :damaged
-  :busy                      => :busy
+  :not_kept   => :not_kept
+  :spoiled(_) => :damaged
+  :busy       => :busy
 }
 
 fn report(outcome: Outcome, message: LogLine) -> Outcome {

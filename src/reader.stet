@@ -6,6 +6,7 @@
 import ./cursor { Cursor }
 import ./node { Entry, Node }
 import ./page
+import ./snapshot { Choice, Snapshot }
 import ./storage { Damaged, Source }
 import ./stored { Stored, root }
 import ./tally
@@ -25,6 +26,7 @@ Busy is Shown {
 pub type Reader {
   retries: Size,
   path: List<Stored> = [],
+  chosen: Snapshot? = none,
   pub readonly view: View = View(),
   pub readonly lost_races: Int = 0,
   pub readonly levels_backed_up: Int = 0,
@@ -36,6 +38,12 @@ pub type Reader {
 data Dispute { child: page.Number, parent_version: page.Version }
 
 pub fn Reader.new(retries: Size = default_retries) -> Reader { Reader { retries } }
+
+// From now on, it answers as of this commit.
+pub fn Reader.stay_at(edit self, choice: Choice) uses Source {
+  @chosen = Snapshot.open(edit @view, choice)
+  @path = []
+}
 
 // The key's value at some moment during this call.
 pub fn Reader.get(edit self, key: [u8]) -> List<u8>? uses Source {
@@ -165,7 +173,7 @@ fn Reader.find_leaf(edit self, key: [u8]) -> Node {
         })
     }
 
-    match take stored.load(link, number => @view.read(number)) {
+    match take stored.load(link, number => snapshot.read(edit @view, edit @chosen, number)) {
       :found(found) if is_sound_step(@path.last(), found.node, key) => {
         // A parent that's the same before and after its child was read has a bad link.
         if dispute.take() is some(bad) and bad.parent_version == found.version {

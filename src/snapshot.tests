@@ -10,17 +10,17 @@ import ./workload { Model, Tree }
 // What a scan and a check say. They may retry nothing.
 data Answers { keys: Model, summary: Summary }
 
-fn read_all() -> Answers {
+fn read_all(at: Choice? = none) -> Answers {
+  summary = audit.run(0, at)
   var keys = Model(), searcher = Reader(0), cursor = Cursor([], none)
+  if at is not none { searcher.stay_at(:numbered(summary.version)) }
   searcher.scan(edit cursor, (key, value) => keys[key] = value)
-  Answers { keys, summary: audit.run(0) }
+  Answers { keys, summary }
 }
 
 // Returns none if the commit isn't kept.
 fn read_at(choice: Choice) -> Answers? {
-  {
-    with Source = Snapshot.open(choice) { some(read_all()) }
-  } catch Unreadable(reason) {
+  some(read_all(choice)) catch Unreadable(reason) {
     if reason != :not_kept { fail reason }
     none
   }
@@ -159,7 +159,8 @@ fn numbered_commits(latest: Int) -> History {
 
 fn value_at(version: page.Version) -> Int? {
   var searcher = Reader(0)
-  with Source = Snapshot.open(:numbered(version)) { (try searcher.get([])).to_int() }
+  searcher.stay_at(:numbered(version))
+  (try searcher.get([])).to_int()
 }
 
 test "a lookup takes few reads, however often its page has been replaced" {
@@ -188,7 +189,7 @@ test "a damaged page stops only the reads of commits that had it" {
   var files = numbered_commits(4).files
   files.pages[page.offset(1) + 100] ^= 1
   with Source = Memory { files } {
-    expect value_at(4) fails Unreadable.damaged(Damaged { page: 1, problem: :unsettled })
+    expect value_at(4) fails Damaged { page: 1, problem: :unsettled }
     expect value_at(3) == 3
   }
 }
@@ -213,7 +214,7 @@ test "a lock that looks like a finished commit's hold hides none of that commit"
 type Churning { reads: u64 = 0 }
 
 Churning is Source {
-  fn read(edit self, _file: File, _at: Size, _size: Size) -> List<u8> {
+  fn read(edit self, _file: storage.File, _at: Size, _size: Size) -> List<u8> {
     @reads += 1
     copy @reads.le_bytes()[..]
   }
@@ -223,5 +224,5 @@ Churning is Source {
 
 test "a reader that loses every race says that the store is busy" with Source = Churning {} {
   expect versions() fails Unreadable.busy
-  expect Snapshot.open(:latest) fails Unreadable.busy
+  expect read_all(:latest) fails Unreadable.busy
 }

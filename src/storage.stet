@@ -6,8 +6,8 @@ pub type File = pages | journal | kept
 
 pub port Source {
   // Returns fewer bytes if the file ends first. A missing file of kept pages is empty. A read
-  // that races with a write may mix the two. Only a snapshot fails with Unreadable.
-  read(file: File, at: Size, size: Size) -> List<u8> fails io.Error | Unreadable
+  // that races with a write may mix the two.
+  read(file: File, at: Size, size: Size) -> List<u8> fails io.Error
 
   // Whether the writer of this version is alive, and has yet to call `Sink.release`.
   is_held(version: page.Version) -> Bool fails io.Error
@@ -39,8 +39,8 @@ pub Damaged is Shown {
   fn text(self) -> LogLine { "the store is damaged: page {@page} {@problem.message}" }
 }
 
-// Why a commit can't be read. `spoiled` is damage to what's kept, and `damaged` to the pages.
-pub type Unreadable = not_kept | spoiled(page.Version) | damaged(Damaged) | busy
+// Why a commit can't be read.
+pub type Unreadable = not_kept | spoiled(page.Version) | busy
 
 pub Unreadable is Shown {
   fn text(self) -> LogLine {
@@ -48,7 +48,6 @@ pub Unreadable is Shown {
       :not_kept => "that commit is not kept"
       :spoiled(version) =>
         "what's kept of version {version} is spoiled or lost, and `keep 1` gets rid of that damage"
-      :damaged(damage) => "{damage}"
       :busy => "the store is busy"
     }
   }

@@ -8,11 +8,15 @@ import ./tally
 
 pub type View {
   journal: Journal? = none,
+  trusted: page.Version? = none,
   pub readonly pages_read: Int = 0,
   pub readonly journal_images: Int = 0,
 }
 
 pub fn View.new() -> View { View {} }
+
+// For a version that's known to have committed, so that no lock can pass for its hold.
+pub fn View.trust(edit self, version: page.Version) { @trusted = version }
 
 // Returns an image that was the committed one at some moment during this call, or none if it lost
 // a race with the writer.
@@ -49,7 +53,7 @@ fn View.consult_journal(edit self, number: page.Number, first_bytes: [u8]) -> Pa
       or page.inspect(number, _) returned :settled(found)
       or (page.inspect(number, _) returned :unsettled(found)
         and Journal.explains(_, number) returned true
-        and has_committed(found.version) returned true)
+        and (found.version == @trusted or has_committed(found.version) returned true))
   }
 
   claim if succeeds and result is none {
@@ -61,7 +65,7 @@ fn View.consult_journal(edit self, number: page.Number, first_bytes: [u8]) -> Pa
   @journal = journal.load(@journal.take())
   var ended: page.Version? = none
   if @journal is some(latest) and latest.explains(number) {
-    if has_committed(latest.version()) {
+    if latest.version() == @trusted or has_committed(latest.version()) {
       ended = latest.version()
     } else if latest.image(number) is some(image) {
       tally.add_one(edit @journal_images)
