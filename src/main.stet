@@ -9,10 +9,10 @@ import ./cursor { Cursor }
 import ./draft { OutOfPages }
 import ./header
 import ./lines { BadLine }
-import ./read_only
+import ./read_only { OpenFiles }
 import ./reader { Busy, Reader }
 import ./retention { Limit }
-import ./snapshot
+import ./snapshot { Choice }
 import ./storage { Damaged, Source, Unreadable }
 import ./tally
 import ./transaction { Change }
@@ -22,9 +22,12 @@ import ./writer
 data Options {
   store: cli.File,  // the store's folder
   retries: Size = reader.default_retries,  // how many lost races a reader's search may retry
+  at: Choice?,  // get, lookup, scan or check as of the commit with this version, or latest
   stats: Bool,  // report the pages that get, lookup or scan read, and the races that it lost
   command: Command,
 }
+  where at is none or command is :get(_) | :lookup | :scan(_) | :check,
+    "--at is only for get, lookup, scan and check"
 
 type Command =
   | create                                     // make an empty store, unless there is one
@@ -51,7 +54,7 @@ data Scanning {
 }
 
 Options is cli.Cli {
-  store as "STORE", retries as "--retries N", command as "COMMAND"
+  store as "STORE", retries as "--retries N", at as "--at V", command as "COMMAND"
 }
 
 Applying is cli.Cli { batch as "--batch N" }
@@ -110,10 +113,10 @@ fn run(store: Path, options: Options, edit searcher: Reader) -> Outcome {
     :apply(applying) => apply(store, applying.batch)
     :keep(limit) => writer.keep(store, limit)
     :recover => recover(store)
-    :get(key) => return get(store, bytes_of(key), edit searcher)
-    :lookup => lookup(store, edit searcher)
-    :scan(range) => scan(store, range, edit searcher)
-    :check => check(store, options.retries)
+    :get(key) => return get(store, options.at, bytes_of(key), edit searcher)
+    :lookup => lookup(store, options.at, edit searcher)
+    :scan(range) => scan(store, options.at, range, edit searcher)
+    :check => check(store, options.at, options.retries)
     :versions => versions(store)
   }
 
@@ -163,19 +166,28 @@ fn recover(store: Path) {
   io.with_stdout(add => add("{message}\n"))
 }
 
-fn get(store: Path, key: [u8], edit searcher: Reader) -> Outcome uses files.read, Stdout {
+// Opens the store, and puts the searcher on the chosen commit, if there is one.
+fn open_at(store: Path, at: Choice?, edit searcher: Reader) -> OpenFiles {
+  choice = at else return read_only.open(store)
+  opened = read_only.open_with_archive(store)
+  with Source = opened { searcher.stay_at(choice) }
+  opened
+}
+
+fn get(store: Path, at: Choice?, key: [u8], edit searcher: Reader) -> Outcome
+    uses files.read, Stdout {
   claim never panics except [tally.add_one]
 
-  found = with Source = read_only.open(store) { searcher.get(key) }
+  found = with Source = open_at(store, at, edit searcher) { searcher.get(key) }
   value = found else return :absent
   io.with_stdout(add => add(concat([value, "\n"])))
   :done
 }
 
-fn lookup(store: Path, edit searcher: Reader) uses files.read, Stdin, Stdout {
+fn lookup(store: Path, at: Choice?, edit searcher: Reader) uses files.read, Stdin, Stdout {
   claim never panics except [tally.add_one]
 
-  with Source = read_only.open(store) {
+  with Source = open_at(store, at, edit searcher) {
     io.with_stdout(add => each_input_line((line, line_number, _) => {
       key = lines.parse_field(line) catch problem { fail BadInput { line_number, problem } }
       add(lines.record(key, searcher.get(key)))
@@ -183,19 +195,20 @@ fn lookup(store: Path, edit searcher: Reader) uses files.read, Stdin, Stdout {
   }
 }
 
-fn scan(store: Path, range: Scanning, edit searcher: Reader) uses files.read, Stdout {
+fn scan(store: Path, at: Choice?, range: Scanning, edit searcher: Reader) uses files.read, Stdout {
   claim never panics except [tally.add_one]
 
   var cursor = Cursor(range.from.map(bytes_of) else [], range.before.map(bytes_of))
-  with Source = read_only.open(store) {
+  with Source = open_at(store, at, edit searcher) {
     io.with_stdout(add => searcher.scan(edit cursor, (key, value) => add(lines.record(key, value))))
   }
 }
 
-fn check(store: Path, retries: Size) uses files.read, Stdout {
+fn check(store: Path, at: Choice?, retries: Size) uses files.read, Stdout {
   claim never panics except [tally.add_one, tally.add]
 
-  found = with Source = read_only.open(store) { audit.run(retries) }
+  opened = if at is none { read_only.open(store) } else { read_only.open_with_archive(store) }
+  found = with Source = opened { audit.run(retries, at) }
   io.with_stdout(add => {
     add("version: {found.version}\n")
     add("keys: {found.keys}\n")

@@ -716,3 +716,103 @@ test "the file of kept pages gets the permissions of the pages, even if a keep w
     expect found?.mode == mode
   })
 }
+
+const not_kept = CommandResult { exit_code: 6, stderr: "pagetree: that commit is not kept\n" }
+
+test "a kept commit can be read by its version" with scenarios {
+  scenarios.run(main, autostart: false, () => {
+    expect succeed("s create") == "" and succeed("s keep 3") == ""
+    input = "put\tann\t70\nput\tbob\t30\nput\tann\t45\nput\tbob\t55\n"
+      + "delete\tann\nput\tcy\t45\nput\tbob\t10\nput\tcy\t90\n"
+    expect succeed("s apply --batch 2", input)
+      == "committed 2\ncommitted 4\ncommitted 6\ncommitted 8\n"
+    expect succeed("s scan --at 4") == "ann\t45\nbob\t55\n"
+    expect succeed("s keep 9") == "" and succeed("s versions") == kept_versions(4, 7, 9)
+    expect run_command("s get ann --at 3") == not_kept
+    expect succeed("s lookup --at 5", "ann\nbob\ncy\n") == "ann\nbob\t55\ncy\t45\n"
+
+    expect succeed("s get ann --at 4") == "45\n"
+    expect run_command("s get ann --at latest") == CommandResult { exit_code: 1 }
+    expect succeed("s check --at 5") == "version: 5\nkeys: 2\nheight: 1\npages: 2\nfree pages: 0\n"
+  })
+}
+
+test "a version that's too old, was rolled back or is yet to come is not kept" with scenarios {
+  with_store(() => {
+    _ = succeed("s keep 2")
+    expect simulate(replay: "crash(Disk.sync, 3)", () => run_command("s put a 9")).exit_code == 137
+    expect succeed("s versions") == kept_versions(3, 4, 2)
+      and run_command("s scan --at 5") == not_kept
+    _ = succeed("s put a 3")
+    expect succeed("s versions") == kept_versions(4, 6, 2)
+
+    for command in ["get a", "lookup", "scan", "scan --from b --before a", "check"] {
+      for version in ["0", "3", "5", "7", "99999999999999999999"] {
+        expect run_command("s {command} --at {version}") == not_kept
+      }
+    }
+  })
+}
+
+test "--at takes only a version or latest, and only for the four readers" with scenarios {
+  with_store(() => {
+    for word in ["", "oldest", "LATEST", "-1", "+3", "3.0", "3x"] {
+      expect run_command("s get a --at={word}").exit_code == 2
+    }
+
+    for command in ["create", "put a 5", "delete a", "apply", "keep 2", "recover", "versions"] {
+      expect run_command("s {command} --at {each("3", "latest")}").exit_code == 2
+    }
+
+    expect succeed("s versions") == kept_versions(3, 3, 1)
+  })
+}
+
+test "an open lookup stays on its commit until that's dropped, even if the store is moved"
+    with scenarios {
+  with_store(() => {
+    if each(false, true) { _ = succeed("s keep 2") }
+    process = start_command("s lookup --at latest")
+    process.type_text("a\n")
+    expect becomes_true(1s, () => process.stdout() == "a\t1\n")
+
+    main_host().run_function(() => io.rename("s", "t") catch e { panic("{e}") })
+    for command in ["s create", "s keep 3", "t keep 3", "t put a 2"] { _ = succeed(command) }
+    process.type_text("a\n")
+    expect becomes_true(1s, () => process.stdout() == "a\t1\na\t1\n")
+
+    _ = succeed("t keep 1")
+    process.type_text("a\n")
+    expect process.wait_for_exit(1s) == 6 and process.stdout() == "a\t1\na\t1\n"
+  })
+}
+
+test "if what's kept is spoiled or lost, other reads work, and keep 1 gets rid of it"
+    with scenarios {
+  with_store(() => {
+    for command in ["s keep 5", "s put a 2"] { _ = succeed(command) }
+    match each(0..3) {
+      0 => write_file("s/kept-pages", "")
+      1 => write_file("s/kept-pages", diary.repeat(500))
+      else => main_host().run_function(() => io.remove("s/kept-pages") catch e { panic("{e}") })
+    }
+
+    stderr = "pagetree: what's kept of version 3 is spoiled or lost, and `keep 1` gets rid of that damage\n"
+    for command in ["s get a --at 3", "s scan --at 3", "s check --at 3", "s put a 3", "s keep 9"] {
+      expect run_command(command) == CommandResult { exit_code: 4, stderr }
+    }
+
+    expect succeed("s get a") == "2\n" and succeed("s check --at latest") == succeed("s check")
+    expect succeed("s versions") == kept_versions(3, 5, 5)
+    for command in ["s keep 1", "s keep 5", "s put a 3"] { _ = succeed(command) }
+    expect succeed("s get a --at 6") == "2\n" and run_command("s get a --at 5") == not_kept
+  })
+}
+
+test "a reader needn't be able to list the store's folder" with scenarios {
+  with_store(() => {
+    if each(false, true) { _ = succeed("s keep 2") }
+    set_modes(0o111, 0o444)
+    expect succeed("s get a --at 3") == "1\n"
+  })
+}

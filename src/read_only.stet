@@ -10,10 +10,34 @@ import ./storage { File, Source }
 // about the hold's byte at each h, and the byte before it at each b.
 const questions = "hbbhbhhbbhhbhbbhbhhbhbbhhbbhbhhb"
 
-pub data OpenFiles { pages: io.File, journal: io.File, kept: io.File? = none }
+// Where to look for a file of kept pages that wasn't there at first.
+pub type Fallback = nowhere | folder(io.Folder) | denied(io.Error)
+
+pub data OpenFiles {
+  pages: io.File,
+  journal: io.File,
+  kept: io.File? = none,
+  fallback: Fallback = :nowhere,
+}
 
 pub fn open(folder: Path) -> OpenFiles uses files.read {
   OpenFiles { pages: io.open("{folder}/pages"), journal: io.open("{folder}/journal") }
+}
+
+// A `keep` may make the file of kept pages later, and by then the store may have another name.
+pub fn open_with_archive(folder: Path) -> OpenFiles uses files.read {
+  var opened = open(folder)
+  opened.kept = some(io.open("{folder}/kept-pages")) catch io.Error { reason: :missing, .. } {
+    // A folder that can't be listed only matters if that file turns out to be needed.
+    opened.fallback = Fallback.folder(io.Folder.open_to_read(folder)) catch failure {
+      if failure.reason is not :denied { fail failure }
+      Fallback.denied(failure)
+    }
+
+    none
+  }
+
+  opened
 }
 
 pub fn OpenFiles.named(self, file: File) -> read io.File {
@@ -26,18 +50,16 @@ pub fn OpenFiles.named(self, file: File) -> read io.File {
 
 pub OpenFiles is Source {
   fn read(self, file: File, at: Size, size: Size) -> List<u8> {
-    if file == :kept and @kept is none { return [] }
-    opened = @named(file)
+    if file != :kept or @kept is not none { return read_from(@named(file), at, size) }
 
-    // A large size comes from the journal, so it's checked before it's allocated.
-    available = if size > page.size { min(size, max(opened.size() - at, 0)) } else { size }
-    var bytes = List.filled(available, u8(0))
-    match Disk.read_at(opened.handle, at, edit bytes) {
-      :ok(count) => bytes.truncate(count)
-      :failed(reason) => fail opened.error(reason)
+    match @fallback {
+      :nowhere => []
+      :folder(folder) => {
+        made_since = folder.open("kept-pages") catch io.Error { reason: :missing, .. } { return [] }
+        read_from(made_since, at, size)
+      }
+      :denied(failure) => fail failure
     }
-
-    bytes
   }
 
   // A hold is a lock on the byte whose offset is the version. The system doesn't say whose a lock
@@ -66,6 +88,18 @@ pub OpenFiles is Source {
 
     true
   }
+}
+
+fn read_from(opened: io.File, at: Size, size: Size) -> List<u8> {
+  // A large size comes from the journal, so it's checked before it's allocated.
+  available = if size > page.size { min(size, max(opened.size() - at, 0)) } else { size }
+  var bytes = List.filled(available, u8(0))
+  match Disk.read_at(opened.handle, at, edit bytes) {
+    :ok(count) => bytes.truncate(count)
+    :failed(reason) => fail opened.error(reason)
+  }
+
+  bytes
 }
 
 // Asking takes no lock.

@@ -17,6 +17,24 @@ const patience = 1000
 // `numbered` has none for a number that no commit can have.
 pub type Choice = latest | numbered(page.Version?)
 
+pub Choice is Shown {
+  fn text(self) -> Text {
+    if self is :numbered(number) { "{number else 0}" } else { "latest" }
+  }
+}
+
+pub Choice is FromText {
+  misfit = "has to be a version or latest"
+
+  fn read(text: Str) -> Choice? {
+    if text == "latest" { return :latest }
+    if text.is_empty() or not text.bytes.all(byte => byte.is_digit()) { return none }
+
+    number = text.to_int() else return :numbered(none)
+    :numbered(page.Version.of(number))
+  }
+}
+
 // `labels` has the labels before position `next` that cover the version.
 pub type Snapshot {
   pub readonly version: page.Version,
