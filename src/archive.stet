@@ -34,6 +34,11 @@ fn group_offset(slot: Slot) -> Size { slot / group_size * (group_size + 1) * pag
 fn label_offset(slot: Slot) -> Size { group_offset(slot) + slot % group_size * label_size }
 fn image_offset(slot: Slot) -> Size { group_offset(slot) + (1 + slot % group_size) * page.size }
 
+// How much of the file has been written by transactions that committed.
+pub fn file_size(slots: Ring) -> Size {
+  if slots.reached == 0 { 0 } else { image_offset(slots.reached - 1) + page.size }
+}
+
 fn Label.encode(self, position: Position) -> List<u8> {
   var fields = List<u8>()
   for field in [@page, @images] { fields.put_le32(u32(field)) }

@@ -3,7 +3,7 @@ import ./ring
 test "any header fits in its page, and reads back" (fields: Header, version: page.Version) {
   (last, runs) =
     ((1 << 62) - 1, List.filled(ring.max_runs, ring.Run { start: 1 << 31, size: 1 << 31 }))
-  slots = ring.Ring { runs, first: last, end: last }
+  slots = ring.Ring { runs, first: last, end: last, reached: 1 << 32 }
   kept = Retention { limit: 1_000_000, commits: 1_000_000, oldest: last, ring: slots }
   largest = Header { page_count: (1 << 32) - 1, first_free: (1 << 32) - 1, retention: kept }
   for header in [fields, largest] { expect decode(header.to_page(version)) == header }

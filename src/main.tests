@@ -816,3 +816,68 @@ test "a reader needn't be able to list the store's folder" with scenarios {
     expect succeed("s get a --at 3") == "1\n"
   })
 }
+
+// Versions 4 to 6 are kept, in which every key is b, c and d. The next commit uses old slots again.
+fn with_three_kept(scene: fn()) {
+  with_tall_store(() => {
+    _ = succeed("s keep 3")
+    for letter in ["b", "c", "d"] { _ = succeed("s apply", set_all(letter, 900)) }
+    scene()
+  })
+}
+
+test "whatever fails, a user who can't write can read every commit that's kept" with scenarios {
+  with_three_kept(() => {
+    main_host().edit_disk((edit disk) => disk.garbles_torn_writes = true)
+    (command, newest, versions_after) = each(
+      ("s apply", "e", kept_versions(5, 7, 3)),
+      ("s keep 2", "d", kept_versions(6, 7, 2)),
+      ("s keep 1", "d", kept_versions(7, 7, 1)),
+    )
+
+    // Any power cut comes before the reads, since it may undo a commit that wasn't acknowledged.
+    is_cut = each(false, true)
+    written = simulate(
+      except: if is_cut { [] } else { [:power_loss] },
+      () => run_command(command, input: set_all("e", 1500)),
+    )
+    if is_cut { power_loss() }
+
+    set_modes(0o555, 0o444)
+    main_host()
+      .run_function(() => file_details.chmod("s/kept-pages", 0o444) catch e { panic("{e}") })
+    _locks = ["pages", "journal", "kept-pages"].map(name => lock_shared(name))
+
+    listed = succeed("s versions")
+    expect listed == versions_after or (written.exit_code != 0 and listed == kept_versions(4, 6, 3))
+    bounds = listed.lines().filter_map(line => (try line.cut(' ').1).to_int())
+    for index, letter in ["b", "c", "d", newest] {
+      seen = run_command("s scan --at {4 + index}")
+      if bounds[0] <= 4 + index <= bounds[1] {
+        expect seen.exit_code == 0 and letters(seen.stdout) == letter.repeat(12)
+      } else {
+        expect seen == not_kept
+      }
+    }
+  })
+}
+
+test "wherever a reader is overtaken, it has its commit's answers, or stops with them as not kept"
+    with scenarios {
+  with_three_kept(() => {
+    (command, commits) = (each("s scan", "s check"), each(2, 4))
+    (expected, operation) = (succeed(command), each(1..=24))
+    (seen, overtaken) = sim.pause_at_file_operation(
+      operation,
+      1m,
+      () => run_command("{command} --at 6 --retries 0"),
+      _ => for turn in 0..commits { _ = succeed("s apply", set_all("e", [10, 5000][turn % 2])) },
+    )
+
+    if operation == 24 { expect overtaken is none }  // So no operation was left out.
+    if seen != CommandResult { stdout: expected } {
+      expect commits == 4 and CommandResult { ..seen, stdout: "" } == not_kept
+      expect expected.starts_with(seen.stdout)
+    }
+  })
+}

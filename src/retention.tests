@@ -40,6 +40,7 @@ test "the latest commits are kept, as in a plain list of them" (seed: u64) {
     }
 
     found = retention_in(history.files)
+    expect archive.file_size(found.ring) <= history.files.kept.size
     expect (found.limit, found.commits, found.oldest) == (limit, kept.size, kept[0])
   }
 }
@@ -49,7 +50,7 @@ test "under steady overwrites, the file stops growing" {
   history.put(0)
   size = history.files.kept.size
   for value in 0..30 { history.put(value) }
-  expect history.files.kept.size == size
+  expect history.files.kept.size == size == archive.file_size(retention_in(history.files).ring)
 }
 
 test "while only the latest commit is kept, nothing is written for it" {

@@ -15,9 +15,9 @@ pub type Count = Int where 1 <= it <= max_slots
 pub data Run { start: Slot, size: Count } where start + size <= max_slots
 
 // `runs` has each of the file's slots once: those of the positions from `first` up to `end`, and
-// then the free ones.
-pub data Ring { runs: List<Run> = [], first: Position = 0, end: Position = 0 }
-  where first <= end, runs.size <= max_runs
+// then the free ones. Those from `reached` on have never been used.
+pub data Ring { runs: List<Run> = [], first: Position = 0, end: Position = 0, reached: Size = 0 }
+  where first <= end, reached <= max_slots, runs.size <= max_runs
 
 pub Ring is Bytes
 
@@ -48,7 +48,15 @@ pub fn Ring.extended(self, count: Size) -> Ring? {
   shortfall = end - @first - @capacity()
   runs = if shortfall > 0 { try @grown(shortfall) } else { copy @runs }
   if runs.size > max_runs { return none }
-  Ring { runs, first: @first, end }
+
+  var reached = @reached, left = end - @first
+  for run in runs {
+    size = min(left, run.size)
+    left -= size
+    if size > 0 { reached = max(reached, run.start + size) }
+  }
+
+  Ring { runs, first: @first, end, reached }
 }
 
 // A ring that grows after it has come round gains up to two runs for good. So the more runs it
@@ -82,7 +90,7 @@ pub fn Ring.starting_at(self, first: Position) -> Ring? {
 
   for run in freed { append(edit runs, run) }
   if runs.size > max_runs { return none }
-  Ring { runs, first, end: @end }
+  Ring { runs, first, end: @end, reached: @reached }
 }
 
 fn append(edit runs: List<Run>, run: Run) {

@@ -18,12 +18,16 @@ test "freed slots are used again, and new ones come after them" {
 }
 
 test "a position keeps its slot, and shares it with no other" (seed: u64) {
-  var rng = random.new(seed), ring = Ring {}, slots = List<Slot>()
+  var rng = random.new(seed), ring = Ring {}, slots = List<Slot>(), used = Set<Slot>()
   for _ in 0..100 {
     ring = ring.with_more(rng.below(40))
     expect ring.slots()[..slots.size] == slots
     slots = ring.slots()
     expect Set.of(slots).size == slots.size and slots.all(slot => slot < ring.capacity())
+
+    // The file is written from its start, with no gap.
+    used.extend(slots)
+    expect used.size == ring.reached and slots.all(slot => slot < ring.reached)
 
     dropped = rng.below(min(35, slots.size + 1))
     ring = ring.with_fewer(dropped)

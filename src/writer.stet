@@ -2,6 +2,7 @@
 import io
 import system { Disk }
 import tasks
+import ./archive
 import ./commit { Commit, Recovery }
 import ./draft { Draft }
 import ./header
@@ -95,7 +96,7 @@ pub fn keep(folder: Path, limit: Limit) {
 
   with Source = turn.files, Sink = turn {
     work.perform()
-    turn.reclaim_archive()
+    turn.trim_archive()
   }
 }
 
@@ -105,14 +106,14 @@ pub fn recover(folder: Path) -> Recovery {
   turn = Turn.wait_for(folder)
   with Source = turn.files, Sink = turn {
     outcome = commit.recover()
-    turn.reclaim_archive()
+    turn.trim_archive()
     outcome
   }
 }
 
 fn Turn.get_ready(self, folder: Path) {
   _ = commit.recover()
-  @reclaim_archive()
+  @trim_archive()
 
   // Whoever created the store may have died before its names were durable.
   if storage.read_settled(header.number).version == 1 { sync_names(folder) }
@@ -133,17 +134,23 @@ fn create_archive(folder: Path) -> io.File {
   io.open_to_write("{folder}/kept-pages", create: false)
 }
 
-// Gives back the space of kept pages that no commit needs. Every turn does this, since `keep 1` may
-// have died first. The file stays, because a reader may have it open for commits that are to come.
-fn Turn.reclaim_archive(self) {
-  claim before Sink.truncate(_, _) {
-    last header.decode returned fields and fields.retention is none
+// Cuts off what no commit needs, which is all of it after `keep 1`. Every turn does this, since a
+// writer may have died first, and space whose first sync failed stays lost until it's cut off. The
+// file stays, because a reader may have it open for commits that are to come.
+fn Turn.trim_archive(self) {
+  claim before Sink.truncate(file, size) {
+    file == :kept
+      and last header.retention_of returned kept
+      and size == archive.file_size(kept.ring)
   }
 
-  if @files.kept is some(kept)
-      and kept.size() > 0
-      and header.decode(storage.read_settled(header.number)).retention is none {
-    Sink.truncate(:kept, 0)
+  opened = @files.kept else return
+  found = opened.size()
+  if found == 0 { return }
+
+  needed = archive.file_size(header.retention_of(storage.read_settled(header.number)).ring)
+  if found > needed {
+    Sink.truncate(:kept, needed)
     Sink.sync(:kept)
   }
 }

@@ -4,6 +4,7 @@ import system { FakeDisk }
 import ./audit
 import ./cursor { Cursor }
 import ./reader { Reader }
+import ./snapshot
 
 fn garbling_disk() -> FakeDisk {
   var disk = FakeDisk.new()
@@ -105,5 +106,62 @@ test "no run of disk errors and power cuts splits a transaction, or undoes one t
 
     seen = read_all()
     expect possible.has(seen)
+  }
+}
+
+// The number that a reader finds under every key as of this version, or none if it isn't kept.
+fn read_at(version: page.Version) -> Int? {
+  var numbers = List<Int?>(), searcher = Reader(0), cursor = Cursor([], none)
+  with Source = read_only.open_with_archive("s") {
+    searcher.stay_at(:numbered(version)) catch storage.Unreadable(reason) {
+      expect reason == :not_kept
+      return none
+    }
+
+    expect audit.run(0, :numbered(version)).version == version
+    searcher.scan(edit cursor, (_, value) => numbers.push(value.trim().to_int()))
+  }
+
+  expect numbers == List.filled(keys.size, numbers[0])
+  numbers[0]
+}
+
+// What a commit left: its limit, and each version that's kept, with its number.
+data Left { limit: Limit, kept: List<(page.Version, Int)> }
+
+fn Left.latest(self) -> (page.Version, Int) { @kept[@kept.size - 1] }
+
+test "no run of disk errors and power cuts loses a kept commit, or changes how many are kept" (
+  seed: u64,
+) {
+  create("s")
+  set_all(0)
+  var rng = random.new(seed), acknowledged = 2
+  var commits: List<Left> = [Left { limit: 1, kept: [(2, 0)] }]
+  for turn in 1..=60 {
+    before = copy commits[commits.size - 1]
+    (action, asked) = (rng.below(5), 1 + rng.below(5))
+    (limit, number) = if action == 0 { (asked, before.latest().1) } else { (before.limit, turn) }
+    has_succeeded = run_with_faults(edit rng, 60, () => match action {
+      0 => keep("s", asked)
+      1 => _ = recover("s")
+      else => set_all(turn)
+    })
+
+    // A power cut may undo a commit that readers saw, if it was never acknowledged.
+    (found, latest) = with Source = read_only.open("s") { snapshot.versions() }
+    if latest > before.latest().0 {
+      commits.push(Left { limit, kept: (before.kept + [(latest, number)]).last_items(limit) })
+    } else {
+      expect latest >= acknowledged and (action == 1 or not has_succeeded)
+      commits.retain(left => left.latest().0 <= latest)
+    }
+
+    if has_succeeded { acknowledged = latest }
+    now = commits[commits.size - 1]
+    expect (found.oldest, latest, found.limit) == (now.kept[0].0, now.latest().0, now.limit)
+    for version in found.oldest - 1..=latest + 1 {
+      expect read_at(version) == now.kept.first_where(kept => kept.0 == version)?.1
+    }
   }
 }
