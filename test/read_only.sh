@@ -38,6 +38,24 @@ for command in 'get key' lookup scan check; do
 done
 test "$("$PROGRAM" store get key)" = newer
 
+# With earlier commits kept, the second sync is of their pages.
+"$PROGRAM" store keep 3
+for case in '1 old' '2 old' '3 old' '4 new' '5 new'; do
+  set -- $case
+  "$PROGRAM" store put key older
+  earlier=$("$PROGRAM" store versions | sed -n 's/latest: //p')
+  "$PROGRAM" store put key old
+  strace -o /dev/null -e "inject=fdatasync:signal=KILL:when=$1" "$PROGRAM" store put key new || true
+
+  before=$(cksum store/*)
+  test "$(strace -f -o "latest$1.calls" "$PROGRAM" store get key --at latest)" = "$2"
+  test "$(strace -f -o "earlier$1.calls" "$PROGRAM" store get key --at "$earlier")" = older
+  strace -f -o "check_earlier$1.calls" "$PROGRAM" store check --at "$earlier" > /dev/null
+  strace -f -o "versions$1.calls" "$PROGRAM" store versions > /dev/null
+  test "$(cksum store/*)" = "$before"
+done
+
+grep -q 'store/kept-pages.*O_RDONLY' earlier2.calls
 grep -q 'store/journal.*O_RDONLY' get2.calls
 forbidden='open.*O_(RDWR|WRONLY|CREAT)|SETLK|flock\(|pwrite|truncate|sync\(|mkdir|rename'
 if grep -E "$forbidden" ./*.calls; then
