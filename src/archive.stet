@@ -92,6 +92,7 @@ pub fn Label.image(self) -> Page? uses Source {
 
 // Durably saves these pages as they are now, at the ring's last positions.
 pub fn save(slots: Ring, version: page.Version, numbers: [page.Number]) {
+  proved require slots.holds(numbers.size)
   claim before Sink.write(file, _, _) { file == :kept }
   claim if succeeds {
     after Sink.write(_, _, _) returned _ { Sink.sync(:kept) returned _ }

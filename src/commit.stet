@@ -22,9 +22,19 @@ pub data Commit {
 
 pub type Recovery = clean | rolled_back | finished
 
+// The header is written only as the commit itself, and any pages that are to be kept have slots.
+pub spec fn Commit.is_ready(self) -> Bool {
+  not @pages.has(header.number)
+    and if @header.retention is some(kept) {
+      kept.ring.holds(1 + @pages.keys().count(number => number < @old_page_count))
+    } else {
+      true
+    }
+}
+
 // After a failure, the transaction may or may not have happened, and `recover` has to run.
 pub fn Commit.perform(self) {
-  proved require not @pages.has(header.number)
+  proved require @is_ready()
   claim never panics except [header.overflow_page]
   claim before overwrite(_) { journal.save returned _ }
   claim before publish(_) { overwrite returned _ }
@@ -36,6 +46,15 @@ pub fn Commit.perform(self) {
   claim before journal.save(version, page_count, saved) {
     version == @version
       and page_count == @old_page_count
+      and saved.has(header.number)
+      and every number, _ in @pages { number >= @old_page_count or saved.has(number) }
+  }
+
+  // If earlier commits are kept, so is every page that's overwritten, before it's touched.
+  claim before overwrite(_) { @header.retention is none or archive.save returned _ }
+  claim before archive.save(slots, version, saved) {
+    slots == @header.retention?.ring
+      and version == @version
       and saved.has(header.number)
       and every number, _ in @pages { number >= @old_page_count or saved.has(number) }
   }
@@ -80,6 +99,9 @@ pub fn Commit.perform(self) {
 // The pages that it overwrites, in order, starting with the header.
 pub fn Commit.replaced_pages(self) -> List<page.Number> {
   proved require not @pages.has(header.number)
+  claim result.size == 1 + @pages.keys().count(number => number < @old_page_count)
+  claim result.has(header.number)
+  claim every number, _ in @pages { number >= @old_page_count or result.has(number) }
 
   var numbers = @pages.keys().filter(number => number < @old_page_count)
   proof pigeonhole_in_range(numbers, number => number, 1, max(@old_page_count, 1))

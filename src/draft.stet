@@ -85,7 +85,7 @@ pub fn Draft.free(edit self, number: page.Number) {
 
 // Returns none if nothing changes.
 pub fn Draft.finish(take self) -> Commit? {
-  claim if succeeds and result is some(work) { not work.pages.has(header.number) }
+  claim if succeeds and result is some(work) { work.is_ready() }
 
   if @work.pages.is_empty() { return none }
 
@@ -95,7 +95,7 @@ pub fn Draft.finish(take self) -> Commit? {
 
 // The commit, after which the store keeps this many.
 pub fn Draft.finish_keeping(take self, limit: Limit) -> Commit {
-  claim if succeeds { not result.pages.has(header.number) }
+  claim if succeeds { result.is_ready() }
 
   var work = take @work
   work.header.retention = if limit == 1 {

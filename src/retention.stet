@@ -23,7 +23,7 @@ pub fn Retention.only(latest: page.Version) -> Retention {
 pub fn Retention.after_commit(self, limit: Limit, images: Size) -> Retention? uses Source {
   require limit > 1
   claim if succeeds and result is some(next) {
-    next.limit == limit and next.commits == min(@commits + 1, limit)
+    next.limit == limit and next.commits == min(@commits + 1, limit) and next.ring.holds(images)
   }
 
   // No commit comes back, and none is dropped while there's room for it.

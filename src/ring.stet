@@ -23,13 +23,22 @@ pub Ring is Bytes
 
 pub fn Ring.capacity(self) -> Size { @runs.sum(run => Int(run.size)) }
 
+spec fn slots_in(runs: [Run]) -> Int { runs.sum(run => Int(run.size)) }
+
+// This many positions or more are in use, and each has a slot.
+pub spec fn Ring.holds(self, count: Int) -> Bool { count <= @end - @first <= slots_in(@runs) }
+
 // The position's slot, and those of the next positions as far as they're side by side with it.
 // Returns none if the position isn't in use.
 pub fn Ring.run_at(self, position: Position) -> Run? {
+  claim if @holds(0) { (result is not none) == (@first <= position < @end) }
+
   if position < @first or position >= @end { return none }
 
   var skipped = position - @first
-  for run in @runs {
+  for at, run in @runs {
+    invariant 0 <= skipped == position - @first - slots_in(@runs[..at])
+
     if skipped < run.size {
       return Run { start: run.start + skipped, size: min(run.size - skipped, @end - position) }
     }
@@ -43,6 +52,7 @@ pub fn Ring.run_at(self, position: Position) -> Run? {
 // Takes slots for this many more positions. Returns none if there aren't so many.
 pub fn Ring.extended(self, count: Size) -> Ring? {
   claim if result is some(longer) { longer.first == @first and longer.end == @end + count }
+  claim if result is some(longer) { longer.holds(count) }
 
   end = try Position.of(@end + count)
   shortfall = end - @first - @capacity()
@@ -63,6 +73,7 @@ pub fn Ring.extended(self, count: Size) -> Ring? {
 // has, the more it grows by.
 fn Ring.grown(self, shortfall: Int) -> List<Run>? {
   require shortfall > 0
+  claim if result is some(runs) { slots_in(runs) >= slots_in(@runs) + shortfall }
 
   start = try Slot.of(@capacity())
   if shortfall > max_slots - start { return none }
@@ -77,9 +88,12 @@ fn Ring.grown(self, shortfall: Int) -> List<Run>? {
 pub fn Ring.starting_at(self, first: Position) -> Ring? {
   require @first <= first <= @end
   claim if result is some(shorter) { shorter.first == first and shorter.end == @end }
+  claim if result is some(shorter) { slots_in(shorter.runs) == slots_in(@runs) }
 
   var runs = List<Run>(), freed = List<Run>(), left = first - @first
-  for run in @runs {
+  for at, run in @runs {
+    invariant left >= 0 and slots_in(runs) + slots_in(freed) == slots_in(@runs[..at])
+
     size = min(left, run.size)
     left -= size
     if size > 0 { freed.push(Run { start: run.start, size }) }
@@ -88,12 +102,19 @@ pub fn Ring.starting_at(self, first: Position) -> Ring? {
     }
   }
 
-  for run in freed { append(edit runs, run) }
+  for at, run in freed {
+    invariant slots_in(runs) + slots_in(freed) - slots_in(freed[..at]) == slots_in(@runs)
+
+    append(edit runs, run)
+  }
+
   if runs.size > max_runs { return none }
   Ring { runs, first, end: @end, reached: @reached }
 }
 
 fn append(edit runs: List<Run>, run: Run) {
+  claim slots_in(runs) == slots_in(old runs) + run.size
+
   if runs.last() is some(last) and last.start + last.size == run.start {
     runs[runs.size - 1] = Run { start: last.start, size: last.size + run.size }
   } else {

@@ -51,6 +51,8 @@ pub fn versions() -> (Retention, page.Version) uses Source {
 }
 
 fn committed(edit view: View, number: page.Number) -> Page {
+  claim if succeeds { last View.read(_, number) returned some(result) }
+
   for _ in 0..patience {
     if view.read(number) is some(found) { return found }
   }
@@ -59,6 +61,12 @@ fn committed(edit view: View, number: page.Number) -> Page {
 }
 
 pub fn Snapshot.open(edit view: View, choice: Choice) -> Snapshot uses Source {
+  claim if succeeds and choice is :numbered(number) { number == result.version }
+
+  // Only a version that committed is read or trusted, since only a commit leaves its header.
+  claim if succeeds { found_header_of(result.version) }
+  claim before View.trust(_, version) { found_header_of(version) }
+
   var first = committed(edit view, header.number)
   version = match choice {
     :latest => first.version
@@ -76,12 +84,35 @@ pub fn Snapshot.open(edit view: View, choice: Choice) -> Snapshot uses Source {
   opened
 }
 
+spec fn found_header_of(version: page.Version) -> Bool {
+  (any committed(_, number) returned found { number == header.number and found.version == version })
+    or any Label.image(label) returned some(found) {
+      label.page == header.number and found.version == version
+    }
+}
+
 // The page as of the chosen commit. If none was chosen, this is `View.read`.
 pub fn read(edit view: View, edit chosen: Snapshot?, number: page.Number) -> Page? uses Source {
+  claim chosen?.version == (old chosen)?.version
+  claim if succeeds and result is none { View.read(_, number) returned none }
+
+  // It gives nothing that a later commit wrote, and loses no race.
+  claim if succeeds and chosen is some(opened) {
+    result is some(found) and found.version <= opened.version
+  }
+
   if edit chosen is some(opened) { opened.image(edit view, number) } else { view.read(number) }
 }
 
 fn Snapshot.image(edit self, edit view: View, number: page.Number) -> Page {
+  claim @version == old @version
+  claim if succeeds { result.version <= @version }
+
+  // Nor had the image been replaced by then: it's either still current, or was replaced later.
+  claim if succeeds {
+    committed(_, number) returned result or was_kept(number, @version, result)
+  }
+
   if not @labels.has(number) {
     // If only a later commit's page is damaged, the archive has this one's.
     current = committed(edit view, number) catch Damaged(damage) {
@@ -94,8 +125,26 @@ fn Snapshot.image(edit self, edit view: View, number: page.Number) -> Page {
   @earlier_image(edit view, number) else fail Unreadable.spoiled(@version)
 }
 
+spec fn was_kept(number: page.Number, version: page.Version, image: Page) -> Bool {
+  any Label.image(label) returned some(found) {
+    found == image and label.page == number and found.version <= version < label.until
+  }
+}
+
 // Returns none if the archive doesn't have it, though the version is still kept.
 fn Snapshot.earlier_image(edit self, edit view: View, number: page.Number) -> Page? {
+  claim @version == old @version
+  claim if succeeds and result is some(found) { was_kept(number, @version, found) }
+
+  // A dropped commit isn't taken for damage: the header is asked after all that was looked for.
+  claim if succeeds and result is none {
+    ring_keeping(_, @version) returned _
+      and (after Label.image(_) returned _ { ring_keeping(_, @version) returned _ })
+      and after Snapshot.read_labels_until(_, _, _) returned _ {
+        ring_keeping(_, @version) returned _
+      }
+  }
+
   if not @labels.has(number) {
     @read_labels_until(number, ring_keeping(edit view, @version))
   }
@@ -109,6 +158,14 @@ fn Snapshot.earlier_image(edit self, edit view: View, number: page.Number) -> Pa
 
 // The ring as it is now. Fails if the version has been dropped.
 fn ring_keeping(edit view: View, version: page.Version) -> Ring {
+  claim if succeeds {
+    last header.retention_of returned kept and kept.oldest <= version
+  }
+
+  claim if fails Unreadable(:not_kept) {
+    last header.retention_of returned kept and version < kept.oldest
+  }
+
   kept = header.retention_of(committed(edit view, header.number))
   if version < kept.oldest { fail Unreadable.not_kept }
   kept.ring

@@ -18,7 +18,7 @@ type Transaction { work: Draft, nodes: Nodes, changed: Set<page.Number> }
 // Works out the pages that these changes come to, or none if they change nothing. The store has to
 // have been recovered.
 pub fn prepare(take changes: List<Change>) -> Commit? {
-  claim if succeeds and result is some(work) { not work.pages.has(header.number) }
+  claim if succeeds and result is some(work) { work.is_ready() }
 
   var transaction = Transaction.begin()
   for change in take changes {
