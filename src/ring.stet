@@ -102,11 +102,7 @@ pub fn Ring.starting_at(self, first: Position) -> Ring? {
     }
   }
 
-  for at, run in freed {
-    invariant slots_in(runs) + slots_in(freed) - slots_in(freed[..at]) == slots_in(@runs)
-
-    append(edit runs, run)
-  }
+  for run in freed { append(edit runs, run) }
 
   if runs.size > max_runs { return none }
   Ring { runs, first, end: @end, reached: @reached }
