@@ -37,11 +37,16 @@
   write that changes nothing, such as an empty `apply`, is no commit, and drops none.
 - `--at` takes `latest` or decimal digits. A number that no commit can have, such as 0, is "not kept".
 - `--retries` doesn't apply to `versions` or a read with `--at`. They say busy only after losing 1,000
-  races in a row for one page, each to a different transaction.
+  races in a row for one page.
 - A reader whose commit has been dropped goes on until it needs a page that has changed since.
-- Only a read with `--at` finds damage to what's kept, and only in the pages that it needs. A write exits
-  with 4 if the oldest kept commit's entry is damaged, or that of any other that it would drop.
-- Lowering N to 2 or more frees room for later commits, but only `keep 1` shrinks a file.
+- `check` looks at what's kept only with `--at`, and then only at that commit's pages. A write other than
+  `keep 1` exits with 4 if the oldest kept commit's entry is damaged, or that of any other that it would drop.
+- Lowering N to 2 or more frees room for later commits, but only `keep 1` gives it back.
+- A file named `kept-pages` in a store's folder is the store's. Every write cuts off what no commit has
+  written there. The first `keep` above 1 makes it, with the permissions that `pages` has then.
+- If `keep` makes that file while a reader is open, and the reader may not list the folder, it exits with 5
+  when it needs the file.
+- Earlier builds can write or `check` a store only while N is 1. Otherwise they call it damaged.
 - An open `lookup` or `scan` keeps the store that it opened, even if another is moved into its place.
 - `create` replaces no file. If the folder has a `pages` or a `journal` but isn't a store, it exits with
   4 or 5. To start again, remove both.

@@ -66,6 +66,7 @@ pub fn Snapshot.open(edit view: View, choice: Choice) -> Snapshot uses Source {
   // Only a version that committed is read or trusted, since only a commit leaves its header.
   claim if succeeds { found_header_of(result.version) }
   claim before View.trust(_, version) { found_header_of(version) }
+  claim if fails Unreadable(:spoiled(_)) { last Snapshot.earlier_image returned none }
 
   var first = committed(edit view, header.number)
   version = match choice {
@@ -106,6 +107,7 @@ pub fn read(edit view: View, edit chosen: Snapshot?, number: page.Number) -> Pag
 
 fn Snapshot.image(edit self, edit view: View, number: page.Number) -> Page {
   claim @version == old @version
+  claim if fails Unreadable(:spoiled(_)) { last Snapshot.earlier_image returned none }
   claim if succeeds { result.version <= @version }
 
   // Nor had the image been replaced by then: it's either still current, or was replaced later.
