@@ -1,9 +1,7 @@
 # Notes
 
 ## Open questions
-1. **Should writes go on while what's kept is damaged?** A write needs the oldest kept commit's entry, to
-   know which version comes after it. If that's spoiled or lost, writes exit with 4 until `keep 1` has run.
-   Going on would mean guessing what `versions` should say.
+None.
 
 ## Rules that must always hold
 1. A lookup gives me only an answer that was committed at some moment during my call.
@@ -24,6 +22,9 @@
 11. No part of a line that was cut short is ever committed.
 12. Everything that one read with `--at` tells me is from that one commit, whatever the writer does.
 13. A commit that's kept stays readable after any crash, with no right to write or lock.
+14. `shrink` changes no key and no value.
+15. A `shrink` that succeeds leaves no free page at the end of the store, and leaves every other free page
+    there to be used.
 
 ## Other rules
 - Without `--at`, a scan isn't a snapshot. Each leaf is from one commit, but a later leaf may be from a later one.
@@ -39,8 +40,9 @@
 - `--retries` doesn't apply to `versions` or a read with `--at`. They say busy only after losing 1,000
   races in a row for one page.
 - A reader whose commit has been dropped goes on until it needs a page that has changed since.
-- `check` looks at what's kept only with `--at`, and then only at that commit's pages. A write other than
-  `keep 1` exits with 4 if the oldest kept commit's entry is damaged, or that of any other that it would drop.
+- `check` looks at what's kept only with `--at`, and then only at that commit's pages.
+- While the oldest kept commit's entry is damaged, writes exit with 4 until `keep 1` has run. So does one
+  that would drop any other commit whose entry is damaged. A write that changes nothing doesn't look.
 - Lowering N to 2 or more frees room for later commits, but only `keep 1` gives it back.
 - A file named `kept-pages` in a store's folder is the store's. Every write cuts off what no commit has
   written there. The first `keep` above 1 makes it, with the permissions that `pages` has then.
@@ -57,7 +59,11 @@
 - A transaction is held in memory until it commits, with every node that it touches. That's about 200
   bytes for each short key that it loads, and 20 KB for each that it changes alone in a full leaf.
   `--batch` bounds that.
-- The file of pages never shrinks. Freed pages are used again, and there can be up to 2^32 pages.
+- Only `shrink` makes the store smaller. Freed pages are used again, and there can be up to 2^32 pages.
+- A `shrink` that removes no page is no commit, and drops none. It still cuts off any bytes past the last
+  page, which a crash can leave if its journal is then lost.
+- `shrink` exits with 4 if the last page in use is torn, or if there are pages to remove and the list of
+  free pages is damaged or leaves out one of them.
 - Damage is reported and never repaired. If the journal is lost or spoiled after a crash, the pages
   that depended on it are damaged, so copy all of the files together, while nobody writes.
 - If no page depends on a journal that can't be used, `recover` discards it, with any pages that its
