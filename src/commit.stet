@@ -3,9 +3,12 @@
 //   1. Save the committed images in the journal, and in the archive if earlier commits are kept.
 //   2. Overwrite the pages, unsettled, with the new version.
 //   3. Overwrite the header page. From here on, recovery keeps the transaction.
-//   4. Seal the pages, and then retire the journal.
+//   4. If the header counts fewer pages than before, cut the others off.
+//   5. Seal the pages, and then retire the journal.
 //
 // So a settled page is always the committed one, and any other page is explained by the journal.
+// Pages that are cut off need no images there, since nothing touches them until the commit is
+// durable.
 import ./archive
 import ./header { Header }
 import ./journal { Journal }
@@ -93,6 +96,7 @@ pub fn Commit.perform(self) {
   publish(@header.to_page(@version))
   Sink.release(@version)
 
+  if @header.page_count < @old_page_count { cut_to(@header.page_count) }
   settle(@version, saved, (@old_page_count, @header.page_count))
 }
 
@@ -137,6 +141,16 @@ fn publish(header_page: Page) {
 
   Sink.write(:pages, page.offset(header.number), header_page.unsettled_bytes(header.number))
   Sink.sync(:pages)
+}
+
+pub fn cut_to(page_count: page.Number) {
+  Sink.truncate(:pages, page.offset(page_count))
+  Sink.sync(:pages)
+}
+
+// Whether the file has lost the last page that it had before the transaction.
+fn is_cut(left: Journal) -> Bool {
+  left.page_count() > 0 and storage.read_page(left.page_count() - 1).is_empty()
 }
 
 fn settle(version: page.Version, saved: [page.Number], added: (page.Number, page.Number)) {
@@ -219,8 +233,7 @@ fn discard_journal() {
   if fields.counts_too_few() { fail Damaged { page: header.number, problem: :malformed } }
 
   // The writer may have got as far as adding pages, or died before it synced its seals.
-  Sink.truncate(:pages, page.offset(fields.page_count))
-  Sink.sync(:pages)
+  cut_to(fields.page_count)
   journal.retire()
 }
 
@@ -231,18 +244,31 @@ fn finish(left: Journal, header_page: Page) {
   }
 
   claim before Journal.mark(_) {
-    publish returned _ or Journal.is_marked returned true or has_sealed_page returned true
+    publish returned _
+      or Journal.is_marked returned true
+      or has_sealed_page returned true
+      or is_cut returned true
   }
 
   claim before settle(_, _, _) { Journal.mark returned _ }
 
   saved = left.saved_pages()
-  added = (left.page_count(), header.decode(header_page).page_count)
-  if not left.is_marked() and not has_sealed_page(left.version(), saved, added) {
-    publish(header_page)
+  page_count = header.decode(header_page).page_count
+  added = (left.page_count(), page_count)
+  is_shrinking = page_count < left.page_count()
+  for number in page_count..left.page_count() {
+    if page.inspect(number, storage.read_page(number)) is :settled(found) and found.kind != :free {
+      fail Damaged { page: header.number, problem: :malformed }
+    }
   }
 
+  is_durable = left.is_marked()
+    or has_sealed_page(left.version(), saved, added)
+    or (is_shrinking and is_cut(left))
+  if not is_durable { publish(header_page) }
+
   left.mark()
+  if is_shrinking { cut_to(page_count) }
   settle(left.version(), saved, added)
 }
 
@@ -309,7 +335,11 @@ fn has_touched_page(left: Journal) -> Bool {
   for number in left.saved_pages() {
     version = settled_version(number)
     if version is none {
-      if left.image(number) is none { fail Damaged { page: number, problem: :unsettled } }
+      // The old header would count pages that are gone for good.
+      if left.image(number) is none or (number == header.number and is_cut(left)) {
+        fail Damaged { page: number, problem: :unsettled }
+      }
+
       is_touched = true
     } else if version != left.saved_version(number) {
       fail Damaged { page: number, problem: :mismatched }

@@ -218,3 +218,69 @@ test "an earlier journal's image doesn't make an unfinished transaction look com
   Sink.write(:journal, 0, journal.idle_bytes(3))
   expect recover() == :rolled_back
 }
+
+// Pages 2 and 3 are free, and the header counts this many.
+fn with_free_end(version: page.Version, page_count: page.Number) -> Files {
+  first_free: page.Number? = if page_count > 2 { 2 } else { none }
+  var pages = Header { page_count, first_free }.to_page(version).settled_bytes(0)
+  pages.extend(sample(1).settled_bytes(1))
+  pages.extend(page.free(1, 3).settled_bytes(2) + page.free(1).settled_bytes(3))
+  Files { pages: pages[..page.offset(page_count)], journal: journal.idle_bytes(1) }
+}
+
+fn remove_free_end() {
+  Source.files = with_free_end(1, 4)
+  shorter = Header { page_count: 2, first_free: none }
+  Commit { version: 2, old_page_count: 4, header: shorter, pages: Map() }.perform()
+}
+
+fn steps_until_cut() -> Size {
+  Source.steps.find_where(step => step is :truncate(:pages, _)) else panic("it removes pages")
+}
+
+test "pages are cut off or they aren't, wherever the writer and the last recovery died" {
+  remove_free_end()
+  count = each(0..=Source.steps.size)
+  is_kept = count >= steps_until_hold() + 3
+  die_after(with_free_end(1, 4), count)
+
+  crashed = Source.files
+  _ = recover()
+  die_after(crashed, each(0..=Source.steps.size))
+  _ = recover()
+
+  expected = if is_kept { with_free_end(2, 2) } else { with_free_end(1, 4) }
+  expect Source.files.pages == expected.pages and journal.is_idle()
+}
+
+test "pages that are cut off take no room in the journal" {
+  remove_free_end()
+  die_after(with_free_end(1, 4), steps_until_cut())
+  expect journal.load()?.saved_pages() == [header.number]
+}
+
+test "once pages are cut off, the header isn't written again" {
+  remove_free_end()
+  die_after(with_free_end(1, 4), steps_until_cut() + 1)
+  expect recover() == :finished
+  for step in Source.steps {
+    if step is :write(:pages, at, bytes) { expect at + bytes.size <= page.seal(2).size }
+  }
+}
+
+test "once pages are cut off, a damaged header doesn't undo the commit" {
+  remove_free_end()
+  die_after(with_free_end(1, 4), each(steps_until_cut() + 1..Source.steps.size))
+  Source.files.pages[100] ^= 1
+  expect recover() fails Damaged { page: 0, problem: :unsettled }
+  expect Source.steps.is_empty()
+}
+
+test "finishing a commit cuts off no page that's in use past the header's count" {
+  remove_free_end()
+  die_after(with_free_end(1, 4), steps_until_cut())
+  number = each(2, 3)
+  Source.files.apply(:write(:pages, page.offset(number), sample(1).settled_bytes(number)))
+  expect recover() fails Damaged { page: 0, problem: :malformed }
+  expect Source.steps.is_empty()
+}

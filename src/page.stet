@@ -30,6 +30,10 @@ pub data Page { kind: Kind, version: Version, born: Version, next: Number?, payl
 // What one read of a page found. An unsettled page is whole, but may not have been committed.
 pub type Sighting = settled(Page) | unsettled(Page) | torn
 
+pub fn free(version: Version, next: Number? = none) -> Page {
+  Page { kind: :free, version, born: version, next, payload: [] }
+}
+
 pub fn offset(number: Number) -> Size { number * size }
 
 // The bytes to write at the start of a page to settle it. They're outside the checksum, so a write
