@@ -100,6 +100,9 @@ pub fn Commit.perform(self) {
   settle(@version, saved, (@old_page_count, @header.page_count))
 }
 
+// How many pages it cuts off the end of the file.
+pub fn Commit.removed_count(self) -> Size { max(@old_page_count - @header.page_count, 0) }
+
 // The pages that it overwrites, in order, starting with the header.
 pub fn Commit.replaced_pages(self) -> List<page.Number> {
   proved require not @pages.has(header.number)

@@ -83,11 +83,53 @@ pub fn Draft.free(edit self, number: page.Number) {
   @work.header = Header { ..@work.header, first_free: number }
 }
 
+// Removes every free page that comes after the last one in use. The draft has to be new.
+pub fn Draft.remove_free_end(edit self) {
+  fields = @work.header
+  var page_count = fields.page_count
+  while page_count > 2 and storage.read_settled(page_count - 1).kind == :free { page_count -= 1 }
+  if page_count == fields.page_count { return }
+
+  links = read_free_list(fields)
+  for number in page_count..fields.page_count {
+    if not links.has(number) { fail Damaged { page: number, problem: :lost } }
+  }
+
+  // The other free pages keep their order, and only those that led to a removed one are written.
+  var following: page.Number? = none
+  for number in reverse links.keys() {
+    if number >= page_count { continue }
+    if links[number] != following { @write(number, :free, @version(), following, []) }
+    following = number
+  }
+
+  @work.header = Header { ..fields, page_count, first_free: following }
+}
+
+// Each free page and the one after it, in the order of the list.
+fn read_free_list(fields: Header) -> Map<page.Number, page.Number?> {
+  var links = Map<page.Number, page.Number?>(), next = fields.first_free
+  while next is some(number) {
+    // No page is followed twice, and there are only so many page numbers.
+    decreases (1 << 32) - links.size
+
+    found = storage.read_settled(number)
+    if found.kind != :free or number >= fields.page_count or links.has(number) {
+      fail Damaged { page: number, problem: :misplaced }
+    }
+
+    links[number] = found.next
+    next = found.next
+  }
+
+  links
+}
+
 // Returns none if nothing changes.
 pub fn Draft.finish(take self) -> Commit? {
   claim if succeeds and result is some(work) { work.is_ready() }
 
-  if @work.pages.is_empty() { return none }
+  if @work.pages.is_empty() and @work.removed_count() == 0 { return none }
 
   limit = @kept.limit
   @finish_keeping(limit)

@@ -60,6 +60,14 @@ pub fn keeping(files: Files, limit: Limit) -> Commit {
   with Source = Memory { files } { Draft.begin().finish_keeping(limit) }
 }
 
+pub fn shrinking(files: Files) -> Commit? {
+  with Source = Memory { files } {
+    var work = Draft.begin()
+    work.remove_free_end()
+    work.finish()
+  }
+}
+
 // A dozen transactions, of which some are rolled back, and the state after each that commits.
 pub fn random_history(edit rng: random.Rng, tree: Tree = :low) -> (History, List<Model>) {
   var history = History(Files { pages: stored.empty_store() }), states: List<Model> = [Model()]
