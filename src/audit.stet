@@ -58,8 +58,11 @@ fn attempt(at: Choice?) -> Summary {
     if not audit.seen.has(number) { fail Damaged { page: number, problem: :lost } }
   }
 
-  // A later commit may have added the page, but then the header has changed too.
-  if fields.counts_too_few() and audit.view.read(header.number)?.version == first.version {
+  // A shrink may have yet to cut the page off, but then its header isn't sealed. A later commit may
+  // have added the page, but then the header has changed too.
+  if header.is_settled()
+      and fields.counts_too_few()
+      and audit.view.read(header.number)?.version == first.version {
     fail Damaged { page: header.number, problem: :malformed }
   }
 

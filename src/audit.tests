@@ -164,7 +164,7 @@ test "an audit starts again as often as it may, and then says that the store is 
 
 test "wherever a writer stops, the store is sound and has the committed keys" (seed: u64) {
   var rng = random.new(seed)
-  (history, states) = workload.random_history(edit rng)
+  (history, states) = workload.random_history(edit rng, shrinks: each(false, true))
   var replay = history.replay(0, [])
   while replay.position < history.steps.size {
     replay.advance(rng.below(20))
@@ -177,7 +177,7 @@ test "an audit that races with writers sees one commit, or says that the store i
   seed: u64,
 ) {
   var rng = random.new(seed)
-  (history, states) = workload.random_history(edit rng)
+  (history, states) = workload.random_history(edit rng, shrinks: each(false, true))
   var replay = history.replay(0, workload.random_pace(edit rng))
   while replay.position < history.steps.size {
     replay.advance(1)
@@ -190,4 +190,27 @@ test "an audit that races with writers sees one commit, or says that the store i
       state => state.size == found.keys
     )
   }
+}
+
+test "wherever a shrink overtakes an audit, the audit sees the store before it or after it" {
+  var history = History(sample())
+  deletes = List.filled_by(14, index => Change.delete(key_of(index)))
+  history.commit(workload.commit_of(history.files, deletes) else panic("it has changes"))
+  (start, before) = (history.steps.size, with Source = Memory { files: history.files } { run(0) })
+  history.commit(workload.shrinking(history.files) else panic("it has free pages at its end"))
+
+  // The writer stands at any step, and then finishes just before one of the audit's reads.
+  for position in start..=history.steps.size {
+    for reads in 0..30 {
+      pace = List.filled(reads, Size(0)) + [history.steps.size]
+      found = with Source = history.replay(position, pace) { run(1) }
+      expect found == before or found == Summary { ..before, version: 4, pages: 2, free_pages: 0 }
+    }
+  }
+}
+
+test "a file that's lost pages which its header counts is damaged" {
+  last = fields().page_count - 1
+  Source.files.pages.truncate(page.offset(last) + each(0, 100))
+  expect run(0) fails Damaged { page: last, problem: :unsettled }
 }

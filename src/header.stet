@@ -48,6 +48,10 @@ pub fn Header.counts_too_few(self) -> Bool {
   page.inspect(@page_count, storage.read_page(@page_count)) is :settled(_)
 }
 
+pub fn is_settled() -> Bool {
+  page.inspect(number, storage.read_page(number)) is :settled(_)
+}
+
 // The header page as it's written now, settled or not. Returns none if it's torn.
 pub fn latest() -> Page? {
   match page.inspect(number, storage.read_page(number)) {

@@ -238,7 +238,7 @@ test "a link to another branch of the same level is damage" {
 test "a lookup that races with writers gives what was committed during it" (seed: u64) {
   tree = each(Tree.all)
   var rng = random.new(seed)
-  (history, states) = workload.random_history(edit rng, tree)
+  (history, states) = workload.random_history(edit rng, tree, shrinks: each(false, true))
   var replay = history.replay(0, workload.random_pace(edit rng)), reader = Reader()
   while replay.position < history.steps.size {
     key = key_of(rng.below(key_count), tree)
@@ -287,7 +287,7 @@ test "a scan that races with writers repeats no key, and misses none that stayed
   is_patient: Bool,
 ) {
   var rng = random.new(seed)
-  (history, states) = workload.random_history(edit rng, each(Tree.all))
+  (history, states) = workload.random_history(edit rng, each(Tree.all), shrinks: each(false, true))
   var replay = history.replay(0, workload.random_pace(edit rng))
   var reader = Reader(if is_patient { default_retries } else { 0 })
   while replay.position < history.steps.size {
@@ -336,5 +336,82 @@ test "after a crash that loses the journal, every answer is still one that was c
 
       expect value == (if is_committed and index == later { "new" } else { "old" }).bytes
     }
+  }
+}
+
+fn History.shrink(edit self) {
+  @commit(workload.shrinking(@files) else panic("it has free pages at its end"))
+}
+
+fn History.change(edit self, changes: [Change]) {
+  @commit(workload.commit_of(@files, changes) else panic("it has changes"))
+}
+
+test "a link to a page that's been cut off is stale, wherever the writer that adds it again stops" {
+  var history = History(full_store()), opened = Reader(0)
+  _ = opened.get_in(history.files, 59)
+  history.change(deletes(1, key_count))
+  start = history.steps.size
+  history.shrink()
+  history.change(puts(0, key_count, "new"))
+
+  var replay = history.replay(start, [])
+  while replay.position < history.steps.size {
+    replay.advance(1)
+    var reader = copy opened
+    value = with Source = edit replay { reader.get(key_of(59)) }
+    expect value == if history.commits_at(replay.position) == 3 { "new".bytes } else { none }
+  }
+}
+
+// Shows one store after another. Each bit of `moves` says whether it moves on before one read.
+type Slides { stores: Frozen<List<Files>>, moves: Int, shown: Size = 0 }
+
+Slides is Source {
+  fn read(edit self, file: File, at: Size, size: Size) -> List<u8> {
+    if (@moves & 1) == 1 and @shown + 1 < @stores.size { @shown += 1 }
+    @moves >>= 1
+    @stores[@shown].read(file, at, size)
+  }
+
+  fn is_held(self, _version: page.Version) -> Bool { false }
+}
+
+test "a page that's cut off, added and cut off again between any reads isn't taken for damage" {
+  var history = History(full_store()), opened = Reader()
+  _ = opened.get_in(history.files, 59)
+  history.change(deletes(1, key_count))
+  history.shrink()
+  var stores: List<Files> = [history.files]
+  for _ in 0..2 {
+    history.change(puts(1, key_count, "new"))
+    stores.push(history.files)
+    history.change(deletes(1, key_count))
+    history.shrink()
+    stores.push(history.files)
+  }
+
+  slides = Frozen.of(stores)
+  for moves in 0..1 << 12 {
+    var reader = copy opened
+    value = with Source = Slides { stores: slides, moves } { reader.get(key_of(59)) }
+    expect value is none or value == "new".bytes
+  }
+}
+
+test "a page that's blank is damage, and not a busy store, however often others commit" {
+  var files = full_store(), reader = Reader(0)
+  leaf = leftmost_nodes(files)[2].link.page
+  files.apply(:write(:pages, page.offset(leaf), List.filled(page.size, u8(0))))
+  expect reader.get_in(files, 0) fails Damaged { page: leaf, problem: :unsettled }
+
+  var history = History(files), stores = List<Files>()
+  for turn in 0..30 {
+    history.change(puts(59, 60, "{turn}"))
+    stores.push(history.files)
+  }
+
+  with Source = Slides { stores: Frozen.of(stores), moves: -1 } {
+    expect reader.get(key_of(0)) fails Damaged { page: leaf, .. }
   }
 }

@@ -92,17 +92,23 @@ spec fn found_header_of(version: page.Version) -> Bool {
     }
 }
 
-// The page as of the chosen commit. If none was chosen, this is `View.read`.
+// The page as of the chosen commit. If none was chosen, this is `View.read_or_free`.
 pub fn read(edit view: View, edit chosen: Snapshot?, number: page.Number) -> Page? uses Source {
   claim chosen?.version == (old chosen)?.version
-  claim if succeeds and result is none { View.read(_, number) returned none }
+  claim if succeeds and result is none {
+    View.read(_, number) returned none or View.read(_, header.number) returned none
+  }
 
   // It gives nothing that a later commit wrote, and loses no race.
   claim if succeeds and chosen is some(opened) {
     result is some(found) and found.version <= opened.version
   }
 
-  if edit chosen is some(opened) { opened.image(edit view, number) } else { view.read(number) }
+  if edit chosen is some(opened) {
+    opened.image(edit view, number)
+  } else {
+    view.read_or_free(number)
+  }
 }
 
 fn Snapshot.image(edit self, edit view: View, number: page.Number) -> Page {

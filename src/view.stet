@@ -45,6 +45,26 @@ pub fn View.read(edit self, number: page.Number) -> Page? uses Source {
   }
 }
 
+// Like `read`, for a page that a shrink may have cut off since the link to it was read. That reads
+// as a free page of the latest commit, so the caller has to find out whether its link is stale.
+pub fn View.read_or_free(edit self, number: page.Number) -> Page? uses Source {
+  @read(number) catch Damaged(damage) {
+    @read_if_counted(number) catch Damaged(_) { fail damage }
+  }
+}
+
+fn View.read_if_counted(edit self, number: page.Number) -> Page? {
+  earlier = try @read(header.number)
+  if number >= header.decode(earlier).page_count { return page.free(earlier.version) }
+
+  // A page can be cut off, added and cut off again, but not without a commit.
+  @read(number) catch Damaged(damage) {
+    later = try @read(header.number)
+    if later.version == earlier.version { fail damage }
+    page.free(later.version)
+  }
+}
+
 // The order of the reads here matters: the journal, then its outcome, and then an image.
 fn View.consult_journal(edit self, number: page.Number, first_bytes: [u8]) -> Page? {
   claim before Journal.image(saved, _) { has_committed(saved.version()) returned false }
@@ -80,6 +100,7 @@ fn View.consult_journal(edit self, number: page.Number, first_bytes: [u8]) -> Pa
 
     // No version is used twice, so the same bytes mean that the page was like this all the while
     // that we read the journal. If a writer had left it so, the journal would have explained it.
+    // Neither holds of a page that's been cut off, so callers that may ask for one look further.
     _ if bytes == first_bytes => fail Damaged { page: number, problem: :unsettled }
     _ => none
   }

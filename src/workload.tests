@@ -68,12 +68,36 @@ pub fn shrinking(files: Files) -> Commit? {
   }
 }
 
+// The next transaction of a history, and its changes. Returns none if it changes nothing.
+pub fn random_commit(
+  edit rng: random.Rng,
+  files: Files,
+  tree: Tree,
+  shrinks: Bool,
+  turn: Int,
+) -> (Commit, List<Change>)? {
+  if shrinks and turn % 4 == 3 { return (try shrinking(files), []) }
+
+  // Deleting most of the keys leaves the shrink that follows something to remove.
+  changes = if shrinks and turn % 4 == 2 {
+    first = rng.below(key_count / 3)
+    List.filled_by(key_count - first, index => Change.delete(key_of(first + index, tree)))
+  } else {
+    random_changes(edit rng, tree)
+  }
+
+  (try commit_of(files, changes), changes)
+}
+
 // A dozen transactions, of which some are rolled back, and the state after each that commits.
-pub fn random_history(edit rng: random.Rng, tree: Tree = :low) -> (History, List<Model>) {
+pub fn random_history(
+  edit rng: random.Rng,
+  tree: Tree = :low,
+  shrinks: Bool = false,
+) -> (History, List<Model>) {
   var history = History(Files { pages: stored.empty_store() }), states: List<Model> = [Model()]
-  for _ in 0..12 {
-    changes = random_changes(edit rng, tree)
-    work = commit_of(history.files, changes) else continue
+  for turn in 0..12 {
+    (work, changes) = random_commit(edit rng, history.files, tree, shrinks, turn) else continue
     if rng.below(4) == 0 {
       history.die_and_recover(work)
     } else {
