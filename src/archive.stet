@@ -1,6 +1,6 @@
-// The file of kept pages has the images that recent commits replaced, one in each slot. A commit's
-// images have neighboring positions in the ring, starting with the header's. Each 128 slots follow
-// a block of their labels:
+// The file of kept pages has the images that recent commits replaced or cut off, one in each slot.
+// A commit's images have neighboring positions in the ring, starting with the header's. Each 128
+// slots follow a block of their labels:
 //
 //   offset  bytes  field
 //        0      8  checksum of all that follows, seeded with the position

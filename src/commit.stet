@@ -29,7 +29,9 @@ pub type Recovery = clean | rolled_back | finished
 pub spec fn Commit.is_ready(self) -> Bool {
   not @pages.has(header.number)
     and if @header.retention is some(kept) {
-      kept.ring.holds(1 + @pages.keys().count(number => number < @old_page_count))
+      kept.ring.holds(
+        1 + @pages.keys().count(number => number < @old_page_count) + @removed_count()
+      )
     } else {
       true
     }
@@ -53,13 +55,15 @@ pub fn Commit.perform(self) {
       and every number, _ in @pages { number >= @old_page_count or saved.has(number) }
   }
 
-  // If earlier commits are kept, so is every page that's overwritten, before it's touched.
+  // If earlier commits are kept, so is every page that's overwritten or cut off, before it's
+  // touched.
   claim before overwrite(_) { @header.retention is none or archive.save returned _ }
   claim before archive.save(slots, version, saved) {
     slots == @header.retention?.ring
       and version == @version
       and saved.has(header.number)
-      and every number, _ in @pages { number >= @old_page_count or saved.has(number) }
+      and (every number, _ in @pages { number >= @old_page_count or saved.has(number) })
+      and every number in @header.page_count..@old_page_count { saved.has(number) }
   }
 
   claim before Sink.write(file, _, _) {
@@ -88,7 +92,7 @@ pub fn Commit.perform(self) {
 
   saved = @replaced_pages()
   journal.save(@version, @old_page_count, saved)
-  if @header.retention is some(kept) { archive.save(kept.ring, @version, saved) }
+  if @header.retention is some(kept) { archive.save(kept.ring, @version, saved + @removed_pages()) }
   overwrite(@pages)
 
   // Readers can see the header before it's durable. The hold tells them not to trust it yet.
@@ -102,6 +106,10 @@ pub fn Commit.perform(self) {
 
 // How many pages it cuts off the end of the file.
 pub fn Commit.removed_count(self) -> Size { max(@old_page_count - @header.page_count, 0) }
+
+fn Commit.removed_pages(self) -> List<page.Number> {
+  List.filled_by(@removed_count(), index => page.Number(@header.page_count + index))
+}
 
 // The pages that it overwrites, in order, starting with the header.
 pub fn Commit.replaced_pages(self) -> List<page.Number> {

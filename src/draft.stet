@@ -143,7 +143,8 @@ pub fn Draft.finish_keeping(take self, limit: Limit) -> Commit {
   work.header.retention = if limit == 1 {
     none
   } else {
-    some(@kept.after_commit(limit, work.replaced_pages().size) else fail OutOfPages {})
+    images = work.replaced_pages().size + work.removed_count()
+    some(@kept.after_commit(limit, images) else fail OutOfPages {})
   }
 
   work

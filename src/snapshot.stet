@@ -1,7 +1,7 @@
 // Reads the store as of one commit, while a writer may be changing it.
 //
 // A committed page that's no newer than that commit is still as it left it. For any other, the
-// first commit to replace it saved its image in the archive.
+// first commit to replace it or cut it off saved its image in the archive.
 import ./archive { Label }
 import ./header
 import ./page { Page }
@@ -122,15 +122,27 @@ fn Snapshot.image(edit self, edit view: View, number: page.Number) -> Page {
   }
 
   if not @labels.has(number) {
-    // If only a later commit's page is damaged, the archive has this one's.
+    // If a later commit cut the page off, or only its page is damaged, the archive has this one's.
     current = committed(edit view, number) catch Damaged(damage) {
-      return @earlier_image(edit view, number) else fail damage
+      is_gone = @was_cut_off(edit view, number)
+      if @earlier_image(edit view, number) is some(found) { return found }
+      if is_gone { fail Unreadable.spoiled(@version) }
+      fail damage
     }
 
     if current.version <= @version { return current }
   }
 
   @earlier_image(edit view, number) else fail Unreadable.spoiled(@version)
+}
+
+// Whether this commit had the page, and the latest doesn't.
+fn Snapshot.was_cut_off(edit self, edit view: View, number: page.Number) -> Bool {
+  claim @version == old @version
+
+  number >= header.decode(committed(edit view, header.number)).page_count
+    and @earlier_image(edit view, header.number) is some(first)
+    and number < header.decode(first).page_count
 }
 
 spec fn was_kept(number: page.Number, version: page.Version, image: Page) -> Bool {

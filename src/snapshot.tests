@@ -35,8 +35,9 @@ fn state_of(files: Files, kept: [page.Version]) -> State {
   State { answers: with Source = Memory { files } { read_all() }, kept }
 }
 
-// Transactions, of which some set the limit and some are rolled back.
+// Transactions, of which some set the limit and some are rolled back. It's tried with shrinks too.
 fn random_history(edit rng: random.Rng, tree: Tree = :low) -> (History, List<State>) {
+  shrinks = each(false, true)
   var history = History(Files { pages: stored.empty_store() }), limit = 1
   var states: List<State> = [state_of(history.files, [1])]
   for turn in 0..16 {
@@ -44,7 +45,7 @@ fn random_history(edit rng: random.Rng, tree: Tree = :low) -> (History, List<Sta
     work = if is_keep {
       workload.keeping(history.files, asked)
     } else {
-      workload.commit_of(history.files, workload.random_changes(edit rng, tree)) else continue
+      (workload.random_commit(edit rng, history.files, tree, shrinks, turn) else continue).0
     }
 
     if rng.below(5) == 0 {
@@ -225,4 +226,34 @@ Churning is Source {
 test "a reader that loses every race says that the store is busy" with Source = Churning {} {
   expect versions() fails Unreadable.busy
   expect read_all(:latest) fails Unreadable.busy
+}
+
+// Version 3 has a long value, 4 frees its two spill pages, and 5 cuts them off.
+fn shrunk_store() -> Files {
+  var history = numbered_commits(2)
+  for value in ["x".repeat(9000), "4"] {
+    history.commit(
+      workload.commit_of(history.files, [:put([], value.bytes)]) else panic("it's new")
+    )
+  }
+
+  history.commit(workload.shrinking(history.files) else panic("it has free pages at its end"))
+  history.files
+}
+
+test "a commit from before a shrink still has the pages that were cut off" {
+  with Source = Memory { files: shrunk_store() } {
+    expect read_all(:numbered(3)).keys.values() == ["x".repeat(9000).into_bytes()]
+    expect read_all(:numbered(4)).summary is Summary { pages: 4, free_pages: 2, .. }
+    expect read_all(:numbered(5)).summary is Summary { pages: 2, free_pages: 0, .. }
+  }
+}
+
+test "if a page that was cut off is spoiled where it's kept, it's what's kept that's blamed" {
+  var files = shrunk_store()
+  files.kept[files.kept.size - 1] ^= 1
+  with Source = Memory { files } {
+    expect read_all(:numbered(4)) fails Unreadable.spoiled(4)
+    expect value_at(4) == 4
+  }
 }
