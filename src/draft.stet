@@ -87,7 +87,15 @@ pub fn Draft.free(edit self, number: page.Number) {
 pub fn Draft.remove_free_end(edit self) {
   fields = @work.header
   var page_count = fields.page_count
-  while page_count > 2 and storage.read_settled(page_count - 1).kind == :free { page_count -= 1 }
+  while storage.read_settled(page_count - 1).kind == :free {
+    decreases page_count
+
+    page_count -= 1
+
+    // The first page after the header is the root.
+    if page_count < 2 { fail Damaged { page: page_count, problem: :malformed } }
+  }
+
   if page_count == fields.page_count { return }
 
   links = read_free_list(fields)

@@ -140,3 +140,8 @@ test "a shrink of a spoiled store is refused, or changes no page that isn't free
     }
   }
 }
+
+test "a shrink refuses a store whose root looks free" {
+  damage.set_page(edit Source.files, stored.root.page, page.free(1))
+  expect shrink() fails Damaged { page: 1, problem: :malformed }
+}

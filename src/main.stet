@@ -35,6 +35,7 @@ type Command =
   | delete(key: cli.AnyText)                   // remove a key, if it's there
   | apply(Applying)                            // make the changes on standard input, all or none
   | keep(commits: Limit)                       // keep this many of the latest commits readable
+  | shrink                                     // remove the free pages at the end of the store
   | recover                                    // finish or undo what a dead writer left
   | get(key: cli.AnyText)                      // print a key's value
   | lookup                                     // look up each key on standard input as it arrives
@@ -112,6 +113,7 @@ fn run(store: Path, options: Options, edit searcher: Reader) -> Outcome {
     :delete(key) => writer.apply(store, [:delete(bytes_of(key))])
     :apply(applying) => apply(store, applying.batch)
     :keep(limit) => writer.keep(store, limit)
+    :shrink => shrink(store)
     :recover => recover(store)
     :get(key) => return get(store, options.at, bytes_of(key), edit searcher)
     :lookup => lookup(store, options.at, edit searcher)
@@ -154,6 +156,11 @@ fn commit_batch(store: Path, take batch: List<Change>, total: Int) {
 
   writer.apply(store, batch)
   io.write_stdout("committed {total}\n")
+}
+
+fn shrink(store: Path) {
+  removed = writer.shrink(store)
+  io.with_stdout(add => add("pages removed: {removed}\n"))
 }
 
 fn recover(store: Path) {

@@ -158,6 +158,7 @@ test "only create makes a store" with scenarios {
         "t lookup",
         "t apply",
         "t keep 2",
+        "t shrink",
         "t versions",
       )
     ) == CommandResult { exit_code: 5, stderr: "pagetree: \"t/pages\": no such file or folder\n" }
@@ -177,7 +178,8 @@ test "create doesn't replace somebody's file named journal" with scenarios {
 test "files that only have a store's names aren't taken for one, and aren't cut" with scenarios {
   scenarios.run(main, autostart: false, () => {
     for name in ["pages", "journal"] { write_file("s/{name}", diary) }
-    expect run_command(each("s create", "s put a 1", "s recover", "s keep 2")).exit_code == 4
+    expect run_command(each("s create", "s put a 1", "s recover", "s keep 2", "s shrink")).exit_code
+      == 4
     expect read_file_bytes("s/journal") == diary.bytes
   })
 }
@@ -193,7 +195,7 @@ test "in a folder with no store, a write changes no file, and succeeds only by m
     if journal is some(rest) { files["s/journal"] = concat([start, rest]) }
     for name, contents in files { write_file(name, contents) }
 
-    for command in ["s put a 1", "s delete a", "s apply", "s recover", "s create"] {
+    for command in ["s put a 1", "s delete a", "s apply", "s shrink", "s recover", "s create"] {
       expect (run_command(command).exit_code == 0) == (files.is_empty() and command == "s create")
       for name, contents in files { expect read_file_bytes(name) == contents }
     }
@@ -206,7 +208,7 @@ test "a damaged page is reported, and neither read nor written" with scenarios {
     pages[4096 + 60] ^= 1
     write_file("s/pages", pages)
     message = "page 1 is torn or unsettled, and the journal doesn't explain it"
-    expect run_command(each("s get a", "s scan", "s check", "s put a 2"))
+    expect run_command(each("s get a", "s scan", "s check", "s put a 2", "s shrink"))
       == CommandResult { exit_code: 4, stderr: "pagetree: the store is damaged: {message}\n" }
   })
 }
@@ -616,7 +618,7 @@ test "a spoiled journal that a page depends on stops every write, and nothing ch
     spoil_journal_of_put(2, each(in_heading, in_index, in_leaf_image))
     (files, refusal) = (store_files(), run_command("s get k0500"))
     expect refusal.exit_code == 4 and refusal.stderr.contains("damaged: page ")
-    for command in ["s recover", "s put k0000 new", "s delete k0999", "s apply"] {
+    for command in ["s recover", "s put k0000 new", "s delete k0999", "s apply", "s shrink"] {
       expect run_command(command) == refusal
       expect store_files() == files
     }
@@ -760,7 +762,9 @@ test "--at takes only a version or latest, and only for the four readers" with s
       expect run_command("s get a --at={word}").exit_code == 2
     }
 
-    for command in ["create", "put a 5", "delete a", "apply", "keep 2", "recover", "versions"] {
+    for command in [
+      "create", "put a 5", "delete a", "apply", "keep 2", "shrink", "recover", "versions",
+    ] {
       expect run_command("s {command} --at {each("3", "latest")}").exit_code == 2
     }
 
@@ -879,5 +883,94 @@ test "wherever a reader is overtaken, it has its commit's answers, or stops with
       expect commits == 4 and CommandResult { ..seen, stdout: "" } == not_kept
       expect expected.starts_with(seen.stdout)
     }
+  })
+}
+
+fn long_value(letter: Str) -> Text { letter.repeat(9000) }
+
+// Runs the scene with a store named s at version 6, or 7 if it keeps more than one commit. Of its
+// eleven pages, the last three are free, and so are two others.
+fn with_free_end(limit: Limit, scene: fn()) {
+  scenarios.run(main, autostart: false, () => {
+    expect succeed("s create") == ""
+    if limit > 1 { _ = succeed("s keep {limit}") }
+    input = "put\ta\t{long_value("x")}\nput\tm\t{long_value("y")}\nput\tz\t{long_value("z")}\n"
+      + "put\ta\tsmall\ndelete\tz\n"
+    expect succeed("s apply --batch 1", input)
+      == "committed 1\ncommitted 2\ncommitted 3\ncommitted 4\ncommitted 5\n"
+    scene()
+  })
+}
+
+fn summary(version: Int, pages: Int, free_pages: Int) -> Text {
+  "version: {version}\nkeys: 2\nheight: 2\npages: {pages}\nfree pages: {free_pages}\n"
+}
+
+fn pages_in_file() -> Int {
+  size = read_file_bytes("s/pages")?.size else panic("the store exists")
+  expect size % 4096 == 0
+  size / 4096
+}
+
+test "shrink removes the free pages at the end, and the others are used again" with scenarios {
+  with_free_end(1, () => {
+    expect succeed("s check") == summary(6, 11, 5)
+    expect run_command("s shrink 2").exit_code == 2
+    expect succeed("s shrink") == "pages removed: 3\n"
+    expect succeed("s check") == summary(7, 8, 2) and pages_in_file() == 8
+
+    files = store_files()
+    expect succeed("s shrink") == "pages removed: 0\n" and store_files() == files
+    expect succeed("s apply", "put\ta\t{long_value("z")}\n") == "committed 1\n"
+    expect succeed("s check") == summary(8, 8, 0)
+    expect succeed("s scan") == "a\t{long_value("z")}\nm\t{long_value("y")}\n"
+  })
+}
+
+test "a shrink counts among the kept commits only if it removes a page" with scenarios {
+  with_free_end(3, () => {
+    reads = ["s scan --at 6", "s check --at 6", "s scan --at 7", "s check --at 7"]
+    answers = reads.map(command => succeed(command))
+    for removed in [3, 0] {
+      expect succeed("s shrink") == "pages removed: {removed}\n"
+      expect succeed("s versions") == kept_versions(6, 8, 3) and pages_in_file() == 8
+      expect reads.map(command => succeed(command)) == answers
+    }
+
+    // The pages that were removed are put to another use.
+    _ = succeed("s put q {"q".repeat(40000)}")
+    expect succeed("s check --at 7") == answers[3] and succeed("s check --at 8") == summary(8, 8, 2)
+  })
+}
+
+test "while what's kept is lost, a shrink is refused like any other commit" with scenarios {
+  with_free_end(3, () => {
+    write_file("s/kept-pages", "")
+    files = store_files()
+    expect run_command("s shrink").exit_code == 4 and store_files() == files
+    expect succeed("s keep 1") == "" and succeed("s shrink") == "pages removed: 3\n"
+  })
+}
+
+test "a shrink that removes no page still cuts off what no commit added" with scenarios {
+  with_store(() => {
+    write_file("s/pages", concat([store_files()[0], diary.repeat(each(1, 200))]))
+    expect succeed("s shrink") == "pages removed: 0\n" and pages_in_file() == 2
+    expect succeed("s versions") == kept_versions(3, 3, 1)
+  })
+}
+
+test "a lookup that stays open carries on after its pages are cut off" with scenarios {
+  with_free_end(1, () => {
+    _ = succeed("s put z {long_value("z")}")
+    process = start_command("s lookup --retries 0")
+    process.type_text("a\n")
+    expect becomes_true(1s, () => process.stdout() == "a\tsmall\n")
+
+    _ = succeed("s apply", "delete\tm\ndelete\tz\n")
+    expect succeed("s shrink") == "pages removed: 9\n"
+    process.type_text("z\na\n")
+    process.close_input()
+    expect process.wait_for_exit(1s) == 0 and process.stdout() == "a\tsmall\nz\na\tsmall\n"
   })
 }

@@ -100,6 +100,27 @@ pub fn keep(folder: Path, limit: Limit) {
   }
 }
 
+// Removes the free pages at the end of the store, durably, and returns how many there were.
+pub fn shrink(folder: Path) -> Size {
+  claim before Draft.begin() { commit.recover returned _ }
+
+  turn = Turn.wait_for(folder)
+  with Source = turn.files, Sink = turn {
+    turn.get_ready(folder)
+    var draft = Draft.begin()
+    draft.remove_free_end()
+    if draft.finish() is some(work) {
+      work.perform()
+      return work.removed_count()
+    }
+
+    // A crash whose journal was then lost can leave pages that no commit added.
+    page_count = header.decode(storage.read_settled(header.number)).page_count
+    if turn.files.pages.size() > page.offset(page_count) { commit.cut_to(page_count) }
+    0
+  }
+}
+
 pub fn recover(folder: Path) -> Recovery {
   claim never panics
 

@@ -32,7 +32,7 @@ cat cut_short | expect 2 'committed 1' fruit apply --batch 1
 expect 0 red fruit get apple
 
 # Output that can't be written is a failed file operation, and doesn't exit as a panic would.
-for command in 'get apple' lookup scan check versions recover apply; do
+for command in 'get apple' lookup scan check versions shrink recover apply; do
   input=apple
   if [ "$command" = apply ]; then input='delete\tpear'; fi
   code=0
