@@ -116,7 +116,7 @@ test "a commit isn't undone when its header is damaged after it was sealed" {
 
 test "a journal from any other moment leaves a sound copy of the pages as it is" (seed: u64) {
   var rng = random.new(seed), files = Files { pages: stored.empty_store() }
-  (history, _) = workload.random_history(edit rng)
+  (history, _) = workload.random_history(edit rng, shrinks: each(false, true))
   var copies = List<List<u8>>(), journals = List<List<u8>>()
   for step in history.steps {
     if step is :truncate(:journal, _) {
@@ -156,8 +156,15 @@ test "with any journal spoiled, recovery does just what it reports, or refuses a
   seed: u64,
 ) {
   var rng = random.new(seed)
-  start = workload.random_history(edit rng).0.files
-  work = workload.commit_of(start, workload.random_changes(edit rng)) else return
+  var start = workload.random_history(edit rng).0.files
+  var work = workload.commit_of(start, workload.random_changes(edit rng)) else return
+  if each(false, true) {
+    Source.files = start
+    (workload.commit_of(start, workload.deletes_from(0)) else return).perform()
+    (start, Source.steps) = (Source.files, [])
+    work = workload.shrinking(start) else return
+  }
+
   Source.files = start
   work.perform()
   (steps, end) = (Source.steps, Source.files)

@@ -974,3 +974,62 @@ test "a lookup that stays open carries on after its pages are cut off" with scen
     expect process.wait_for_exit(1s) == 0 and process.stdout() == "a\tsmall\nz\na\tsmall\n"
   })
 }
+
+test "whatever fails, a shrink is made or it isn't" with scenarios {
+  with_free_end(1, () => {
+    is_garbling = each(false, true)
+    main_host().edit_disk((edit disk) => disk.garbles_torn_writes = is_garbling)
+    rows = succeed("s scan")
+
+    // Any power cut comes before the reads, since it may undo a commit that wasn't acknowledged.
+    is_cut = each(false, true)
+    written =
+      simulate(except: if is_cut { [] } else { [:power_loss] }, () => run_command("s shrink"))
+    if is_cut { power_loss() }
+
+    seen = succeed("s check")
+    is_made = seen == summary(7, 8, 2)
+    expect is_made or (seen == summary(6, 11, 5) and written.exit_code != 0)
+    expect succeed("s scan") == rows
+
+    _ = succeed("s recover")
+    power_loss()
+    expect succeed("s check") == seen and succeed("s scan") == rows
+    expect pages_in_file() == if is_made { 8 } else { 11 }
+  })
+}
+
+test "wherever a shrink is killed, readers see one commit, and the next shrink does what's left"
+    with scenarios {
+  limit = each(1, 3)
+  with_free_end(limit, () => {
+    (rows, before) = (succeed("s scan"), succeed("s check"))
+    version = if limit == 1 { 6 } else { 7 }
+    operation = each(1..=80)
+    is_killed = kill_at(operation, () => run_command("s shrink"))
+    if operation == 80 { expect not is_killed }  // So no operation was left out.
+
+    set_modes(0o555, 0o444)
+    seen = succeed("s check")
+    is_made = seen != before
+    if is_made { expect seen == summary(version + 1, 8, 2) }
+    if limit > 1 or not is_made { expect succeed("s check --at {version}") == before }
+    {
+      _lock = lock_shared("pages")
+      expect succeed("s check") == seen and succeed("s check --at latest") == seen
+      expect succeed("s scan") == rows
+    }
+
+    set_modes(0o755, 0o644)
+    expect succeed("s shrink") == "pages removed: {if is_made { 0 } else { 3 }}\n"
+    expect pages_in_file() == 8 and succeed("s scan") == rows
+    expect succeed("s check").ends_with("pages: 8\nfree pages: 2\n")
+  })
+}
+
+test "a shrink and another command at once act as if one ran after the other" with scenarios {
+  with_free_end(1, () => {
+    other = each("s shrink", "s put z {long_value("z")}", "s delete m", "s check", "s scan")
+    check_concurrent("s shrink", other, reads: ["s scan", "s check"])
+  })
+}

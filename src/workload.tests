@@ -40,6 +40,10 @@ pub fn random_changes(edit rng: random.Rng, tree: Tree = :low) -> List<Change> {
   changes
 }
 
+pub fn deletes_from(first: Int, tree: Tree = :low) -> List<Change> {
+  List.filled_by(key_count - first, index => Change.delete(key_of(first + index, tree)))
+}
+
 pub fn model_after(model: Model, changes: [Change]) -> Model {
   var result = copy model
   for change in changes {
@@ -80,8 +84,7 @@ pub fn random_commit(
 
   // Deleting most of the keys leaves the shrink that follows something to remove.
   changes = if shrinks and turn % 4 == 2 {
-    first = rng.below(key_count / 3)
-    List.filled_by(key_count - first, index => Change.delete(key_of(first + index, tree)))
+    deletes_from(rng.below(key_count / 3), tree)
   } else {
     random_changes(edit rng, tree)
   }

@@ -165,3 +165,36 @@ test "no run of disk errors and power cuts loses a kept commit, or changes how m
     }
   }
 }
+
+fn audited(at: snapshot.Choice? = none) -> audit.Summary {
+  with Source = read_only.open_with_archive("s") { audit.run(0, at) }
+}
+
+test "no run of disk errors and power cuts during shrinks loses a key, a free page or a kept commit" (
+  seed: u64,
+) {
+  create("s")
+  limit = each(1, 3)
+  keep("s", limit)
+  var rng = random.new(seed)
+  for round in 0..8 {
+    // The first number adds pages, and the second frees them.
+    for number in [3 * round + 2, 3 * round + 1] { set_all(number) }
+    before = audited()
+    for _ in 0..6 {
+      is_shrink = rng.below(2) == 0
+      has_succeeded = run_with_faults(edit rng, if is_shrink { 30 } else { 10 }, () => {
+        if is_shrink { _ = shrink("s") } else { _ = recover("s") }
+      })
+
+      if has_succeeded and rng.below(2) == 0 { Disk.restart(rng.below(1000)) }
+      now = audited()
+      expect read_all() == 3 * round + 1
+      expect now == before or (now.version > before.version and now.free_pages == 0)
+      expect now.pages - now.free_pages == before.pages - before.free_pages
+      if has_succeeded and is_shrink { expect now.free_pages == 0 }
+      if has_succeeded { expect io.stat("s/pages")?.size == page.offset(now.pages) }
+      if limit > 1 { expect audited(:numbered(before.version)) == before }
+    }
+  }
+}
