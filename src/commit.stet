@@ -29,9 +29,8 @@ pub type Recovery = clean | rolled_back | finished
 pub spec fn Commit.is_ready(self) -> Bool {
   not @pages.has(header.number)
     and if @header.retention is some(kept) {
-      kept.ring.holds(
-        1 + @pages.keys().count(number => number < @old_page_count) + @removed_count()
-      )
+      images = 1 + @pages.keys().count(number => number < @old_page_count) + @removed_count()
+      kept.ring.holds(images) and images < 1 << 32
     } else {
       true
     }
@@ -90,6 +89,17 @@ pub fn Commit.perform(self) {
     after Sink.write(_, _, _) returned _ { Sink.sync(:pages) returned _ }
   }
 
+  // The journal can't bring back a page that's cut off, so that waits until the header is durable.
+  claim before Sink.truncate(file, size) {
+    if file == :pages {
+      Sink.release(@version) returned _ and size == page.offset(@header.page_count)
+    }
+  }
+
+  claim before settle(_, _, _) {
+    @removed_count() == 0 or cut_to(@header.page_count) returned _
+  }
+
   saved = @replaced_pages()
   journal.save(@version, @old_page_count, saved)
   if @header.retention is some(kept) { archive.save(kept.ring, @version, saved + @removed_pages()) }
@@ -108,7 +118,12 @@ pub fn Commit.perform(self) {
 pub fn Commit.removed_count(self) -> Size { max(@old_page_count - @header.page_count, 0) }
 
 fn Commit.removed_pages(self) -> List<page.Number> {
-  List.filled_by(@removed_count(), index => page.Number(@header.page_count + index))
+  claim result.size == @removed_count()
+  claim every number in @header.page_count..@old_page_count { result.has(number) }
+
+  var numbers = List<page.Number>()
+  for number in @header.page_count..@old_page_count { numbers.push(number) }
+  numbers
 }
 
 // The pages that it overwrites, in order, starting with the header.
@@ -155,6 +170,11 @@ fn publish(header_page: Page) {
 }
 
 pub fn cut_to(page_count: page.Number) {
+  claim if succeeds {
+    Sink.truncate(:pages, page.offset(page_count)) returned _
+      and after Sink.truncate(_, _) returned _ { Sink.sync(:pages) returned _ }
+  }
+
   Sink.truncate(:pages, page.offset(page_count))
   Sink.sync(:pages)
 }
@@ -262,6 +282,7 @@ fn finish(left: Journal, header_page: Page) {
   }
 
   claim before settle(_, _, _) { Journal.mark returned _ }
+  claim before cut_to(_) { Journal.mark returned _ }
 
   saved = left.saved_pages()
   page_count = header.decode(header_page).page_count

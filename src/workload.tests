@@ -65,11 +65,7 @@ pub fn keeping(files: Files, limit: Limit) -> Commit {
 }
 
 pub fn shrinking(files: Files) -> Commit? {
-  with Source = Memory { files } {
-    var work = Draft.begin()
-    work.remove_free_end()
-    work.finish()
-  }
+  with Source = Memory { files } { draft.prepare_shrink() }
 }
 
 // The next transaction of a history, and its changes. Returns none if it changes nothing.

@@ -102,14 +102,17 @@ pub fn keep(folder: Path, limit: Limit) {
 
 // Removes the free pages at the end of the store, durably, and returns how many there were.
 pub fn shrink(folder: Path) -> Size {
-  claim before Draft.begin() { commit.recover returned _ }
+  claim before draft.prepare_shrink() { commit.recover returned _ }
+  claim if succeeds and result > 0 {
+    last Commit.perform(work) returned _ and result == work.old_page_count - work.header.page_count
+  }
+
+  claim if succeeds and result == 0 { Commit.perform never called }
 
   turn = Turn.wait_for(folder)
   with Source = turn.files, Sink = turn {
     turn.get_ready(folder)
-    var draft = Draft.begin()
-    draft.remove_free_end()
-    if draft.finish() is some(work) {
+    if draft.prepare_shrink() is some(work) {
       work.perform()
       return work.removed_count()
     }
