@@ -27,6 +27,8 @@ data Overtaken {}
 // Unless a commit is chosen, it starts again each time that a writer changes a page before it has
 // been read.
 pub fn run(retries: Size, at: Choice? = none) -> Summary uses Source {
+  claim before View.consult_journal(view, _, _) { at is not none or view.trusted is none }
+
   for _ in 0..=retries {
     return attempt(at) catch Overtaken(_) { continue }
   }

@@ -16,6 +16,7 @@ import ./snapshot { Choice }
 import ./storage { Damaged, Source, Unreadable }
 import ./tally
 import ./transaction { Change }
+import ./view { View }
 import ./writer
 
 // A store of keys and values that can be read with no lock while it's being written.
@@ -107,6 +108,12 @@ fn report(outcome: Outcome, message: LogLine) -> Outcome {
 fn bytes_of(argument: cli.AnyText) -> List<u8> { system.raw_name_bytes(argument.text()) }
 
 fn run(store: Path, options: Options, edit searcher: Reader) -> Outcome {
+  proved require searcher.view.trusted is none
+
+  // Without --at, no version is trusted, so an unsettled page is only taken once it's found
+  // committed.
+  claim before View.consult_journal(view, _, _) { options.at is not none or view.trusted is none }
+
   match options.command {
     :create => writer.create(store)
     :put(key, value) => writer.apply(store, [:put(bytes_of(key), bytes_of(value))])

@@ -33,6 +33,7 @@ pub type Reader {
 }
   claim every branch in @path { not branch.node.is_leaf() }
   claim every i in 1..@path.size { @path[i].node.level + 1 == @path[i - 1].node.level }
+  claim every i in 0..@path.size { @path[i].node.level + i <= 255 }
 
 // A link that led to the wrong page, and the version of the parent that had it.
 data Dispute { child: page.Number, parent_version: page.Version }
@@ -134,6 +135,9 @@ fn Reader.find_leaf(edit self, key: [u8]) -> Node {
   claim if succeeds {
     last stored.load returned :found(found) and found.node == result
   }
+
+  claim @view.trusted == old @view.trusted
+  claim before View.consult_journal(view, _, _) { view.trusted == old @view.trusted }
 
   // However the races are counted, it can't go round forever.
   claim stored.load.calls.size <= 512 * (@retries + 256)

@@ -99,6 +99,9 @@ pub fn read(edit view: View, edit chosen: Snapshot?, number: page.Number) -> Pag
     View.read(_, number) returned none or View.read(_, header.number) returned none
   }
 
+  claim view.trusted == old view.trusted
+  claim before View.consult_journal(asked, _, _) { asked.trusted == old view.trusted }
+
   // It gives nothing that a later commit wrote, and loses no race.
   claim if succeeds and chosen is some(opened) {
     result is some(found) and found.version <= opened.version

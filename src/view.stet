@@ -8,7 +8,7 @@ import ./tally
 
 pub type View {
   journal: Journal? = none,
-  trusted: page.Version? = none,
+  pub readonly trusted: page.Version? = none,
   pub readonly pages_read: Int = 0,
   pub readonly journal_images: Int = 0,
 }
@@ -26,6 +26,8 @@ pub fn View.read(edit self, number: page.Number) -> Page? uses Source {
     page.inspect(number, _) returned :settled(found)
       or View.consult_journal(_, number, _) returned some(found)
   }
+
+  claim @trusted == old @trusted
 
   // It's only a race if the page's bytes changed between two reads.
   claim if succeeds and result is none {
@@ -67,13 +69,14 @@ fn View.read_if_counted(edit self, number: page.Number) -> Page? {
 
 // The order of the reads here matters: the journal, then its outcome, and then an image.
 fn View.consult_journal(edit self, number: page.Number, first_bytes: [u8]) -> Page? {
+  claim @trusted == old @trusted
   claim before Journal.image(saved, _) { has_committed(saved.version()) returned false }
   claim if succeeds and result is some(found) {
     Journal.image(_, number) returned some(found)
       or page.inspect(number, _) returned :settled(found)
       or (page.inspect(number, _) returned :unsettled(found)
         and Journal.explains(_, number) returned true
-        and (found.version == @trusted or has_committed(found.version) returned true))
+        and (found.version == old @trusted or has_committed(found.version) returned true))
   }
 
   claim if succeeds and result is none {
