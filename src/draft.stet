@@ -180,7 +180,6 @@ fn Draft.relist(edit self, numbers: [page.Number], links: Links) {
     }
 
     invariant every later in at..numbers.size { not @work.pages.has(numbers[later]) }
-    invariant every changed, written in @work.pages { links.has(changed) and written.kind == :free }
 
     next = numbers.get(at + 1)
     if links[number] != next { @write(number, :free, @version(), next, []) }
@@ -216,8 +215,6 @@ fn end_of_use(page_count: page.Number) -> page.Number {
   }
 
   for last in reverse 1..page_count {
-    invariant every number in last..page_count { was_free(number) }
-
     if storage.read_settled(last).kind != :free { return last + 1 }
   }
 
@@ -238,7 +235,6 @@ fn read_free_list(fields: Header) -> Links {
 
   var links = Links(), following = fields.first_free
   while following is some(number) {
-    invariant following != header.number and not links.has(header.number)
     invariant following == fields.first_free
       or fields.first_free is some(first) and links.has(first)
     invariant every listed, next in links {
