@@ -50,7 +50,7 @@ None.
   when it needs the file.
 - Earlier builds can write or `check` a store only while N is 1. Otherwise they call it damaged. They can
   use a store that has been shrunk, but their readers may call it damaged during a `shrink`, and they mustn't
-  recover one that was cut short: they'd leave its pages in the file, and every write would then exit with 4.
+  recover one that was cut short: they may leave its pages in the file, and then every write exits with 4.
 - An open `lookup` or `scan` keeps the store that it opened, even if another is moved into its place.
 - `create` replaces no file. If the folder has a `pages` or a `journal` but isn't a store, it exits with
   4 or 5. To start again, remove both.

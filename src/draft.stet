@@ -139,10 +139,14 @@ pub fn prepare_shrink() -> Commit? {
       and was_in_use((result?.header.page_count else begun.work.old_page_count) - 1)
   }
 
-  // The list afterward has just the free pages that weren't removed, in the same order.
+  // The list afterward has just the free pages that weren't removed.
   claim if succeeds and result is some(work) {
     last read_free_list returned links
       and is_listed(links.keys().filter(number => number < work.header.page_count), links, work)
+  }
+
+  claim before read_free_list(listed) {
+    last Draft.begin returned begun and listed.first_free == begun.work.header.first_free
   }
 
   var shrink = Draft.begin()
