@@ -1,5 +1,84 @@
 # Reviews
 
+## 2027-01-09, second review, at a1a5f50
+
+The code is as it was for the review below, so that one's three bugs are still open. These are others.
+
+### Bugs, worst first
+
+**1. Writers don't wait for a shared `flock` on `pages`, so a copy made under one can have half of a transaction.**
+
+    pagetree live create
+    seq -w 500000 | sed 's/.*/put\t&\t0/' | pagetree live apply
+    seq 20000 | sed 's/.*/put\t000001\t&\nput\t500000\t&/' > pairs
+    pagetree live apply --batch 2 < pairs > /dev/null & sleep 0.2    # keeps two keys equal
+    flock -s live/pages cp -r live copy
+    printf '000001\n500000\n' | pagetree copy lookup
+
+The two values should be equal. README.md says "Another program may hold a shared lock on the whole of any file.
+Writers wait for one on `pages`", and NOTES.md says to copy the files while nobody writes. Instead the writer
+carries on. In 5 tries of 10 the values differed, as in 156 and 162, with exit code 0, and `check` called the copy
+damaged. Under an fcntl lock, all 10 copies were sound, but that sentence doesn't say that the kind of lock matters.
+More simply, `flock -s live/pages pagetree live put a 1` commits at once.
+
+**2. After one long key is deleted, a million short keys take 6.2 GB instead of 35 MB.**
+
+    long=$(head -c 4100 /dev/zero | tr '\0' x)
+    pagetree s create; pagetree s put a 1
+    pagetree s put "query:${long}1" v; pagetree s put "query:${long}2" v
+    pagetree s delete "query:${long}1"
+    seq -w 1000000 | sed 's/.*/put\tlog:&\tv/' | pagetree s apply
+
+It should take about what it does without the `delete`: 8,555 pages and 1.5 s. README.md allows keys of any length,
+and the new keys have 11 bytes. It takes 1,508,478 pages, more than one for each key, and 12 to 19 s. The load needs
+790 bytes of memory a key, where NOTES.md says about 200, and a scan takes 2.5 s instead of 0.15 s. `check` passes
+and counts no free page. Deleting the other long key and running `shrink` gives back 3 pages.
+
+**3. A `put` that changes nothing drops a kept commit.**
+
+    pagetree s create; pagetree s keep 2; pagetree s put a old; pagetree s put a new
+    pagetree s put a new
+    pagetree s get a --at 3
+
+It should print `old`, as it does before the repeat. NOTES.md says that a write that changes nothing "is no commit,
+and drops none". Instead the repeat takes version 5, and the `get` exits with 6. So a job that puts the same values
+again and again wipes out the real history.
+
+### For the owner to decide
+
+README.md or NOTES.md names each of these gaps. I tried them, and each could hurt a user.
+- If an earlier build recovers a `shrink` that was killed, it says "finished". From then on this build's writes exit
+  with 4, even `shrink`, and `recover` says "nothing to recover".
+- One spoiled byte in the first free page, which holds no data, makes `shrink` and any write that needs a new page
+  exit with 4. No command mends it.
+- A store with one spoiled leaf takes writes to its other keys, but only until a writer is killed while it writes its
+  journal. Then those exit with 4 too.
+- `put KEY "$value"` with the value `-h` prints the help, stores nothing, and exits with 0.
+
+Neither page names these:
+- If another store's files are copied over a store's with `cp`, an open `lookup --at` gives answers from both, with
+  exit code 0. An open `lookup` without `--at` may call the new store damaged, though it's sound.
+- If `pages` has mode 640, and the first `keep 2` may not give a file its group, `kept-pages` gets mode 600. That
+  would shut the group's readers out of `--at` (rule 13). `keep` exits with 0, and its warning names no file. I had
+  strace refuse the `fchown`.
+- Keys with a long common start take 8 to 12 times their size: 20,000 that share 1,000 bytes take 235 MB.
+
+### What else I tried, and found right
+
+- Real writers and four readers, stepped one system call at a time in random order, with half-made writes: about
+  21,000 commits, 12,000 kills and 64,000 reads, with and without `--at`. Every answer fitted a plain map's history,
+  and none was "busy" or "damaged".
+- 9,000 imitated power cuts in those runs, which dropped or garbled writes that hadn't been synced, in recovery too.
+  No acknowledged commit was lost, and kept commits still read and checked. About 220 unacknowledged ones were undone
+  after readers could see them, as README.md allows.
+- An error or a kill at each file call of `create`, `keep`, `apply`, `recover` and the readers, in 3,300 runs.
+- 60 processes that create and write one store at once, a `put` beside a steady writer, and a value of 4.4 GB.
+- Every code point in an argument, 30 odd store paths, and limits on open files and on a file's size.
+- `apply` under signals, and with input that's non-blocking, partly read, a reset socket or a terminal that hangs up.
+- A store that an earlier build left in mid-commit, and an earlier build's write while N is above 1.
+
+I couldn't try a real power cut either, or a reader who is another user.
+
 ## 2027-01-09, at dd08eb7
 
 ### Bugs, worst first
