@@ -1033,3 +1033,39 @@ test "a shrink and another command at once act as if one ran after the other" wi
     check_concurrent("s shrink", other, reads: ["s scan", "s check"])
   })
 }
+
+fn on_disk(change: fn() fails io.Error) {
+  main_host().run_function(() => change() catch e { panic("{e}") })
+}
+
+// Runs the scene with stores named s and t, which have the same history but share no value.
+fn with_two_stores(scene: fn()) {
+  scenarios.run(main, autostart: false, () => {
+    for name in ["s", "t"] {
+      for command in ["create", "keep 9", "put a {name}3", "put a {name}4"] {
+        _ = succeed("{name} {command}")
+      }
+    }
+
+    scene()
+  })
+}
+
+test "a writer whose store is moved away while it waits leaves both stores' kept commits alone"
+    with scenarios {
+  with_two_stores(() => {
+    lock = lock_shared("pages")
+    process = start_command("s put b 1")
+    expect tasks.sleep(100ms) == :woke
+    is_replaced = each(true, false)
+    on_disk(() => {
+      io.rename("s", "old")
+      if is_replaced { io.rename("t", "s") }
+    })
+
+    set_lock(lock, :unlock)
+    expect process.wait_for_exit(1s) == 0
+    expect succeed("old get b") == "1\n" and succeed("old get a --at 3") == "s3\n"
+    expect succeed("{if is_replaced { "s" } else { "t" }} get a --at 3") == "t3\n"
+  })
+}
