@@ -1069,3 +1069,119 @@ test "a writer whose store is moved away while it waits leaves both stores' kept
     expect succeed("{if is_replaced { "s" } else { "t" }} get a --at 3") == "t3\n"
   })
 }
+
+const file_names: List<Text> = ["journal", "kept-pages", "pages"]
+
+// The bytes of each file in a store's folder.
+type Contents = List<List<u8>?>
+
+fn contents_of(store: Str) -> Contents { file_names.map(name => read_file_bytes("{store}/{name}")) }
+
+fn write_store(store: Str, contents: Contents) {
+  for index, name in file_names {
+    if contents[index] is some(bytes) { write_file("{store}/{name}", bytes) }
+  }
+}
+
+type Past = one_commit | kept_commits | dead_writer
+
+// Makes a store whose values start with its name.
+fn store_with(past: Past, name: Str) -> Contents {
+  _ = succeed("{name} create")
+  fill = "put z {name.repeat(5000)}"
+  match past {
+    :one_commit => _ = succeed("{name} {fill}")
+    :kept_commits => for command in ["keep 9", "put a {name}", fill] {
+      _ = succeed("{name} {command}")
+    }
+    :dead_writer =>
+      write_file("{name}/journal", "{name}: the very first journal was never finished.\n")
+  }
+
+  contents_of(name)
+}
+
+// What the command prints and leaves if nothing is moved.
+fn undisturbed(command: Str, contents: Contents) -> (CommandResult, Contents) {
+  write_store("alone", contents)
+  outcome = (run_command("alone {command}", input: "a\nz\n"), contents_of("alone"))
+  on_disk(() => io.remove_tree("alone"))
+  outcome
+}
+
+// How the store at home/live makes way for the one at home/next.
+type Move = replace_folder | rename_folder | replace_files
+
+// Returns where the first store and the second are afterward.
+fn Move.make(self) -> (Text, Text) {
+  on_disk(() => match self {
+    :rename_folder => io.rename("home/live", "home/old")
+    :replace_folder => {
+      io.rename("home/live", "home/old")
+      io.rename("home/next", "home/live")
+    }
+    :replace_files => {
+      io.make_folders("home/old")
+      for (from, to) in [("live", "old"), ("next", "live")] {
+        for name in io.list_names("home/{from}") {
+          io.rename("home/{from}/{name}", "home/{to}/{name}")
+        }
+      }
+    }
+  })
+
+  ("home/old", if self == :rename_folder { "home/next" } else { "home/live" })
+}
+
+test "whenever its store is moved, a command uses just one store, or fails and changes none"
+    with scenarios {
+  scenarios.run(main, autostart: false, () => {
+    (past, move) = (each(Past.all), each(Move.all))
+    command = each(
+      "put a 1",
+      "keep 2",
+      "keep 1",
+      "shrink",
+      "recover",
+      "create",
+      "scan",
+      "scan --at 3",
+      "lookup --at 3",
+      "check --at 3",
+      "versions",
+    )
+
+    (first, second) = (store_with(past, "s"), store_with(past, "t"))
+    (on_first, on_second) = (undisturbed(command, first), undisturbed(command, second))
+    var operation = 0
+    loop {
+      operation += 1
+      on_disk(() => io.remove_tree("home"))
+      write_store("home/live", first)
+      write_store("home/next", second)
+      (result, moved) = sim.pause_at_file_operation(
+        operation,
+        1m,
+        () => run_command("home/live {command}", input: "a\nz\n"),
+        _ => move.make(),
+      )
+
+      (first_name, second_name) = moved else break
+      var left = [contents_of(first_name), contents_of(second_name)]
+
+      // Files can also be moved one by one just as `keep` makes its own, which it does after any
+      // recovery. Either store may then get that file, empty.
+      if move == :replace_files and command == "keep 2" and result.exit_code == 5 {
+        for edit contents in left {
+          if contents[1]?.size == 0 { contents[1] = none }
+        }
+
+        if left[0] == undisturbed("recover", first).1 { left[0] = first }
+      }
+
+      expect (result, left) == (on_first.0, [on_first.1, second])
+        or (result, left) == (on_second.0, [first, on_second.1])
+        or (result.exit_code, result.stdout, left) == (5, "", [first, second])
+    }
+  })
+}
