@@ -25,6 +25,7 @@ None.
 14. `shrink` changes no key and no value.
 15. A `shrink` that succeeds leaves no free page at the end of the store, and leaves every other free page
     there to be used.
+16. No transaction or read mixes two stores, however they're moved or renamed.
 
 ## Other rules
 - Without `--at`, a scan isn't a snapshot. Each leaf is from one commit, but a later leaf may be from a later one.
@@ -46,12 +47,11 @@ None.
 - Lowering N to 2 or more frees room for later commits, but only `keep 1` gives it back.
 - A file named `kept-pages` in a store's folder is the store's. Every write cuts off what no commit has
   written there. The first `keep` above 1 makes it, with the permissions that `pages` has then.
-- If `keep` makes that file while a reader is open, and the reader may not list the folder, it exits with 5
-  when it needs the file.
 - Earlier builds can write or `check` a store only while N is 1. Otherwise they call it damaged. They can
   use a store that has been shrunk, but their readers may call it damaged during a `shrink`, and they mustn't
   recover one that was cut short: they may leave its pages in the file, and then every write exits with 4.
-- An open `lookup` or `scan` keeps the store that it opened, even if another is moved into its place.
+- A write that's waiting for its turn keeps the store that it opened, even if that's renamed or another is
+  moved into its place. If the store's files are moved out of their folder or removed, it exits with 5.
 - `create` replaces no file. If the folder has a `pages` or a `journal` but isn't a store, it exits with
   4 or 5. To start again, remove both.
 - A second writer waits, for as long as it takes, until the first one's transaction ends.

@@ -354,7 +354,7 @@ test "a reader that's overtaken retries, or says that the store is busy if it ma
     (old_value, new_value) = ("o".repeat(9000), "n".repeat(9000))
     retries = each(0, 1)
     var outcomes = List<CommandResult>()
-    for operation in 1..=10 {
+    for operation in 1..=30 {
       _ = succeed("s put a {old_value}")
       (result, _) = sim.pause_at_file_operation(
         operation,
@@ -379,7 +379,7 @@ test "a check that's overtaken starts again, or says that the store is busy if i
   with_store(() => {
     retries = each(0, 1)
     var exit_codes = List<Int>()
-    for operation in 1..=10 {
+    for operation in 1..=30 {
       (result, _) = sim.pause_at_file_operation(
         operation,
         1m,
@@ -408,7 +408,7 @@ test "recover says whether it undid a transaction or finished it" with scenarios
 
 test "a power cut never undoes what a reader saw under a live writer" with scenarios {
   with_store(() => {
-    operation = each(1..=40)
+    operation = each(1..=80)
     (_, seen) = sim.pause_at_file_operation(
       operation,
       1m,
@@ -420,7 +420,7 @@ test "a power cut never undoes what a reader saw under a live writer" with scena
       },
     )
 
-    if operation == 40 { expect seen is none }  // So no operation was left out.
+    if operation == 80 { expect seen is none }  // So no operation was left out.
     if seen != "1\n" { expect succeed("s get a") == "9\n" }
   })
 }
@@ -556,9 +556,9 @@ fn kill_at(operation: Int, command: fn() -> CommandResult) -> Bool {
 test "wherever a writer died, shared locks on whole files change no reader's answer"
     with scenarios {
   with_tall_store(() => {
-    operation = each(1..=70)
+    operation = each(1..=110)
     is_killed = kill_at(operation, write_b)
-    if operation == 70 { expect not is_killed }  // So no operation was left out.
+    if operation == 110 { expect not is_killed }  // So no operation was left out.
 
     answers = every_reader()
     pages_size = read_file_bytes("s/pages")?.size else panic("the store exists")
@@ -577,7 +577,7 @@ test "a shared lock that comes or goes at any point in a read doesn't change its
     expect simulate(replay: "crash(Disk.sync, 3)", () => run_command("s put a 9")).exit_code == 137
     file = lock_shared("pages")
     (first, second) = each((system.Lock.shared, system.Lock.unlock), (:unlock, :shared))
-    for operation in 1..=20 {
+    for operation in 1..=40 {
       set_lock(file, first)
       (seen, changed) = sim.pause_at_file_operation(
         operation,
@@ -586,7 +586,7 @@ test "a shared lock that comes or goes at any point in a read doesn't change its
         _ => set_lock(file, second),
       )
 
-      if operation == 20 { expect changed is none }  // So no operation was left out.
+      if operation == 40 { expect changed is none }  // So no operation was left out.
       expect seen == "9\n"
     }
   })
@@ -692,9 +692,9 @@ test "keep takes only a whole number from 1 to a million" with scenarios {
 test "a keep 1 that's killed has given its space back once the next write has run" with scenarios {
   with_store(() => {
     for command in ["s keep 5", "s put a 2"] { _ = succeed(command) }
-    operation = each(1..=50)
+    operation = each(1..=90)
     is_killed = kill_at(operation, () => run_command("s keep 1"))
-    if operation == 50 { expect not is_killed }  // So no operation was left out.
+    if operation == 90 { expect not is_killed }  // So no operation was left out.
 
     _ = succeed(each("s recover", "s delete c"))
     is_empty = read_file_bytes("s/kept-pages")?.size == 0
@@ -708,9 +708,9 @@ test "the file of kept pages gets the permissions of the pages, even if a keep w
   with_store(() => {
     mode = each(0o600, 0o664)
     set_modes(0o755, mode)
-    operation = each(1..=60)
+    operation = each(1..=100)
     is_killed = kill_at(operation, () => run_command("s keep 2"))
-    if operation == 60 { expect not is_killed }  // So no operation was left out.
+    if operation == 100 { expect not is_killed }  // So no operation was left out.
 
     _ = succeed("s keep 2")
     found = main_host()
@@ -870,7 +870,7 @@ test "wherever a reader is overtaken, it has its commit's answers, or stops with
     with scenarios {
   with_three_kept(() => {
     (command, commits) = (each("s scan", "s check"), each(2, 4))
-    (expected, operation) = (succeed(command), each(1..=24))
+    (expected, operation) = (succeed(command), each(1..=50))
     (seen, overtaken) = sim.pause_at_file_operation(
       operation,
       1m,
@@ -878,7 +878,7 @@ test "wherever a reader is overtaken, it has its commit's answers, or stops with
       _ => for turn in 0..commits { _ = succeed("s apply", set_all("e", [10, 5000][turn % 2])) },
     )
 
-    if operation == 24 { expect overtaken is none }  // So no operation was left out.
+    if operation == 50 { expect overtaken is none }  // So no operation was left out.
     if seen != CommandResult { stdout: expected } {
       expect commits == 4 and CommandResult { ..seen, stdout: "" } == not_kept
       expect expected.starts_with(seen.stdout)
@@ -1005,9 +1005,9 @@ test "wherever a shrink is killed, readers see one commit, and the next shrink d
   with_free_end(limit, () => {
     (rows, before) = (succeed("s scan"), succeed("s check"))
     version = if limit == 1 { 6 } else { 7 }
-    operation = each(1..=80)
+    operation = each(1..=120)
     is_killed = kill_at(operation, () => run_command("s shrink"))
-    if operation == 80 { expect not is_killed }  // So no operation was left out.
+    if operation == 120 { expect not is_killed }  // So no operation was left out.
 
     set_modes(0o555, 0o444)
     seen = succeed("s check")
@@ -1183,5 +1183,26 @@ test "whenever its store is moved, a command uses just one store, or fails and c
         or (result, left) == (on_second.0, [first, on_second.1])
         or (result.exit_code, result.stdout, left) == (5, "", [first, second])
     }
+  })
+}
+
+test "a store's file may be a link to another in its folder" with scenarios {
+  with_store(() => {
+    name = each("pages", "journal")
+    on_disk(() => {
+      io.rename("s/{name}", "s/real")
+      file_details.make_symlink("real", "s/{name}")
+    })
+
+    for command in ["s keep 2", "s put a 2", "s create"] { _ = succeed(command) }
+    expect succeed("s get a") == "2\n" and succeed("s get a --at 4") == "1\n"
+  })
+}
+
+test "a writer needn't be able to list the store's folder" with scenarios {
+  with_store(() => {
+    _ = succeed("s keep 2")
+    set_modes(0o111, 0o644)
+    expect succeed("s put a 2") == "" and succeed("s get a --at 4") == "1\n"
   })
 }

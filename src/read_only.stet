@@ -1,7 +1,8 @@
-// A store's files as a reader has them. A store is a folder that holds `pages` and `journal`,
-// and `kept-pages` once it has kept more than its latest commit.
+// A store's files as a reader has them.
 import io
-import system { Disk }
+import system { At, Disk }
+import unix { FileInfo }
+import ./home { Home }
 import ./page
 import ./storage { File, Source }
 
@@ -10,41 +11,46 @@ import ./storage { File, Source }
 // about the hold's byte at each h, and the byte before it at each b.
 const questions = "hbbhbhhbbhhbhbbhbhhbhbbhhbbhbhhb"
 
-// Where to look for a file of kept pages that wasn't there at first.
-pub type Fallback = nowhere | folder(io.Folder) | denied(io.Error)
+pub data OpenFiles { home: Home, pages: io.File, journal: io.File, kept: io.File? = none }
 
-pub data OpenFiles {
-  pages: io.File,
-  journal: io.File,
-  kept: io.File? = none,
-  fallback: Fallback = :nowhere,
+pub fn open(store: Path) -> OpenFiles uses files.read {
+  OpenFiles.open(Home.find(store, path => FileInfo.open_parent(path, :read)), to_read)
 }
 
-pub fn open(folder: Path) -> OpenFiles uses files.read {
-  OpenFiles { pages: io.open("{folder}/pages"), journal: io.open("{folder}/journal") }
-}
-
-// A `keep` may make the file of kept pages later, and by then the store may have another name.
-pub fn open_with_archive(folder: Path) -> OpenFiles uses files.read {
-  var opened = open(folder)
-  opened.kept = some(io.open("{folder}/kept-pages")) catch io.Error { reason: :missing, .. } {
-    // A folder that can't be listed only matters if that file turns out to be needed.
-    opened.fallback = Fallback.folder(io.Folder.open_to_read(folder)) catch failure {
-      if failure.reason is not :denied { fail failure }
-      Fallback.denied(failure)
-    }
-
-    none
-  }
-
+pub fn open_with_archive(store: Path) -> OpenFiles uses files.read {
+  var opened = open(store)
+  opened.kept = opened.open_archive(to_read)
   opened
+}
+
+fn to_read(at: At) -> Disk.open { Disk.open(at, :read, :default) }
+
+pub fn OpenFiles.open(take home: Home, how: fn(At) -> Disk.open) -> OpenFiles {
+  (pages, journal) = (home.open(:pages, how), home.open(:journal, how))
+  opened = OpenFiles { home, pages, journal }
+  opened.confirm()
+  opened
+}
+
+// Returns none if the store has no file of kept pages.
+pub fn OpenFiles.open_archive(self, how: fn(At) -> Disk.open) -> io.File? {
+  kept = some(@home.open(:kept, how)) catch io.Error { reason: :missing, .. } { none }
+  if kept is some(opened) { @home.confirm(:kept, opened) }
+  @confirm()
+  kept
+}
+
+// Another store's files may have been moved into the folder, in place of these.
+fn OpenFiles.confirm(self) {
+  @home.confirm(:pages, @pages)
+  @home.confirm(:journal, @journal)
 }
 
 pub fn OpenFiles.named(self, file: File) -> read io.File {
   match file {
     :pages => @pages
     :journal => @journal
-    :kept => @kept else fail io.error("kept-pages", :missing)
+    :kept => @kept else fail io.Error { path: "kept-pages", reason: :missing }
   }
 }
 
@@ -52,14 +58,9 @@ pub OpenFiles is Source {
   fn read(self, file: File, at: Size, size: Size) -> List<u8> {
     if file != :kept or @kept is not none { return read_from(@named(file), at, size) }
 
-    match @fallback {
-      :nowhere => []
-      :folder(folder) => {
-        made_since = folder.open("kept-pages") catch io.Error { reason: :missing, .. } { return [] }
-        read_from(made_since, at, size)
-      }
-      :denied(failure) => fail failure
-    }
+    // A `keep` may have made it since the others were opened.
+    made_since = @open_archive(to_read) else return []
+    read_from(made_since, at, size)
   }
 
   // A hold is a lock on the byte whose offset is the version. The system doesn't say whose a lock

@@ -1,11 +1,14 @@
 // Changes a store's files. Writers take turns, one transaction at a time.
+import file_details
 import io
-import system { Disk }
+import system { At, Disk }
 import tasks
+import unix { FileInfo }
 import ./archive
 import ./commit { Commit, Recovery }
 import ./draft { Draft }
 import ./header
+import ./home { Home }
 import ./journal
 import ./page
 import ./read_only { OpenFiles }
@@ -19,79 +22,82 @@ import ./view { View }
 // a hold, so a writer that fails or dies can't keep its hold into the next one's turn.
 const turn_byte = 0
 
-// The turn ends when this is dropped.
-type Turn { files: OpenFiles }
+// The turn ends when this is dropped. `folder` is none if it can't be listed, which only matters if
+// its names have to be changed or synced.
+type Turn { store: Path, folder: io.Folder?, files: OpenFiles }
 
 // Makes an empty store, unless the folder has one.
-pub fn create(folder: Path) {
+pub fn create(store: Path) {
   claim never panics
 
   // It replaces no file, and writes into none.
   claim never uses files except [
     files.read,
-    io.make_folders,
-    io.lock,
-    io.save_new,
-    io.sync,
+    io.Folder.open_or_create,
+    io.Folder.lock,
+    io.Folder.save_new,
+    io.Folder.sync,
     io.sync_parent,
   ]
 
   // A new journal mustn't hide that a store has lost its own.
-  claim before io.exists(_) { io.lock returned _ }
-  claim before io.save_new(_, _, _) { io.exists returned false }
+  claim before io.Folder.exists(_, _) { io.Folder.lock returned _ }
+  claim before io.Folder.save_new(_, _, _, _, _) { io.Folder.exists returned false }
 
-  io.make_folders(folder)
-  _lock = io.lock("{folder}/")
-  if io.exists("{folder}/pages") {
+  folder = io.Folder.open_or_create(store)
+  _lock = folder.lock()
+  if folder.exists("pages") {
+    opened = read_only.open(store)
+    if not opened.home.is_folder(folder) { fail io.error(store, :changed) }
+
     // This fails unless they're a store's. Only a store has a writer to lose a race with.
     var view = View()
-    with Source = read_only.open(folder) { _ = view.read(header.number) }
+    with Source = opened { _ = view.read(header.number) }
   } else {
     create_journal(folder)
-    io.save_new("{folder}/pages", stored.empty_store())
+    folder.save_new("pages", stored.empty_store())
   }
 
-  sync_names(folder)
+  sync_names(store, folder)
 }
 
 // A create that was cut short may have left the journal already.
-fn create_journal(folder: Path) {
-  path: Path = "{folder}/journal"
+fn create_journal(folder: io.Folder) {
   empty = journal.idle_bytes(1)
-  if io.stat(path)?.size == empty.size and io.read(path) == empty {
-    io.sync(folder)
+  if folder.stat("journal")?.size == empty.size and folder.read("journal") == empty {
+    folder.sync()
   } else {
-    io.save_new(path, empty)
+    folder.save_new("journal", empty)
   }
 }
 
 // Makes all of the changes, durably. If it fails, it has made all or none.
-pub fn apply(folder: Path, take changes: List<Change>) {
+pub fn apply(store: Path, take changes: List<Change>) {
   claim before transaction.prepare(_) { commit.recover returned _ }
 
-  turn = Turn.wait_for(folder)
+  turn = Turn.wait_for(store)
   with Source = turn.files, Sink = turn {
-    turn.get_ready(folder)
+    turn.get_ready()
     if transaction.prepare(changes) is some(work) { work.perform() }
   }
 }
 
 // Commits a transaction after which the store keeps this many commits.
-pub fn keep(folder: Path, limit: Limit) {
+pub fn keep(store: Path, limit: Limit) {
   claim before Draft.begin() { commit.recover returned _ }
 
   // No commit depends on a file whose name a power cut could undo.
-  claim before Commit.perform(_) { limit == 1 or io.sync returned _ }
+  claim before Commit.perform(_) { limit == 1 or io.Folder.sync returned _ }
 
-  var turn = Turn.wait_for(folder)
+  var turn = Turn.wait_for(store)
   work = with Source = turn.files, Sink = turn {
-    turn.get_ready(folder)
+    turn.get_ready()
     Draft.begin().finish_keeping(limit)
   }
 
   if limit > 1 {
-    if turn.files.kept is none { turn.files.kept = create_archive(folder) }
-    io.sync(folder)
+    if turn.files.kept is none { turn.create_archive() }
+    turn.open_folder().sync()
   }
 
   with Source = turn.files, Sink = turn {
@@ -101,7 +107,7 @@ pub fn keep(folder: Path, limit: Limit) {
 }
 
 // Removes the free pages at the end of the store, durably, and returns how many there were.
-pub fn shrink(folder: Path) -> Size {
+pub fn shrink(store: Path) -> Size {
   claim before draft.prepare_shrink() { commit.recover returned _ }
   claim if succeeds and result > 0 {
     last Commit.perform(work) returned _ and result == work.old_page_count - work.header.page_count
@@ -109,9 +115,9 @@ pub fn shrink(folder: Path) -> Size {
 
   claim if succeeds and result == 0 { Commit.perform never called }
 
-  turn = Turn.wait_for(folder)
+  turn = Turn.wait_for(store)
   with Source = turn.files, Sink = turn {
-    turn.get_ready(folder)
+    turn.get_ready()
     if draft.prepare_shrink() is some(work) {
       work.perform()
       return work.removed_count()
@@ -124,10 +130,10 @@ pub fn shrink(folder: Path) -> Size {
   }
 }
 
-pub fn recover(folder: Path) -> Recovery {
+pub fn recover(store: Path) -> Recovery {
   claim never panics
 
-  turn = Turn.wait_for(folder)
+  turn = Turn.wait_for(store)
   with Source = turn.files, Sink = turn {
     outcome = commit.recover()
     turn.trim_archive()
@@ -135,27 +141,29 @@ pub fn recover(folder: Path) -> Recovery {
   }
 }
 
-fn Turn.get_ready(self, folder: Path) {
+fn Turn.get_ready(self) {
   _ = commit.recover()
   @trim_archive()
 
   // Whoever created the store may have died before its names were durable.
-  if storage.read_settled(header.number).version == 1 { sync_names(folder) }
+  if storage.read_settled(header.number).version == 1 { sync_names(@store, @open_folder()) }
 }
 
-fn open_archive(folder: Path) -> io.File? {
-  io.open_to_write("{folder}/kept-pages", create: false) catch io.Error { reason: :missing, .. } {
-    return none
-  }
-}
+fn Turn.open_folder(self) -> read io.Folder { @folder else fail io.error(@store, :denied) }
 
 // It gets its name only once it has the pages' permissions, so that no crash shuts a reader out.
-fn create_archive(folder: Path) -> io.File {
-  unnamed: Path = "{folder}/kept-pages.new"
-  io.remove(unnamed)
-  io.stage("{folder}/pages", [], at: unnamed)
-  io.rename_new(unnamed, "{folder}/kept-pages")
-  io.open_to_write("{folder}/kept-pages", create: false)
+fn Turn.create_archive(edit self) {
+  (folder, unnamed) = (@open_folder(), "kept-pages.new")
+  pages_name = if folder.stat("pages")?.kind == :link {
+    file_details.resolve_inside_text(@store, "pages", :follow)
+  } else {
+    "pages"
+  }
+
+  folder.remove(unnamed)
+  folder.stage(pages_name, [], at: unnamed)
+  folder.rename_new(unnamed, "kept-pages")
+  @files.kept = @files.open_archive(to_write)
 }
 
 // Cuts off what no commit needs, which is all of it after `keep 1`. Every turn does this, since a
@@ -179,16 +187,18 @@ fn Turn.trim_archive(self) {
   }
 }
 
-fn sync_names(folder: Path) {
-  io.sync(folder)
-  io.sync_parent(folder)
+fn sync_names(store: Path, folder: io.Folder) {
+  folder.sync()
+  io.sync_parent(store)
 }
 
-fn Turn.wait_for(folder: Path) -> Turn {
-  pages = io.open_to_write("{folder}/pages", create: false)
-  var turn = Turn {
-    files: OpenFiles { pages, journal: io.open_to_write("{folder}/journal", create: false) },
-  }
+fn to_write(at: At) -> Disk.open { Disk.open(at, :write, :default) }
+
+fn Turn.wait_for(store: Path) -> Turn {
+  files = OpenFiles.open(Home.find(store, path => FileInfo.open_parent(path, :manage)), to_write)
+  folder = some(io.Folder.open_to_edit(store)) catch io.Error { reason: :denied, .. } { none }
+  if folder is some(opened) and not files.home.is_folder(opened) { fail io.error(store, :changed) }
+  var turn = Turn { store, folder, files }
 
   // allow(may-not-terminate): it waits for as long as another writer has its turn.
   loop {
@@ -198,7 +208,7 @@ fn Turn.wait_for(folder: Path) -> Turn {
     }
 
     // The writer before this one may have only just made it.
-    turn.files.kept = open_archive(folder)
+    turn.files.kept = turn.files.open_archive(to_write)
     return turn
   }
 }

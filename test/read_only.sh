@@ -55,8 +55,8 @@ for case in '1 old' '2 old' '3 old' '4 new' '5 new'; do
   test "$(cksum store/*)" = "$before"
 done
 
-grep -q 'store/kept-pages.*O_RDONLY' earlier2.calls
-grep -q 'store/journal.*O_RDONLY' get2.calls
+grep -q 'kept-pages.*O_RDONLY' earlier2.calls
+grep -q 'journal.*O_RDONLY' get2.calls
 forbidden='open.*O_(RDWR|WRONLY|CREAT)|SETLK|flock\(|pwrite|truncate|sync\(|mkdir|rename'
 if grep -E "$forbidden" ./*.calls; then
   exit 1
