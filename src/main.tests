@@ -3,6 +3,7 @@ import file_details
 import sim
 import system { Disk }
 import tasks
+import unix { FileControl }
 import server/scenarios {
   CommandResult, HostProcess, becomes_true, check_all_or_nothing, check_concurrent, main_host,
   power_loss, read_file_bytes, run_command, start_command, write_file,
@@ -1204,5 +1205,30 @@ test "a writer needn't be able to list the store's folder" with scenarios {
     _ = succeed("s keep 2")
     set_modes(0o111, 0o644)
     expect succeed("s put a 2") == "" and succeed("s get a --at 4") == "1\n"
+  })
+}
+
+type LockKind = fcntl | flock
+
+// Another program's shared lock on all of the pages, or none if it would have to wait for that.
+fn try_lock(kind: LockKind) -> io.File? {
+  main_host().run_function(() => {
+    file = io.open("s/pages") catch e { panic("{e}") }
+    is_granted = match kind {
+      :fcntl => Disk.lock(file.handle, 0, 1 << 61, :shared) == :done
+      :flock => FileControl.flock(file.handle, :shared) == :done
+    }
+
+    if is_granted { file } else { none }
+  })
+}
+
+test "a put waits for a shared flock on the pages, and readers don't" with scenarios {
+  with_store(() => {
+    lock = try_lock(:flock)
+    process = start_command("s put a 2")
+    expect process.wait_for_exit(1s) is none and succeed("s get a") == "1\n"
+    _ = take lock
+    expect process.wait_for_exit(1s) == 0 and succeed("s get a") == "2\n"
   })
 }
