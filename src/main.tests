@@ -1232,3 +1232,40 @@ test "a put waits for a shared flock on the pages, and readers don't" with scena
     expect process.wait_for_exit(1s) == 0 and succeed("s get a") == "2\n"
   })
 }
+
+test "a shared lock of either kind is granted only between transactions, and then no file changes"
+    with scenarios {
+  scenarios.run(main, autostart: false, () => {
+    (kind, past) = (each(LockKind.all), each(Past.all))
+    command = each("put z 1", "delete z", "keep 2", "keep 1", "shrink", "recover")
+    _ = store_with(past, "s")
+    if command == "shrink" and past != :dead_writer { _ = succeed("s delete z") }
+    before = contents_of("s")
+    after = undisturbed(command, before).1
+
+    var operation = 0
+    loop {
+      operation += 1
+      on_disk(() => io.remove_tree("s"))
+      write_store("s", before)
+      (_, paused) = sim.pause_at_file_operation(
+        operation,
+        1m,
+        () => succeed("s {command}"),
+        caller => {
+          _lock = try_lock(kind) else return
+          copied = contents_of("s")
+          expect copied == before or copied == after
+          sim.pause(caller, 0s)
+          expect tasks.sleep(100ms) == :woke and contents_of("s") == copied
+
+          // A writer that's waiting keeps nobody from taking the other kind as well.
+          expect becomes_true(1s, () => LockKind.all.all(other => try_lock(other) is not none))
+        },
+      )
+
+      expect contents_of("s") == after
+      if paused is none { break }
+    }
+  })
+}
