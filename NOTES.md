@@ -26,6 +26,7 @@ None.
 15. A `shrink` that succeeds leaves no free page at the end of the store, and leaves every other free page
     there to be used.
 16. No transaction or read mixes two stores, however they're moved or renamed.
+17. A copy that I make under a shared lock on `pages`, of either kind, has only whole transactions.
 
 ## Other rules
 - Without `--at`, a scan isn't a snapshot. Each leaf is from one commit, but a later leaf may be from a later one.
@@ -54,7 +55,9 @@ None.
   moved into its place. If the store's files are moved out of their folder or removed, it exits with 5.
 - `create` replaces no file. If the folder has a `pages` or a `journal` but isn't a store, it exits with
   4 or 5. To start again, remove both.
-- A second writer waits, for as long as it takes, until the first one's transaction ends.
+- A write waits, for as long as it takes, until another writer's transaction ends and no other program has a
+  lock on `pages`. So one that's run under `flock STORE/pages` waits forever. `create` writes nothing to a
+  store that exists, and doesn't wait.
 - A write that exits with 5 or is killed may or may not have committed.
 - A bad line stops `apply` or `lookup`. Earlier batches stay committed, and none of that line's is.
 - Deleting a key that isn't there succeeds.
@@ -67,7 +70,7 @@ None.
 - `shrink` exits with 4 if the last page in use is torn, or if there are pages to remove and the list of
   free pages is damaged or leaves out one of them.
 - Damage is reported and never repaired. If the journal is lost or spoiled after a crash, the pages
-  that depended on it are damaged, so copy all of the files together, while nobody writes.
+  that depended on it are damaged, so copy all of the files together, under a shared lock on `pages`.
 - If no page depends on a journal that can't be used, `recover` discards it, with any pages that its
   transaction had added. It says "finished" if the journal's image of the header is older than the header.
 - If an older `pages` is put beside the journal of a later crash, writes exit with 4 until that copy's

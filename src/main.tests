@@ -1269,3 +1269,10 @@ test "a shared lock of either kind is granted only between transactions, and the
     }
   })
 }
+
+test "a disk that has no flock can be written" with scenarios {
+  with_store(() => {
+    main_host().edit_disk((edit disk) => disk.has_flock = false)
+    expect succeed("s put a 2") == "" and succeed("s get a") == "2\n"
+  })
+}

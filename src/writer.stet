@@ -3,7 +3,7 @@ import file_details
 import io
 import system { At, Disk }
 import tasks
-import unix { FileInfo }
+import unix { FileControl, FileInfo, Process }
 import ./archive
 import ./commit { Commit, Recovery }
 import ./draft { Draft }
@@ -18,8 +18,9 @@ import ./stored
 import ./transaction { Change }
 import ./view { View }
 
-// A turn is a lock on this byte of the pages, which is no version's. It's on the same open file as
-// a hold, so a writer that fails or dies can't keep its hold into the next one's turn.
+// A turn is an flock on the pages, and a lock on this byte of them, which is no version's. They're
+// on the same open file as a hold, so a writer that fails or dies can't keep its hold into the next
+// one's turn.
 const turn_byte = 0
 
 // The turn ends when this is dropped. `folder` is none if it can't be listed, which only matters if
@@ -200,16 +201,32 @@ fn Turn.wait_for(store: Path) -> Turn {
   if folder is some(opened) and not files.home.is_folder(opened) { fail io.error(store, :changed) }
   var turn = Turn { store, folder, files }
 
-  // allow(may-not-terminate): it waits for as long as another writer has its turn.
-  loop {
-    turn.set_lock(turn_byte, :exclusive) catch io.Error { reason: :busy, .. } {
-      if tasks.sleep(1ms) is not :woke { fail turn.files.pages.error(:canceled) }
-      continue
-    }
+  // allow(may-not-terminate): it waits for as long as another writer or program has a lock.
+  while not turn.try_to_lock() {
+    if tasks.sleep(1ms) is not :woke { fail turn.files.pages.error(:canceled) }
+  }
 
-    // The writer before this one may have only just made it.
-    turn.files.kept = turn.files.open_archive(to_write)
-    return turn
+  // The writer before this one may have only just made it.
+  turn.files.kept = turn.files.open_archive(to_write)
+  turn
+}
+
+// Each kind of lock ignores the other, so it takes both. It keeps neither while it waits, since the
+// program that has one may be waiting for the other.
+fn Turn.try_to_lock(self) -> Bool {
+  @set_lock(turn_byte, :exclusive) catch io.Error { reason: :busy, .. } { return false }
+
+  // On a Mac that lock keeps out every flock, even one on the same open file.
+  if Process.system() == :macos { return true }
+
+  match FileControl.flock(@files.pages.handle, :exclusive) {
+    // If the disk has no flock, no other program can have one.
+    :done | :failed(:unsupported) => true
+    :failed(:busy) => {
+      @set_lock(turn_byte, :unlock)
+      false
+    }
+    :failed(reason) => fail @files.pages.error(reason)
   }
 }
 

@@ -1,6 +1,7 @@
 // These tests run the writer on a fake disk, where a power cut may garble a write that it tears.
 import random
 import system { FakeDisk }
+import unix { FakeProcess }
 import ./audit
 import ./cursor { Cursor }
 import ./reader { Reader }
@@ -12,7 +13,7 @@ fn garbling_disk() -> FakeDisk {
   disk
 }
 
-with Fs, Disk, FileInfo, FileControl = garbling_disk()
+with Fs, Disk, FileInfo, FileControl = garbling_disk(), Process = FakeProcess {}
 
 const keys = "abc"
 
