@@ -1276,3 +1276,20 @@ test "a disk that has no flock can be written" with scenarios {
     expect succeed("s put a 2") == "" and succeed("s get a") == "2\n"
   })
 }
+
+test "a large value slows no work on the keys around it" with scenarios {
+  scenarios.run(main, autostart: false, () => {
+    _ = succeed("s create")
+    _ = succeed("s apply", "put\tvideo\t{"x".repeat(2_000_000)}\n")
+    for key in ["zone:1", "a", "vide", "video0"] {
+      expect run_command("s get {key} --stats").stderr.starts_with("pages read: 2\n")
+    }
+
+    _ = succeed("s keep 100")
+    for round in 1..=10 {
+      for command in ["s put work:{round} x", "s delete work:{round}"] { _ = succeed(command) }
+    }
+
+    expect (read_file_bytes("s/kept-pages")?.size else 0) < 500_000
+  })
+}
