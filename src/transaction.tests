@@ -1,4 +1,6 @@
 import random
+import ./audit
+import ./cursor { Cursor }
 import ./damage
 import ./header { Header }
 import ./memory { Files, Memory }
@@ -189,4 +191,94 @@ test "in a damaged store, a write is refused, or else is kept and spoils no othe
       expect found.get(key) == some(value)
     }
   }
+}
+
+type Counted { files: Files, reads: Int = 0 }
+
+Counted is Source {
+  fn read(edit self, file: storage.File, at: Size, size: Size) -> List<u8> {
+    @reads += 1
+    @files.read(file, at, size)
+  }
+
+  fn is_held(self, _version: page.Version) -> Bool { false }
+}
+
+// The most pages that a get, a put or a delete of one of these keys reads or writes.
+fn highest_cost(keys: [List<u8>]) -> Int {
+  var counted = Counted { files: Source.files }, highest = 0
+  for key in keys {
+    var searcher = Reader(0)
+    _ = searcher.get(key)
+    highest = max(highest, searcher.view.pages_read)
+
+    put = Change.put(key, "x".bytes)
+    for changes in [List.filled(1, put), [:delete(key)], [put, :delete(key)]] {
+      counted.reads = 0
+      work = with Source = edit counted { prepare(changes) }
+      highest = max(highest, max(counted.reads, work?.pages.size else 0))
+    }
+  }
+
+  highest
+}
+
+fn apply_to_both(edit model: Model, changes: [Change]) {
+  apply(changes)
+  model = workload.model_after(model, changes)
+  var found = Model(), searcher = Reader(0), cursor = Cursor([], none)
+  searcher.scan(edit cursor, (key, value) => found[key] = value)
+  expect found == model and audit.run(0).keys == model.size
+}
+
+// The keys are as close as keys can be, and a few are long.
+test "whatever is put and deleted, no work on a short key goes through another's large value" (
+  steps: List<(u8, u8)>,
+) {
+  var short_keys: List<List<u8>> = [[]]
+  for stem in [List.filled(1, u8('v')), [255], List.filled(253, u8('v'))] {
+    short_keys.extend([stem, stem + [0], stem + [0, 0], stem + [1], stem + [255]])
+  }
+
+  keys = short_keys + [List.filled(4100, u8('v')), List.filled(300, u8(255))]
+  var model = Model()
+  for (key_choice, choice) in steps.first_items(12) {
+    key = keys[key_choice % keys.size]
+    value = List.filled([1, 3000, 300_000, 300_000][choice / 4 % 4], choice)
+    apply_to_both(edit model, [if choice % 4 == 3 { :delete(key) } else { :put(key, value) }])
+    expect highest_cost(short_keys.filter(short => model.get(short)?.size != 300_000)) <= 60
+  }
+}
+
+// These keys leave room for few in a branch, so large values come at the ends of branches too.
+test "large values leave no pages in use once they're deleted, in any order" (seed: u64) {
+  var rng = random.new(seed), model = Model()
+  var keys = List.filled_by(40, index => concat(["-".repeat(250), "{index.zero_pad(2)}"]))
+  rng.shuffle(edit keys)
+  for part in keys.chunks(20) {
+    apply_to_both(edit model, part.map(key => {
+      Change.put(key, List.filled(if rng.below(4) == 0 { 1 } else { 66_000 }, u8(1)))
+    }))
+  }
+
+  rng.shuffle(edit keys)
+  for part in keys.chunks(20) {
+    apply_to_both(edit model, part.map(key => Change.delete(key)))
+  }
+
+  expect stored.load_settled(root).node == Node.empty_root()
+}
+
+test "large values that come and go among other keys leave no pages behind" {
+  apply(List.filled_by(1000, index => Change.put("{index.zero_pad(3)}".bytes, "v".bytes)))
+  before = audit.run(0)
+  (stem, is_rising) = (each("", "500", "x"), each(true, false))
+  for turn in 0..30 {
+    key = "{stem}.{(if is_rising { turn } else { 30 - turn }).zero_pad(2)}"
+    apply([:put(key.bytes, List.filled(100_000, u8(1)))])
+    apply([:delete(key.bytes)])
+  }
+
+  after = audit.run(0)
+  expect after.pages - after.free_pages <= before.pages - before.free_pages + 1
 }
