@@ -64,6 +64,7 @@ None.
 - A transaction is held in memory until it commits, with every node that it touches. That's about 200
   bytes for each short key that it loads, and 20 KB for each that it changes alone in a full leaf.
   `--batch` bounds that.
+- A value of more than 64 KB takes up to two more pages, for the empty ranges on each side of its key.
 - Only `shrink` makes the store smaller. Freed pages are used again, and there can be up to 2^32 pages.
 - A `shrink` that removes no page is no commit, and drops none. It still cuts off any bytes past the last
   page, which a crash can leave if its journal is then lost.

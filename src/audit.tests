@@ -55,7 +55,7 @@ test "a leaf in its sibling's place is found" {
 
 test "a root that doesn't answer for every key is found" {
   var left = stored.load_settled(root).node
-  right = left.split_off(1)
+  right = left.split_off(left.separator_at(1))
   payload = bytes.encode(if each(true, false) { left } else { right })
   overwrite(root.page, Page { ..storage.read_settled(root.page), payload })
   expect run(0) fails Damaged { page: 1, problem: :malformed }

@@ -44,8 +44,8 @@ fn spoil_node(edit content: Node, link: Link, edit rng: random.Rng) {
 
   index = 1 + rng.below(size - 1)
   match rng.below(4) {
-    0 => _ = content.split_off(index)
-    1 => content = content.split_off(index)
+    0 => _ = content.split_off(content.separator_at(index))
+    1 => content = content.split_off(content.separator_at(index))
     2 => content.remove_at(index)
     else => if not content.is_leaf() {
       _ = content.put(Entry { key: content.entries[rng.below(size)].key, target: :child(link) })

@@ -95,6 +95,11 @@ pub fn Node.child_for(self, key: [u8]) -> Link {
   @child(@child_index(key))
 }
 
+// Where the range of the child at `index` ends.
+pub fn Node.high_of(self, index: Size) -> List<u8>? {
+  if @entries.get(index + 1) is some(next) { next.key } else { @high }
+}
+
 // Whether `child` is exactly what the entry at `index` describes.
 pub fn Node.is_parent_of(self, index: Size, child: Node) -> Bool {
   require index < @entries.size
@@ -151,21 +156,32 @@ fn separator(left: [u8], right: [u8]) -> List<u8> {
   copy right[..shared_size + 1]
 }
 
-// Moves the entries from `index` on into a new right sibling, and returns it.
-pub fn Node.split_off(edit self, index: Size) -> Node {
-  require 0 < index < @entries.size
-  claim @entries == (old @entries)[..index] and result.entries == (old @entries)[index..]
-  claim @low == old @low and @high == result.low and result.high == old @high
-  claim @level == old @level and result.level == @level
-  claim (old self).covers(result.low)
+// A leaf can be split anywhere inside its range, even if that leaves a part with no entries.
+pub fn Node.can_split_at(self, key: [u8]) -> Bool {
+  @low < key and is_below(key, @high) and (@is_leaf() or @index_of(key) is not none)
+}
 
-  low = if @is_leaf() {
+// The key that parts the entries from `index` on from those before.
+pub fn Node.separator_at(self, index: Size) -> List<u8> {
+  require 0 < index < @entries.size
+  claim @can_split_at(result) and @entries[index - 1].key < result <= @entries[index].key
+
+  if @is_leaf() {
     separator(@entries[index - 1].key, @entries[index].key)
   } else {
     copy @entries[index].key
   }
+}
 
-  entries = @entries.split_off(index)
+// Moves the keys from `low` on into a new right sibling, and returns it.
+pub fn Node.split_off(edit self, take low: List<u8>) -> Node {
+  require @can_split_at(low)
+  claim @entries + result.entries == old @entries and result.low == old low
+  claim @low == old @low and @high == result.low and result.high == old @high
+  claim @level == old @level and result.level == @level
+  claim (old self).covers(result.low)
+
+  entries = @entries.split_off(@position(low))
   high = replace(edit @high, low)
   Node { level: @level, low, high, entries }
 }

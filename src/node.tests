@@ -19,7 +19,7 @@ test "a leaf keeps its keys in order, each once" {
 test "a split parts the halves by a short key, and a merge undoes it" {
   whole = leaf(["apple", "apricot", "fig"])
   var left = copy whole
-  right = left.split_off(1)
+  right = left.split_off(left.separator_at(1))
   expect keys_of(left) == "apple" and keys_of(right) == "apricot fig"
   expect right.low == "apr".bytes
   expect left.covers("apq") and not left.covers("apr") and right.covers("apr")

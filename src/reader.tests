@@ -178,7 +178,7 @@ test "a root that isn't a node, or doesn't answer for the key, is damage" {
   spoiled = each(
     page.Page { ..top, kind: :free },
     page.Page { ..top, born: 2 },
-    page.Page { ..top, payload: bytes.encode(left.split_off(1)) },
+    page.Page { ..top, payload: bytes.encode(left.split_off(left.separator_at(1))) },
   )
   damage.set_page(edit files, root.page, spoiled)
   expect reader.get_in(files, 0) fails Damaged { page: 1, problem: :malformed }

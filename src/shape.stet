@@ -8,6 +8,11 @@ import ./tally
 const node_overhead = 40
 const link_size = 22
 
+// An entry above this size has a leaf that answers for no other short key, so that no work on those
+// has to read or write it. That may take an empty leaf on each side.
+const large_size = 16 * page.capacity
+const short_key_size = 256
+
 fn prefixed_size(bytes: [u8]) -> Int {
   bytes.size + if bytes.size < 24 { 1 } else { 3 }
 }
@@ -32,9 +37,41 @@ fn min_entries(content: Node) -> Size {
   if content.is_leaf() { 1 } else { 2 }
 }
 
-// Where to split the node, or none if it fits or has too few entries. When keys are being appended
-// the left part is left nearly full, since no more are likely to go there.
-pub fn split_point(content: Node, is_appending: Bool) -> Size? {
+fn is_large(entry: Entry) -> Bool { entry.target is :value(_) and entry_size(entry) > large_size }
+
+// The most pages that a leaf takes if it has no large entry, and these are the ends of its range.
+pub fn most_pages(low: [u8], high: List<u8>?) -> Size {
+  (node_overhead + low.size + (high?.size else 0) + large_size).ceil_div(page.capacity)
+}
+
+// The ends of a range that has this key and no other short one. They're short themselves, since
+// branches and neighbors have to hold them.
+fn range_around(key: [u8]) -> List<List<u8>> {
+  low = copy key.first_items(short_key_size)
+  if low.size < short_key_size { return [low, low + [0]] }
+
+  last = low.find_last_where(byte => byte < 255) else return [low]
+  [low, low[..last] + [low[last] + 1]]
+}
+
+// The key at which to split the node, or none if it should stay as it is.
+pub fn split_key(content: Node, is_appending: Bool) -> List<u8>? {
+  claim if result is some(key) { content.can_split_at(key) }
+
+  if size_of(content) <= page.capacity { return none }
+  for entry in content.entries {
+    if not is_large(entry) { continue }
+    for end in range_around(entry.key) {
+      if content.can_split_at(end) { return end }
+    }
+  }
+
+  content.separator_at(try split_point(content, is_appending))
+}
+
+// Where to split the entries, or none if they fit or are too few. When keys are being appended the
+// left part is left nearly full, since no more are likely to go there.
+fn split_point(content: Node, is_appending: Bool) -> Size? {
   claim if result is some(index) { 0 < index < content.entries.size }
 
   (least, size) = (min_entries(content), size_of(content))
@@ -58,7 +95,9 @@ pub fn is_sparse(content: Node) -> Bool {
 
 pub fn is_hollow(content: Node) -> Bool { content.entries.size < min_entries(content) }
 
-// A hollow node is merged even if the result has to be split again.
+// A hollow node is merged even if the result has to be split again, but not with a large entry.
 pub fn should_merge(left: Node, right: Node) -> Bool {
+  if left.entries.any(is_large) or right.entries.any(is_large) { return false }
+
   is_hollow(left) or is_hollow(right) or size_of(left) <= page.capacity - size_of(right)
 }

@@ -84,6 +84,13 @@ pub fn load_settled(link: Link) -> Stored {
   }
 }
 
+// For the writer. It reads no more than that many.
+pub fn has_more_pages(link: Link, count: Size) -> Bool {
+  var number = link.page
+  for _ in 0..count { number = storage.read_settled(number).next else return false }
+  true
+}
+
 // Any spill pages that the node had before have to be freed separately.
 pub fn save(edit work: Draft, link: Link, content: Node) {
   encoded = bytes.encode(content)

@@ -65,6 +65,25 @@ fn Transaction.delete(edit self, key: [u8]) {
   index = @node(leaf).index_of(key) else return
   @mark_changed(leaf)
   @node(leaf).remove_at(index)
+  prove keeps_ranges(found, @nodes, 0)
+
+  is_emptied = @node(leaf).entries.is_empty()
+  if @rebalance(path, key) and is_emptied { @merge_empty_leaves(key) }
+}
+
+// A large entry leaves several behind. Each merge frees a page, and there are only so many.
+fn Transaction.merge_empty_leaves(edit self, key: [u8]) {
+  for _ in 0..1 << 32 {
+    path = @path_to(key)
+    if not @node(path[path.size - 1]).entries.is_empty() or not @rebalance(path, key) { return }
+  }
+}
+
+// Merges and splits the nodes on the path as they need, and returns whether the leaf needed it.
+fn Transaction.rebalance(edit self, path: [page.Number], key: [u8]) -> Bool {
+  proved require is_path(@nodes, path, key), @nodes[root.page].node.level == path.size - 1
+
+  spec found = @nodes
 
   // A merge that's split again may give the parent a longer key, so a branch can grow here too.
   for depth in reverse 1..path.size {
@@ -75,11 +94,12 @@ fn Transaction.delete(edit self, key: [u8]) {
     parent = path[depth - 1]
     merged = @merge(parent, path[depth], key)
     was_split = @split(parent, merged else path[depth], false)
-    if merged is none and not was_split { return }
+    if merged is none and not was_split { return depth < path.size - 1 }
   }
 
   @shrink_root()
   @grow_root(false)
+  path.size > 1
 }
 
 fn Transaction.finish(take self) -> Commit? {
@@ -212,9 +232,9 @@ fn Transaction.split(
     invariant @nodes.size <= 1 << 32
     decreases ((1 << 32) - @nodes.size, waiting.size)
 
-    if shape.split_point(@node(part), is_appending) is some(index) {
+    if shape.split_key(@node(part), is_appending) is some(low) {
       waiting.push(part)
-      part = @split_at(parent, part, index)
+      part = @split_at(parent, part, low)
       was_split = true
     } else {
       part = waiting.pop() else return was_split
@@ -222,14 +242,14 @@ fn Transaction.split(
   }
 }
 
-// Moves the child's entries from `index` on into a new sibling, and returns the sibling's page.
+// Moves the child's keys from `low` on into a new sibling, and returns the sibling's page.
 fn Transaction.split_at(
   edit self,
   parent: page.Number,
   child: page.Number,
-  index: Size,
+  low: [u8],
 ) -> page.Number {
-  proved require is_under(@nodes, parent, child), 0 < index < @nodes[child].node.entries.size
+  proved require is_under(@nodes, parent, child), @nodes[child].node.can_split_at(low)
   claim if succeeds {
     keeps_ranges(old @nodes, @nodes, (old @nodes)[parent].node.level)
   }
@@ -244,8 +264,9 @@ fn Transaction.split_at(
 
   @mark_changed(child)
   @mark_changed(parent)
-  link = @add_node(@node(child).split_off(index))
-  low = copy @node(link.page).low
+
+  // allow(slow-guard): it only looks for the key in one node.
+  link = @add_node(@node(child).split_off(low))
   prove keeps_others(old @nodes, @nodes, child, child)
   prove identical(@nodes[parent].node, (old @nodes)[parent].node)
   prove (old @nodes)[child].node.covers(low)
@@ -274,10 +295,10 @@ fn Transaction.merge(
   if not shape.is_sparse(@node(child)) { return none }
   if shape.is_hollow(@node(parent)) { fail Damaged { page: parent, problem: :malformed } }
 
-  right_index = max(@node(parent).child_index(key), 1)
+  index = @node(parent).child_index(key)
+  right_index = try @pair_to_merge(parent, index, is_empty: @node(child).entries.is_empty())
   left = @load_child(parent, right_index - 1)
   right = @load_child(parent, right_index)
-  if not shape.should_merge(@node(left), @node(right)) { return none }
 
   @mark_changed(parent)
   prove keeps_nodes(old @nodes, @nodes)
@@ -287,6 +308,50 @@ fn Transaction.merge(
   prove keeps_ranges(old @nodes, @nodes, level)
   @node(parent).remove_at(right_index)
   left
+}
+
+// Chooses a sibling for the child at `index`, and returns the index of the right one of the two.
+fn Transaction.pair_to_merge(edit self, parent: page.Number, index: Size, is_empty: Bool) -> Size? {
+  proved require @nodes.has(parent), not @nodes[parent].node.is_leaf()
+  proved require index < @nodes[parent].node.entries.size, @nodes[parent].node.entries.size >= 2
+  claim keeps_nodes(old @nodes, @nodes)
+  claim if succeeds and result is some(right) { 0 < right < @nodes[parent].node.entries.size }
+
+  // An empty leaf joins an empty one first, since no delete would ever come to that one.
+  can_go_right = (is_empty or index == 0)
+    and index + 1 < @node(parent).entries.size
+    and @should_merge(parent, index + 1)
+  if can_go_right and @node(@load_child(parent, index + 1)).entries.is_empty() { return index + 1 }
+  if index > 0 and @should_merge(parent, index) { return index }
+  if can_go_right { index + 1 } else { none }
+}
+
+// Whether to join the child at this index with the one before it.
+fn Transaction.should_merge(edit self, parent: page.Number, right_index: Size) -> Bool {
+  proved require @nodes.has(parent), not @nodes[parent].node.is_leaf()
+  proved require 0 < right_index < @nodes[parent].node.entries.size
+  claim keeps_nodes(old @nodes, @nodes)
+
+  if @is_too_large(parent, right_index - 1) or @is_too_large(parent, right_index) { return false }
+
+  left = @load_child(parent, right_index - 1)
+  right = @load_child(parent, right_index)
+  shape.should_merge(@node(left), @node(right))
+}
+
+// Whether the child is a leaf that isn't worth loading, since it has to have a large entry.
+fn Transaction.is_too_large(self, parent: page.Number, index: Size) -> Bool {
+  proved require @nodes.has(parent), not @nodes[parent].node.is_leaf()
+  proved require index < @nodes[parent].node.entries.size
+
+  branch = @node(parent)
+  link = branch.child(index)
+  branch.level == 1
+    and not @nodes.has(link.page)
+    and stored.has_more_pages(
+      link,
+      shape.most_pages(branch.entries[index].key, branch.high_of(index)),
+    )
 }
 
 fn Transaction.absorb(edit self, left: page.Number, right: page.Number) {
@@ -308,7 +373,7 @@ fn Transaction.absorb(edit self, left: page.Number, right: page.Number) {
 
 // The root can't move, so it's the root's contents that move down into a new child.
 fn Transaction.grow_root(edit self, is_appending: Bool) {
-  while shape.split_point(@node(root.page), is_appending) is not none {
+  while shape.split_key(@node(root.page), is_appending) is not none {
     decreases 255 - @nodes[root.page].node.level
 
     @mark_changed(root.page)

@@ -129,7 +129,7 @@ fn save_tallest_tree() {
   }
 
   for level in 0..255 {
-    _ = content.split_off(content.entries.size - 1)
+    _ = content.split_off(content.separator_at(content.entries.size - 1))
     link = Link { page: work.allocate(), born: work.version() }
     stored.save(edit work, link, content)
     content = Node.root_above(u8(level), link)
@@ -281,4 +281,17 @@ test "large values that come and go among other keys leave no pages behind" {
 
   after = audit.run(0)
   expect after.pages - after.free_pages <= before.pages - before.free_pages + 1
+}
+
+// An earlier build left a large value in a leaf that answered for other keys too.
+test "a large value in an older store is read, and costs others nothing once it's put again" {
+  var work = Draft.begin(), leaf = Node.empty_root()
+  (key, value) = (copy "video".bytes, List.filled(500_000, u8(1)))
+  _ = leaf.put(Entry { key, target: :value(value) })
+  stored.save(edit work, root, leaf)
+  (work.finish() else panic("it has changes")).perform()
+  expect contents() == Model.of_pairs([(key, value)])
+
+  apply([:put(key, value)])
+  expect highest_cost(["a".bytes, "zone:1".bytes]) < 30
 }
