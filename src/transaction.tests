@@ -295,3 +295,18 @@ test "a large value in an older store is read, and costs others nothing once it'
   apply([:put(key, value)])
   expect highest_cost(["a".bytes, "zone:1".bytes]) < 30
 }
+
+fn pages_in_use() -> Int {
+  found = audit.run(0)
+  found.pages - found.free_pages
+}
+
+fn log_key(number: Int) -> List<u8> { copy "log:{number.zero_pad(6)}".bytes }
+
+test "keys that are loaded before a deleted long key fill their pages" {
+  long = "query:{"x".repeat(4100)}"
+  for key in ["a", "{long}1", "{long}2"] { apply([:put(key.bytes, "v".bytes)]) }
+  apply([:delete("{long}1".bytes)])
+  apply(List.filled_by(10_000, index => Change.put(log_key(index), "v".bytes)))
+  expect pages_in_use() <= 200
+}
