@@ -310,3 +310,36 @@ test "keys that are loaded before a deleted long key fill their pages" {
   apply(List.filled_by(10_000, index => Change.put(log_key(index), "v".bytes)))
   expect pages_in_use() <= 200
 }
+
+type Order = rising | falling | inward | outward | shuffled
+
+fn Order.numbers(self, count: Size, edit rng: random.Rng) -> List<Int> {
+  var numbers = List.filled_by(count, index => index)
+  if self is :inward | :outward { numbers.sort_by(number => min(number, count - 1 - number)) }
+  if self is :falling | :outward { numbers.reverse() }
+  if self == :shuffled { rng.shuffle(edit numbers) }
+  numbers
+}
+
+// The long keys have a common start, and fall before, among or after the short ones.
+test "short keys fill their pages, in any order, beside any long keys that are or were there" {
+  (start, size) = (each("b", "log:002500", "query:"), each(250, 1000, 1900, 3000, 4100, 100_000))
+  stem = concat([start, "!".repeat(size)])
+
+  // Each long key is kept, or is deleted.
+  fates = each("k", "kk", "dk", "kd", "dkd", "kkkkk", "dkdkd")
+  apply([:put("a".bytes, []), :put("z".bytes, [])])
+  for index, _ in fates.bytes { apply([:put(stem + [u8(index)], [])]) }
+  for index, fate in fates.bytes {
+    if fate == 'd' { apply([:delete(stem + [u8(index)])]) }
+  }
+
+  // These come to 150 pages, or 300 that are half full. A branch that's full of long keys has to
+  // be split at one, which copies that a few times.
+  copies = if fates.size > 3 { 6 } else { 0 }
+  before = pages_in_use()
+  var rng = random.new(1)
+  numbers = each(Order.all).numbers(5000, edit rng)
+  apply(numbers.map(number => Change.put(log_key(number), List.filled(104, u8(0)))))
+  expect pages_in_use() - before <= 340 + copies * size / page.capacity
+}
