@@ -17,17 +17,29 @@ fn prefixed_size(bytes: [u8]) -> Int {
   bytes.size + if bytes.size < 24 { 1 } else { 3 }
 }
 
+// A split can't get rid of a long key in a branch, or at the end of a range. If it counted in full,
+// the node that has it would always be too big, and would shed a tiny part at every put. So these
+// sizes leave out some of such a key, and that spills.
 fn entry_size(entry: Entry) -> Int {
-  prefixed_size(entry.key) + match entry.target {
-    :value(value) => 3 + prefixed_size(value)
-    :child(_) => link_size
+  match entry.target {
+    :value(value) => prefixed_size(entry.key) + 3 + prefixed_size(value)
+    :child(_) => prefixed_size(entry.key.first_items(page.capacity / 3)) + link_size
   }
+}
+
+// An end of the range counts unless it's far longer than some key inside. A branch's first key is
+// an end itself.
+fn end_size(content: Node, end: [u8]) -> Size {
+  inside = content.entries[if content.is_leaf() { 0 } else { 1 }..]
+  is_outsize = end.size > short_key_size and inside.any(entry => end.size > 2 * entry.key.size)
+  if is_outsize { 0 } else { end.size }
 }
 
 fn size_of(content: Node) -> Int {
   claim result >= 0
 
-  var size = node_overhead + content.low.size + (content.high?.size else 0)
+  var size = node_overhead + end_size(content, content.low)
+  if content.high is some(high) { size += end_size(content, high) }
   for entry in content.entries { tally.add(edit size, entry_size(entry)) }
   size
 }
@@ -66,7 +78,31 @@ pub fn split_key(content: Node, is_appending: Bool) -> List<u8>? {
     }
   }
 
-  content.separator_at(try split_point(content, is_appending))
+  content.separator_at(off_long_keys(content, try split_point(content, is_appending)))
+}
+
+// The key at which a branch is split goes into both parts and the parent, so this finds the nearest
+// that fits in a page, if there is one.
+fn off_long_keys(content: Node, index: Size) -> Size {
+  require 0 < index < content.entries.size
+  claim 0 < result < content.entries.size
+
+  if content.is_leaf() { return index }
+
+  var nearest: Size? = none
+  for at in min_entries(content)..=content.entries.size - min_entries(content) {
+    invariant if nearest is some(found) { 0 < found < content.entries.size }
+
+    is_nearer = if nearest is some(found) {
+      (at - index).abs() < (found - index).abs()
+    } else {
+      true
+    }
+
+    if is_nearer and content.entries[at].key.size <= page.capacity { nearest = at }
+  }
+
+  nearest else index
 }
 
 // Where to split the entries, or none if they fit or are too few. When keys are being appended the
@@ -78,7 +114,7 @@ fn split_point(content: Node, is_appending: Bool) -> Size? {
   if size <= page.capacity or content.entries.size < 2 * least { return none }
 
   // The left part will have an upper end too, which is likely to be about as long as the last key.
-  range_size = content.low.size + content.entries[content.entries.size - 1].key.size
+  range_size = end_size(content, content.low) + content.entries[content.entries.size - 1].key.size
   nearly_full = page.capacity * 9 / 10 - range_size
   var room = if is_appending { max(size / 2, nearly_full) } else { size / 2 }
   for index in 0..content.entries.size - least {

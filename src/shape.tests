@@ -22,7 +22,7 @@ test "a long value is parted from its neighbors, and then left alone" {
   expect split_point(leaf([9000]), false) is none
 }
 
-test "a node's size is never underestimated" (sizes: List<u8>, link: Link) {
+test "the size of a node with short keys is never underestimated" (sizes: List<u8>, link: Link) {
   expect bytes.encode(leaf(sizes.map(size => Size(size)))).size
     <= size_of(leaf(sizes.map(size => Size(size))))
 

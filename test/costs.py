@@ -1,6 +1,9 @@
 #!/usr/bin/env python3
-"""What a 20 MB value costs the keys around it."""
+"""What a 20 MB value costs the keys around it, and what long keys cost a load of short ones."""
+import itertools
 import os
+import random
+import shutil
 import subprocess
 
 
@@ -32,3 +35,15 @@ for store, others in [("alone", []), ("among", [f"{c}{n}" for c in "uvw" for n i
     assert os.path.getsize(f"{store}/kept-pages") < 1_000_000
     assert len(run(store, "get", "video")) == 20_000_001
     assert field("keys", run(store, "check")) == len(others) + 1
+
+logs = [f"log:{number:06}" for number in range(1, 100_001)]
+orders = [logs, logs[::-1], random.Random(1).sample(logs, len(logs))]
+cases = itertools.product(["query:", "log:050000", "b"], [4100, 1_000_000], [0, 1], orders)
+for number, (start, size, deleted, keys) in enumerate(cases):
+    store, long = f"load{number}", start + "x" * size
+    run(store, "create")
+    run(store, "apply", input=puts(["a", f"{long}1", f"{long}2"]) + f"delete\t{long}1\n" * deleted)
+    before = field("pages", run(store, "check"))
+    run(store, "apply", input=puts(keys if size == 4100 else keys[:10_000]))
+    assert field("pages", run(store, "check")) - before <= (1000 if size == 4100 else 100), number
+    shutil.rmtree(store)
