@@ -105,3 +105,36 @@ test "a page that never committed stays damage when a lost journal's version is 
   var view = View()
   expect view.read(1) fails Damaged { page: 1, problem: :unsettled }
 }
+
+// Shows each of these for one read, and then the last one.
+type Slides { stores: List<Files>, shown: Size = 0 }
+
+Slides is Source {
+  fn read(edit self, file: storage.File, at: Size, size: Size) -> List<u8> {
+    @shown += 1
+    @stores[min(@shown, @stores.size) - 1].read(file, at, size)
+  }
+
+  fn is_held(self, _version: page.Version) -> Bool { false }
+}
+
+test "a page that's sealed and then unsealed again by the next writer isn't damaged" {
+  overwrite(2).perform()
+  unsealed = first_files().after(Source.steps[..=position_of_release()])
+  idle = copy Source.files
+  Source.steps = []
+  overwrite(3).perform()
+
+  number: page.Number = each(0, 1)
+  start = Source.steps.find_where(
+    step => step is :write(:pages, at, _) and at == page.offset(number)
+  ) else panic("it overwrites both pages")
+  torn = idle.after(
+    Source.steps[..start] + [Step.write(:pages, page.offset(number), List.filled(8, u8(0)))]
+  )
+
+  var view = View()
+  with Source = Slides { stores: [unsealed, idle, idle, torn] } {
+    expect view.read(number)?.version == 2
+  }
+}
