@@ -27,6 +27,7 @@ None.
     there to be used.
 16. No transaction or read mixes two stores, however they're moved or renamed.
 17. A copy that I make under a shared lock on `pages`, of either kind, has only whole transactions.
+18. A sound store is never called damaged, wherever a writer's write is torn.
 
 ## Other rules
 - Without `--at`, a scan isn't a snapshot. Each leaf is from one commit, but a later leaf may be from a later one.
@@ -41,6 +42,8 @@ None.
 - `--at` takes `latest` or decimal digits. A number that no commit can have, such as 0, is "not kept".
 - `--retries` doesn't apply to `versions` or a read with `--at`. They say busy only after losing 1,000
   races in a row for one page.
+- A spoiled page can be told from one that's being written only while the journal stands still. If a writer
+  changes the journal during each of 20 looks at that page, that counts as one lost race.
 - A reader whose commit has been dropped goes on until it needs a page that has changed since.
 - `check` looks at what's kept only with `--at`, and then only at that commit's pages.
 - While the oldest kept commit's entry is damaged, writes exit with 4 until `keep 1` has run. So does one

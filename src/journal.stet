@@ -79,6 +79,16 @@ pub fn began_before(version: page.Version) -> Bool {
 
 pub fn is_idle() -> Bool { Source.read(:journal, heading_size, 1).is_empty() }
 
+// The heading, and whether anything follows it. A transaction changes this before it touches a
+// page, and the heading stays changed even if it's rolled back.
+pub fn stamp() -> List<u8> { Source.read(:journal, 0, heading_size + 1) }
+
+pub fn has_changed_since(earlier: [u8]) -> Bool {
+  claim if succeeds { last stamp returned now and result == (now != earlier) }
+
+  stamp() != earlier
+}
+
 pub fn idle_bytes(version: page.Version) -> List<u8> {
   Heading { version, page_count: 0, images: 0, index_sum: 0 }.encode()
 }

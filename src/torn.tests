@@ -8,7 +8,6 @@ import ./reader { Busy, Reader }
 import ./snapshot
 import ./storage { Damaged, File, Source, Unreadable }
 import ./stored
-import ./transaction { Change }
 import ./workload
 
 // Inside and between the fields of a page's frame, and in its payload.

@@ -6,6 +6,10 @@ import ./page { Page }
 import ./storage { Damaged, Source }
 import ./tally
 
+// A damaged page can be told from a torn one only while the journal stands still. A writer that's
+// at work on other pages is unlikely to spoil this many looks in a row.
+const looks = 20
+
 pub type View {
   journal: Journal? = none,
   pub readonly trusted: page.Version? = none,
@@ -29,23 +33,40 @@ pub fn View.read(edit self, number: page.Number) -> Page? uses Source {
 
   claim @trusted == old @trusted
 
-  // It's only a race if the page's bytes changed between two reads.
+  // It's only a race if the journal or the page's bytes changed between two reads.
   claim if succeeds and result is none {
-    any storage.read_page(first) returned earlier {
+    journal.has_changed_since returned true or any storage.read_page(first) returned earlier {
       any storage.read_page(second) returned later {
         first == number and second == number and later != earlier
       }
     }
   }
 
+  claim if fails Damaged(_) {
+    is_blank returned true or last journal.has_changed_since returned false
+  }
+
   tally.add_one(edit @pages_read)
   bytes = storage.read_page(number)
-  if page.inspect(number, bytes) is :settled(found) {
-    found
-  } else {
-    @consult_journal(number, bytes)
+  if page.inspect(number, bytes) is :settled(found) { return found }
+
+  for _ in 0..looks {
+    stamp = journal.stamp()
+    return @consult_journal(number, bytes) catch Damaged(damage) {
+      if is_blank(bytes) or not journal.has_changed_since(stamp) { fail damage }
+
+      // A transaction may have begun since the journal was read, and torn the page into the very
+      // bytes that an earlier one did.
+      continue
+    }
   }
+
+  none
 }
+
+// No write leaves a page in use like this, wherever it's torn. One that's been cut off has no
+// bytes.
+fn is_blank(bytes: [u8]) -> Bool { bytes.all(byte => byte == 0) }
 
 // Like `read`, for a page that a shrink may have cut off since the link to it was read. That reads
 // as a free page of the latest commit, so the caller has to find out whether its link is stale.
@@ -67,7 +88,8 @@ fn View.read_if_counted(edit self, number: page.Number) -> Page? {
   }
 }
 
-// The order of the reads here matters: the journal, then its outcome, and then an image.
+// The order of the reads here matters: the journal, then its outcome, and then an image. It's right
+// about damage only if no transaction begins meanwhile.
 fn View.consult_journal(edit self, number: page.Number, first_bytes: [u8]) -> Page? {
   claim @trusted == old @trusted
   claim before Journal.image(saved, _) { has_committed(saved.version()) returned false }
@@ -101,9 +123,8 @@ fn View.consult_journal(edit self, number: page.Number, first_bytes: [u8]) -> Pa
     :settled(found) => found
     :unsettled(found) if found.version == ended => found
 
-    // No version is used twice, so the same bytes mean that the page was like this all the while
-    // that we read the journal. If a writer had left it so, the journal would have explained it.
-    // Neither holds of a page that's been cut off, so callers that may ask for one look further.
+    // If a writer had left it so, the journal would have explained it. That doesn't hold of a page
+    // that's been cut off, so callers that may ask for one look further.
     _ if bytes == first_bytes => fail Damaged { page: number, problem: :unsettled }
     _ => none
   }

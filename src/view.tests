@@ -138,3 +138,21 @@ test "a page that's sealed and then unsealed again by the next writer isn't dama
     expect view.read(number)?.version == 2
   }
 }
+
+// Another page is committed before each of the first few reads.
+test "a spoiled page is damage while others commit, unless the journal never stands still" {
+  Source.files.pages[page.offset(1) + each(0, 8, 100)] ^= 1
+  var stores = List<Files>()
+  for version in 2..200 {
+    Commit { ..overwrite(version), pages: Map() }.perform()
+    stores.push(Source.files)
+  }
+
+  var view = View()
+  with Source = Slides { stores: stores[..each(1, 2, 50)] } {
+    expect view.read(1) fails Damaged { page: 1, problem: :unsettled }
+  }
+
+  with Source = Slides { stores } { expect view.read(1) is none }
+  with Source = Slides { stores } { expect view.read(2) fails Damaged { page: 2, .. } }
+}
