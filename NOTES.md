@@ -37,8 +37,9 @@ None.
   which adds later keys can go on until the disk is full. `--before` bounds it.
 - Without `--at`, `check` may say busy under a steady writer. It needs one whole commit, so on a large
   store it may never finish until the writer pauses.
-- `keep N` drops commits by the new N, so raising it drops none. It commits even if N is unchanged. A
-  write that changes nothing, such as an empty `apply`, is no commit, and drops none.
+- `keep N` drops commits by the new N, so raising it drops none. It commits even if N is unchanged, and
+  so does a `put` of a key's present value. A write that puts nothing and finds nothing to delete, such as an
+  empty `apply`, is no commit, and drops none.
 - `--at` takes `latest` or decimal digits. A number that no commit can have, such as 0, is "not kept".
 - `--retries` doesn't apply to `versions` or a read with `--at`. They say busy only after losing 1,000
   races in a row for one page.
@@ -47,7 +48,7 @@ None.
 - A reader whose commit has been dropped goes on until it needs a page that has changed since.
 - `check` looks at what's kept only with `--at`, and then only at that commit's pages.
 - While the oldest kept commit's entry is damaged, writes exit with 4 until `keep 1` has run. So does one
-  that would drop any other commit whose entry is damaged. A write that changes nothing doesn't look.
+  that would drop any other commit whose entry is damaged. A write that's no commit doesn't look.
 - Lowering N to 2 or more frees room for later commits, but only `keep 1` gives it back.
 - A file named `kept-pages` in a store's folder is the store's. Every write cuts off what no commit has
   written there. The first `keep` above 1 makes it, with the permissions that `pages` has then.

@@ -1293,3 +1293,22 @@ test "a large value slows no work on the keys around it" with scenarios {
     expect (read_file_bytes("s/kept-pages")?.size else 0) < 500_000
   })
 }
+
+test "a large value and long keys are kept like any others, and putting a present value commits"
+    with scenarios {
+  scenarios.run(main, autostart: false, () => {
+    (video, query) = ("x".repeat(70_000), "query:{"x".repeat(4100)}")
+    expect succeed("s create") == "" and succeed("s keep 4") == ""
+    input = "put\ta\t1\nput\tvideo\t{video}\nput\twork:1\tx\nput\t{query}1\tv\nput\t{query}2\tv\n"
+      + "delete\t{query}1\nput\tlog:1\tv\nput\tlog:2\tv\nput\tvideo\tsmall\ndelete\twork:1\n"
+    expect succeed("s apply --batch 2", input)
+      == "committed 2\ncommitted 4\ncommitted 6\ncommitted 8\ncommitted 10\n"
+    expect succeed("s put a 1") == "" and succeed("s versions") == kept_versions(5, 8, 4)
+
+    keys = "zone:1\nvide\nvideo\nvideo0\nwork:1\nlog:1\n{query}1\n{query}2\na\n"
+    expect succeed("s lookup --at 5", keys)
+      == "zone:1\nvide\nvideo\t{video}\nvideo0\nwork:1\tx\nlog:1\n{query}1\n{query}2\tv\na\t1\n"
+    expect succeed("s scan") == "a\t1\nlog:1\tv\nlog:2\tv\n{query}2\tv\nvideo\tsmall\n"
+    expect run_command("s get a --at 4") == not_kept
+  })
+}
