@@ -43,8 +43,8 @@ None.
 - `--at` takes `latest` or decimal digits. A number that no commit can have, such as 0, is "not kept".
 - `--retries` doesn't apply to `versions` or a read with `--at`. They say busy only after losing 1,000
   races in a row for one page.
-- A spoiled page can be told from one that's being written only while the journal stands still. If a writer
-  changes the journal during each of 20 looks at that page, that counts as one lost race.
+- A spoiled page counts as a lost race if a transaction begins during each of 10 looks at it, and one of those is
+  rolled back or is an earlier build's. Then it can't be told from a page that's being written.
 - A reader whose commit has been dropped goes on until it needs a page that has changed since.
 - `check` looks at what's kept only with `--at`, and then only at that commit's pages.
 - While the oldest kept commit's entry is damaged, writes exit with 4 until `keep 1` has run. So does one

@@ -16,11 +16,13 @@ import ./page { Page }
 import ./storage { Damaged, Sink }
 
 // `pages` has every page that changes except the header, and that includes all the new ones.
+// `born` is the header page's.
 pub data Commit {
   version: page.Version,
   old_page_count: page.Number,
   header: Header,
   pages: Map<page.Number, Page>,
+  born: page.Version = 1,
 }
 
 pub type Recovery = clean | rolled_back | finished
@@ -107,7 +109,7 @@ pub fn Commit.perform(self) {
 
   // Readers can see the header before it's durable. The hold tells them not to trust it yet.
   Sink.hold(@version)
-  publish(@header.to_page(@version))
+  publish(@header.to_page(@version, @born))
   Sink.release(@version)
 
   if @header.page_count < @old_page_count { cut_to(@header.page_count) }

@@ -39,8 +39,14 @@ pub fn Draft.begin() -> Draft {
   latest = max(current.version, journal.last_version() else current.version)
   version = page.Version.of(latest + 1)
     else fail Damaged { page: header.number, problem: :malformed }
+  born = if header.shows_no_rollback(current, current.version, version) {
+    current.born
+  } else {
+    version
+  }
+
   Draft {
-    work: Commit { version, old_page_count: fields.page_count, header: fields, pages: Map() },
+    work: Commit { version, old_page_count: fields.page_count, header: fields, pages: Map(), born },
     kept: header.retention_of(current),
   }
 }

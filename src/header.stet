@@ -17,7 +17,9 @@ data BareHeader { page_count: page.Number, first_free: page.Number? }
 
 BareHeader is Bytes
 
-pub fn Header.to_page(self, version: page.Version) -> Page {
+// The page's `born` is the version from which every transaction has committed, up to this one. If
+// it's 1, as earlier builds leave it, that isn't known.
+pub fn Header.to_page(self, version: page.Version, born: page.Version = 1) -> Page {
   payload = if @retention is none {
     bytes.encode(BareHeader { page_count: @page_count, first_free: @first_free })
   } else {
@@ -25,7 +27,7 @@ pub fn Header.to_page(self, version: page.Version) -> Page {
   }
 
   if payload.size > page.capacity { overflow_page() }
-  Page { kind: :header, version, born: 1, next: none, payload }
+  Page { kind: :header, version, born, next: none, payload }
 }
 
 // The prover doesn't know how long an encoding is, so the writer's claims let off this one panic.
@@ -41,6 +43,11 @@ pub fn decode(found: Page) -> Header {
 
 pub fn retention_of(found: Page) -> Retention {
   decode(found).retention else Retention.only(found.version)
+}
+
+// Whether this header shows that none of the transactions from `first` up to `end` was rolled back.
+pub fn shows_no_rollback(found: Page, first: page.Version, end: page.Version) -> Bool {
+  1 < found.born <= first and end - 1 <= found.version
 }
 
 // Whether the first page past the count is in use.

@@ -6,9 +6,8 @@ import ./page { Page }
 import ./storage { Damaged, Source }
 import ./tally
 
-// A damaged page can be told from a torn one only while the journal stands still. A writer that's
-// at work on other pages is unlikely to spoil this many looks in a row.
-const looks = 20
+// How often to look at a page that isn't explained, if a transaction begins during each look.
+const looks = 10
 
 pub type View {
   journal: Journal? = none,
@@ -43,13 +42,16 @@ pub fn View.read(edit self, number: page.Number) -> Page? uses Source {
   }
 
   claim if fails Damaged(_) {
-    is_blank returned true or last journal.has_changed_since returned false
+    is_blank returned true
+      or last journal.has_changed_since returned false
+      or header.shows_no_rollback returned true
   }
 
   tally.add_one(edit @pages_read)
   bytes = storage.read_page(number)
   if page.inspect(number, bytes) is :settled(found) { return found }
 
+  first = journal.last_version()
   for _ in 0..looks {
     stamp = journal.stamp()
     return @consult_journal(number, bytes) catch Damaged(damage) {
@@ -59,6 +61,14 @@ pub fn View.read(edit self, number: page.Number) -> Page? uses Source {
       // bytes that an earlier one did.
       continue
     }
+  }
+
+  // Each commit gives a page a new checksum, so only rollbacks could tear it the same way so often.
+  if first is some(start)
+      and journal.last_version() is some(end)
+      and header.latest() is some(latest)
+      and header.shows_no_rollback(latest, start, end) {
+    fail Damaged { page: number, problem: :unsettled }
   }
 
   none

@@ -2,6 +2,7 @@ import ./commit { Commit }
 import ./header { Header }
 import ./memory { Files, History, Memory, Replay, Step }
 import ./storage { Sink }
+import ./workload
 
 fn sample(version: page.Version) -> Page {
   Page { kind: :node, version, born: 1, next: none, payload: List.filled(100, u8(version)) }
@@ -139,20 +140,61 @@ test "a page that's sealed and then unsealed again by the next writer isn't dama
   }
 }
 
-// Another page is committed before each of the first few reads.
-test "a spoiled page is damage while others commit, unless the journal never stands still" {
-  Source.files.pages[page.offset(1) + each(0, 8, 100)] ^= 1
-  var stores = List<Files>()
-  for version in 2..200 {
-    Commit { ..overwrite(version), pages: Map() }.perform()
-    stores.push(Source.files)
+// A transaction that changes just the header, or page 1 as well.
+fn next_commit(files: Files, has_page: Bool) -> Commit {
+  work = workload.keeping(files, 1)
+  if has_page { Commit { ..work, pages: overwrite(work.version).pages } } else { work }
+}
+
+test "a spoiled page is damage, even if another is committed before every read" {
+  var history = History(first_files()), stores = List<Files>()
+  if each(false, true) { history.die_and_recover(overwrite(2)) }
+  history.files.pages[page.offset(1) + each(0, 8, 100)] ^= 1
+  for _ in 0..200 {
+    history.commit(next_commit(history.files, false))
+    stores.push(history.files)
   }
 
   var view = View()
-  with Source = Slides { stores: stores[..each(1, 2, 50)] } {
+  with Source = Slides { stores: stores[..each(1, 2, 30, 200)] } {
     expect view.read(1) fails Damaged { page: 1, problem: :unsettled }
   }
+}
 
-  with Source = Slides { stores } { expect view.read(1) is none }
-  with Source = Slides { stores } { expect view.read(2) fails Damaged { page: 2, .. } }
+// Page 1 is read during one transaction after another, and all else is read between them.
+type Relapses { during: List<Files>, between: List<Files>, count: Size = 0 }
+
+Relapses is Source {
+  fn read(edit self, file: storage.File, at: Size, size: Size) -> List<u8> {
+    if file != :pages or at != page.offset(1) { return @between[@count - 1].read(file, at, size) }
+
+    @count += 1
+    @during[@count - 1].read(file, at, size)
+  }
+
+  fn is_held(self, _version: page.Version) -> Bool { false }
+}
+
+test "a page that writer after writer tears alike before it dies is a lost race, and not damage" {
+  var history = History(first_files()), relapses = Relapses { during: [], between: [] }
+  history.commit(next_commit(history.files, false))
+
+  // Others may commit in between, and may be earlier builds.
+  others = each("", "new", "old", "old new")
+  for _ in 0..=looks {
+    (start, before) = (history.steps.size, copy history.files)
+    history.die_and_recover(next_commit(history.files, true))
+    steps = history.steps[start..]
+    touch = steps.find_where(step => step is :write(:pages, _, _)) else panic("it has a page")
+    relapses.during.push(before.after(steps[..touch] + [Step.write(:pages, page.offset(1), [0])]))
+    for build in others.words() {
+      work = next_commit(history.files, false)
+      history.commit(if build == "old" { Commit { ..work, born: 1 } } else { work })
+    }
+
+    relapses.between.push(history.files)
+  }
+
+  var view = View()
+  with Source = edit relapses { expect view.read(1) is none }
 }
