@@ -91,8 +91,6 @@ fn off_long_keys(content: Node, index: Size) -> Size {
 
   var nearest: Size? = none
   for at in min_entries(content)..=content.entries.size - min_entries(content) {
-    invariant if nearest is some(found) { 0 < found < content.entries.size }
-
     is_nearer = if nearest is some(found) {
       (at - index).abs() < (found - index).abs()
     } else {

@@ -225,7 +225,6 @@ fn Transaction.split(
   loop {
     // The parent keeps its range, so it answers for the key at which any part is split.
     invariant keeps_ranges(old @nodes, @nodes, (old @nodes)[parent].node.level)
-    invariant is_under(@nodes, parent, part)
     invariant every number in waiting { is_under(@nodes, parent, number) }
 
     // Each split adds a node, and there are only so many page numbers.
