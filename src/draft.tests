@@ -1,6 +1,7 @@
 import random
 import ./damage
 import ./memory { Files, Memory }
+import ./recovery
 import ./storage { Sink, Source }
 import ./stored
 import ./workload
@@ -23,7 +24,7 @@ test "freed pages are used again before the file grows" {
 
 test "a version isn't used again after a rollback" {
   journal.save(Draft.begin().version(), 2, [0])
-  expect commit.recover() == :rolled_back
+  expect recovery.recover() == :rolled_back
   expect Draft.begin().version() == 3
 }
 

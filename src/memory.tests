@@ -2,6 +2,7 @@
 // any part of that.
 import ./commit
 import ./page
+import ./recovery
 import ./storage { File, Sink, Source }
 
 pub type Step =
@@ -113,7 +114,7 @@ pub fn History.die_and_recover(edit self, work: commit.Commit) {
   @add(steps[..hold + 2] + [Step.release])
 
   recovery = with Source, Sink = Memory { files: @files } {
-    expect commit.recover() == :rolled_back
+    expect recovery.recover() == :rolled_back
     Source.steps
   }
 

@@ -1,6 +1,7 @@
 import ./commit { Commit }
 import ./header { Header }
 import ./memory { Files, History, Memory, Replay, Step }
+import ./recovery
 import ./storage { Sink }
 import ./workload
 
@@ -43,7 +44,7 @@ test "after the writer has died, a reader sees what recovery will keep" {
 
   var view = View()
   seen = view.read(1)
-  _ = commit.recover()
+  _ = recovery.recover()
   expect seen == storage.read_settled(1)
 }
 

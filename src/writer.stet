@@ -5,13 +5,14 @@ import system { At, Disk }
 import tasks
 import unix { FileControl, FileInfo, Process }
 import ./archive
-import ./commit { Commit, Recovery }
+import ./commit { Commit }
 import ./draft { Draft }
 import ./header
 import ./home { Home }
 import ./journal
 import ./page
 import ./read_only { OpenFiles }
+import ./recovery
 import ./retention { Limit }
 import ./storage { File, Sink, Source }
 import ./stored
@@ -74,7 +75,7 @@ fn create_journal(folder: io.Folder) {
 
 // Makes all of the changes, durably. If it fails, it has made all or none.
 pub fn apply(store: Path, take changes: List<Change>) {
-  claim before transaction.prepare(_) { commit.recover returned _ }
+  claim before transaction.prepare(_) { recovery.recover returned _ }
 
   turn = Turn.wait_for(store)
   with Source = turn.files, Sink = turn {
@@ -85,7 +86,7 @@ pub fn apply(store: Path, take changes: List<Change>) {
 
 // Commits a transaction after which the store keeps this many commits.
 pub fn keep(store: Path, limit: Limit) {
-  claim before Draft.begin() { commit.recover returned _ }
+  claim before Draft.begin() { recovery.recover returned _ }
 
   // No commit depends on a file whose name a power cut could undo.
   claim before Commit.perform(_) { limit == 1 or io.Folder.sync returned _ }
@@ -109,7 +110,7 @@ pub fn keep(store: Path, limit: Limit) {
 
 // Removes the free pages at the end of the store, durably, and returns how many there were.
 pub fn shrink(store: Path) -> Size {
-  claim before draft.prepare_shrink() { commit.recover returned _ }
+  claim before draft.prepare_shrink() { recovery.recover returned _ }
   claim if succeeds and result > 0 {
     last Commit.perform(work) returned _ and result == work.old_page_count - work.header.page_count
   }
@@ -131,19 +132,19 @@ pub fn shrink(store: Path) -> Size {
   }
 }
 
-pub fn recover(store: Path) -> Recovery {
+pub fn recover(store: Path) -> recovery.Recovery {
   claim never panics
 
   turn = Turn.wait_for(store)
   with Source = turn.files, Sink = turn {
-    outcome = commit.recover()
+    outcome = recovery.recover()
     turn.trim_archive()
     outcome
   }
 }
 
 fn Turn.get_ready(self) {
-  _ = commit.recover()
+  _ = recovery.recover()
   @trim_archive()
 
   // Whoever created the store may have died before its names were durable.
