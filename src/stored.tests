@@ -14,7 +14,7 @@ fn replace_root(content: Node) {
   var work = Draft.begin()
   for number in reverse load_settled(root).spills { work.free(number) }
   save(edit work, root, content)
-  (work.finish() else panic("it has changes")).perform()
+  draft.perform(work)
 }
 
 test "a node of any size reads back" {

@@ -139,7 +139,7 @@ fn save_tallest_tree() {
   }
 
   stored.save(edit work, root, content)
-  (work.finish() else panic("it has changes")).perform()
+  draft.perform(work)
 }
 
 fn long_key(index: Int) -> List<u8> { concat(["-".repeat(1500), u16(index).be_bytes()]) }
@@ -289,7 +289,7 @@ test "a large value in an older store is read, and costs others nothing once it'
   (key, value) = (copy "video".bytes, List.filled(500_000, u8(1)))
   _ = leaf.put(Entry { key, target: :value(value) })
   stored.save(edit work, root, leaf)
-  (work.finish() else panic("it has changes")).perform()
+  draft.perform(work)
   expect contents() == Model.of_pairs([(key, value)])
 
   apply([:put(key, value)])

@@ -4,6 +4,7 @@ import ./commit { Commit }
 import ./draft { Draft }
 import ./memory { Files, History, Memory }
 import ./retention { Limit }
+import ./shrink_plan
 import ./storage { Source }
 import ./stored
 import ./transaction { Change }
@@ -65,7 +66,7 @@ pub fn keeping(files: Files, limit: Limit) -> Commit {
 }
 
 pub fn shrinking(files: Files) -> Commit? {
-  with Source = Memory { files } { draft.prepare_shrink() }
+  with Source = Memory { files } { shrink_plan.prepare() }
 }
 
 // The next transaction of a history, and its changes. Returns none if it changes nothing.

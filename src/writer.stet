@@ -14,6 +14,7 @@ import ./page
 import ./read_only { OpenFiles }
 import ./recovery
 import ./retention { Limit }
+import ./shrink_plan
 import ./storage { File, Sink, Source }
 import ./stored
 import ./transaction { Change }
@@ -110,7 +111,7 @@ pub fn keep(store: Path, limit: Limit) {
 
 // Removes the free pages at the end of the store, durably, and returns how many there were.
 pub fn shrink(store: Path) -> Size {
-  claim before draft.prepare_shrink() { recovery.recover returned _ }
+  claim before shrink_plan.prepare() { recovery.recover returned _ }
   claim if succeeds and result > 0 {
     last Commit.perform(work) returned _ and result == work.old_page_count - work.header.page_count
   }
@@ -120,7 +121,7 @@ pub fn shrink(store: Path) -> Size {
   turn = Turn.wait_for(store)
   with Source = turn.files, Sink = turn {
     turn.get_ready()
-    if draft.prepare_shrink() is some(work) {
+    if shrink_plan.prepare() is some(work) {
       work.perform()
       return work.removed_count()
     }
