@@ -9,7 +9,8 @@ import ./cursor { Cursor }
 import ./draft { OutOfPages }
 import ./header
 import ./lines { BadLine }
-import ./read_only { OpenFiles }
+import ./open_files { OpenFiles }
+import ./read_only
 import ./reader { Busy, Reader }
 import ./retention { Limit }
 import ./snapshot { Choice }

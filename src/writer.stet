@@ -10,8 +10,9 @@ import ./draft { Draft }
 import ./header
 import ./home { Home }
 import ./journal
+import ./open_files { OpenFiles }
 import ./page
-import ./read_only { OpenFiles }
+import ./read_only
 import ./recovery
 import ./retention { Limit }
 import ./shrink_plan

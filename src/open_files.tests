@@ -1,4 +1,6 @@
 import system { FakeDisk }
+import unix { FileControl, FileInfo }
+import ./read_only
 
 with Fs, Disk, FileInfo, FileControl = FakeDisk.new()
 
@@ -11,7 +13,7 @@ test "a lock that comes and goes in a steady rhythm isn't taken for a hold" {
     Disk.is_locked.answer_next(if moment % (on + off) < on { :locked } else { :unlocked })
   }
 
-  files = open("s")
+  files = read_only.open("s")
   expect not files.is_held(5)
 
   // Use up the answers that it didn't need.
