@@ -4,7 +4,6 @@ import ./header
 import ./node { Link, Node }
 import ./page { Page }
 import ./reader { Busy }
-import ./shape
 import ./snapshot { Choice, Snapshot }
 import ./storage { Damaged, Source }
 import ./stored { root }
@@ -103,7 +102,7 @@ fn Audit.load(edit self, link: Link) -> Node {
     :recycled | :raced => fail Damaged { page: link.page, problem: :misplaced }
   }
 
-  if not content.is_leaf() and shape.is_hollow(content) {
+  if not content.is_leaf() and content.is_hollow() {
     fail Damaged { page: link.page, problem: :malformed }
   }
 

@@ -43,6 +43,14 @@ pub fn Node.root_above(level: u8, child: Link) -> Node {
 
 pub fn Node.is_leaf(self) -> Bool { @level == 0 }
 
+// A branch needs two children, or the tree's height would have no bound.
+pub fn Node.min_entries(self) -> Size {
+  if @is_leaf() { 1 } else { 2 }
+}
+
+// A hollow leaf is sound. A transaction never leaves a hollow branch, so a stored one is damage.
+pub fn Node.is_hollow(self) -> Bool { @entries.size < @min_entries() }
+
 pub fn Node.covers(self, key: [u8]) -> Bool {
   claim result == (not key < @low and if @high is some(high) { key < high } else { true })
 

@@ -44,11 +44,6 @@ fn size_of(content: Node) -> Int {
   size
 }
 
-// A branch needs two children, or the tree's height would have no bound.
-fn min_entries(content: Node) -> Size {
-  if content.is_leaf() { 1 } else { 2 }
-}
-
 fn is_large(entry: Entry) -> Bool { entry.target is :value(_) and entry_size(entry) > large_size }
 
 // The most pages that a leaf takes if it has no large entry, and these are the ends of its range.
@@ -90,7 +85,7 @@ fn off_long_keys(content: Node, index: Size) -> Size {
   if content.is_leaf() { return index }
 
   var nearest: Size? = none
-  for at in min_entries(content)..=content.entries.size - min_entries(content) {
+  for at in content.min_entries()..=content.entries.size - content.min_entries() {
     is_nearer = if nearest is some(found) {
       (at - index).abs() < (found - index).abs()
     } else {
@@ -108,7 +103,7 @@ fn off_long_keys(content: Node, index: Size) -> Size {
 fn split_point(content: Node, is_appending: Bool) -> Size? {
   claim if result is some(index) { 0 < index < content.entries.size }
 
-  (least, size) = (min_entries(content), size_of(content))
+  (least, size) = (content.min_entries(), size_of(content))
   if size <= page.capacity or content.entries.size < 2 * least { return none }
 
   // The left part will have an upper end too, which is likely to be about as long as the last key.
@@ -124,14 +119,12 @@ fn split_point(content: Node, is_appending: Bool) -> Size? {
 }
 
 pub fn is_sparse(content: Node) -> Bool {
-  is_hollow(content) or size_of(content) < page.capacity / 4
+  content.is_hollow() or size_of(content) < page.capacity / 4
 }
-
-pub fn is_hollow(content: Node) -> Bool { content.entries.size < min_entries(content) }
 
 // A hollow node is merged even if the result has to be split again, but not with a large entry.
 pub fn should_merge(left: Node, right: Node) -> Bool {
   if left.entries.any(is_large) or right.entries.any(is_large) { return false }
 
-  is_hollow(left) or is_hollow(right) or size_of(left) <= page.capacity - size_of(right)
+  left.is_hollow() or right.is_hollow() or size_of(left) <= page.capacity - size_of(right)
 }

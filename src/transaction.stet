@@ -292,7 +292,7 @@ fn Transaction.merge(
   claim if succeeds { is_under(@nodes, parent, result else child) }
 
   if not shape.is_sparse(@node(child)) { return none }
-  if shape.is_hollow(@node(parent)) { fail Damaged { page: parent, problem: :malformed } }
+  if @node(parent).is_hollow() { fail Damaged { page: parent, problem: :malformed } }
 
   index = @node(parent).child_index(key)
   right_index = try @pair_to_merge(parent, index, is_empty: @node(child).entries.is_empty())

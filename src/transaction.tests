@@ -21,7 +21,7 @@ fn collect(parent: Node, edit found: Model) {
       :value(value) => found[entry.key] = value
       :child(link) => {
         child = stored.load_settled(link).node
-        expect parent.is_parent_of(index, child) and not shape.is_hollow(child)
+        expect parent.is_parent_of(index, child) and not child.is_hollow()
         collect(child, edit found)
       }
     }
