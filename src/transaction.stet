@@ -9,6 +9,9 @@ import ./shape
 import ./storage { Damaged }
 import ./stored { Stored, root }
 
+// Each leaf has a page number of its own.
+const max_leaves = 1 << 32
+
 pub type Change = put(key: List<u8>, value: List<u8>) | delete(key: List<u8>)
 
 type Transaction { work: Draft, nodes: Nodes, changed: Set<page.Number> }
@@ -68,22 +71,31 @@ fn Transaction.delete(edit self, key: [u8]) {
   prove keeps_ranges(found, @nodes, 0)
 
   is_emptied = @node(leaf).entries.is_empty()
-  if @rebalance(path, key) and is_emptied { @merge_empty_leaves(key) }
+  was_leaf_reshaped = @rebalance(path, key)
+  if is_emptied and was_leaf_reshaped { @merge_empty_leaves(key) }
 }
 
-// A large entry leaves several behind. Each merge frees a page, and there are only so many.
+// A large entry may have an empty leaf on each side, so deleting it can leave several empty leaves
+// in a row, of which `rebalance` merges only two. This merges the others. The key's leaf then stays
+// empty only if it's the root, or if each sibling beside it has a large entry.
 fn Transaction.merge_empty_leaves(edit self, key: [u8]) {
-  for _ in 0..1 << 32 {
+  // Each round takes in another leaf, so this limit is only there to show that the loop ends.
+  for _ in 0..max_leaves {
     path = @path_to(key)
-    if not @node(path[path.size - 1]).entries.is_empty() or not @rebalance(path, key) { return }
+    if not @node(path[path.size - 1]).entries.is_empty() { return }
+
+    was_leaf_reshaped = @rebalance(path, key)
+    if not was_leaf_reshaped { return }
   }
 }
 
-// Merges and splits the nodes on the path as they need, and returns whether the leaf needed it.
+// Merges and splits the nodes on the path, from the leaf up to the first that needs neither.
+// Returns whether the leaf was merged or split under its parent.
 fn Transaction.rebalance(edit self, path: [page.Number], key: [u8]) -> Bool {
   proved require is_path(@nodes, path, key), @nodes[root.page].node.level == path.size - 1
 
   spec found = @nodes
+  var was_leaf_reshaped = false
 
   // A merge that's split again may give the parent a longer key, so a branch can grow here too.
   for depth in reverse 1..path.size {
@@ -94,12 +106,13 @@ fn Transaction.rebalance(edit self, path: [page.Number], key: [u8]) -> Bool {
     parent = path[depth - 1]
     merged = @merge(parent, path[depth], key)
     was_split = @split(parent, merged else path[depth], false)
-    if merged is none and not was_split { return depth < path.size - 1 }
+    if merged is none and not was_split { return was_leaf_reshaped }
+    was_leaf_reshaped = true  // The leaf comes first.
   }
 
   @shrink_root()
   @grow_root(false)
-  path.size > 1
+  was_leaf_reshaped
 }
 
 fn Transaction.finish(take self) -> Commit? {
@@ -295,7 +308,7 @@ fn Transaction.merge(
   if @node(parent).is_hollow() { fail Damaged { page: parent, problem: :malformed } }
 
   index = @node(parent).child_index(key)
-  right_index = try @pair_to_merge(parent, index, is_empty: @node(child).entries.is_empty())
+  right_index = try @pair_to_merge(parent, child, index)
   left = @load_child(parent, right_index - 1)
   right = @load_child(parent, right_index)
 
@@ -310,47 +323,58 @@ fn Transaction.merge(
 }
 
 // Chooses a sibling for the child at `index`, and returns the index of the right one of the two.
-fn Transaction.pair_to_merge(edit self, parent: page.Number, index: Size, is_empty: Bool) -> Size? {
-  proved require @nodes.has(parent), not @nodes[parent].node.is_leaf()
-  proved require index < @nodes[parent].node.entries.size, @nodes[parent].node.entries.size >= 2
+fn Transaction.pair_to_merge(
+  edit self,
+  parent: page.Number,
+  child: page.Number,
+  index: Size,
+) -> Size? {
+  proved require @nodes.has(child), @nodes.has(parent), not @nodes[parent].node.is_leaf()
+  proved require index < @nodes[parent].node.entries.size
   claim keeps_nodes(old @nodes, @nodes)
   claim if succeeds and result is some(right) { 0 < right < @nodes[parent].node.entries.size }
 
+  looks_right =
+    (@node(child).entries.is_empty() or index == 0) and index + 1 < @node(parent).entries.size
+  right = if looks_right { @partner_at(parent, child, index + 1) } else { none }
+
   // An empty leaf joins an empty one first, since no delete would ever come to that one.
-  can_go_right = (is_empty or index == 0)
-    and index + 1 < @node(parent).entries.size
-    and @should_merge(parent, index + 1)
-  if can_go_right and @node(@load_child(parent, index + 1)).entries.is_empty() { return index + 1 }
-  if index > 0 and @should_merge(parent, index) { return index }
-  if can_go_right { index + 1 } else { none }
+  if right is some(partner) and @node(partner).entries.is_empty() { return index + 1 }
+  if index > 0 and @partner_at(parent, child, index - 1) is not none { return index }
+  if right is none { none } else { index + 1 }
 }
 
-// Whether to join the child at this index with the one before it.
-fn Transaction.should_merge(edit self, parent: page.Number, right_index: Size) -> Bool {
-  proved require @nodes.has(parent), not @nodes[parent].node.is_leaf()
-  proved require 0 < right_index < @nodes[parent].node.entries.size
+// The page of the child's sibling at this index, if the two should be merged.
+fn Transaction.partner_at(
+  edit self,
+  parent: page.Number,
+  child: page.Number,
+  index: Size,
+) -> page.Number? {
+  proved require @nodes.has(child), @nodes.has(parent), not @nodes[parent].node.is_leaf()
+  proved require index < @nodes[parent].node.entries.size
   claim keeps_nodes(old @nodes, @nodes)
+  claim if succeeds and result is some(partner) { @nodes.has(partner) }
 
-  if @is_too_large(parent, right_index - 1) or @is_too_large(parent, right_index) { return false }
+  if not @is_worth_loading(parent, index) { return none }
 
-  left = @load_child(parent, right_index - 1)
-  right = @load_child(parent, right_index)
-  shape.should_merge(@node(left), @node(right))
+  sibling = @load_child(parent, index)
+  if shape.should_merge(@node(child), @node(sibling)) { sibling } else { none }
 }
 
-// Whether the child is a leaf that isn't worth loading, since it has to have a large entry.
-fn Transaction.is_too_large(self, parent: page.Number, index: Size) -> Bool {
+// A leaf whose number of pages gives away a large entry wouldn't be merged, so it needn't be read.
+fn Transaction.is_worth_loading(self, parent: page.Number, index: Size) -> Bool {
   proved require @nodes.has(parent), not @nodes[parent].node.is_leaf()
   proved require index < @nodes[parent].node.entries.size
 
   branch = @node(parent)
   link = branch.child(index)
-  branch.level == 1
-    and not @nodes.has(link.page)
-    and stored.has_more_pages(
-      link,
-      shape.most_pages(branch.entries[index].key, branch.high_of(index)),
-    )
+  if branch.level > 1 or @nodes.has(link.page) { return true }
+
+  not stored.has_more_pages(
+    link,
+    shape.most_pages(branch.entries[index].key, branch.high_of(index)),
+  )
 }
 
 fn Transaction.absorb(edit self, left: page.Number, right: page.Number) {
