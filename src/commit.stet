@@ -16,13 +16,13 @@ import ./page { Page }
 import ./storage { Damaged, Sink }
 
 // `pages` has every page that changes except the header, and that includes all the new ones.
-// `born` is the header page's.
+// `no_rollback_since` goes into the header's page, for `header.no_rollback_since` to read.
 pub data Commit {
   version: page.Version,
   old_page_count: page.Number,
   header: Header,
   pages: Map<page.Number, Page>,
-  born: page.Version = 1,
+  no_rollback_since: page.Version? = none,
 }
 
 // The header is written only as the commit itself, and any pages that are to be kept have slots.
@@ -107,7 +107,7 @@ pub fn Commit.perform(self) {
 
   // Readers can see the header before it's durable. The hold tells them not to trust it yet.
   Sink.hold(@version)
-  publish(@header.to_page(@version, @born))
+  publish(@header.to_page(@version, @no_rollback_since))
   Sink.release(@version)
 
   if @header.page_count < @old_page_count { cut_to(@header.page_count) }

@@ -43,14 +43,19 @@ pub fn Draft.begin() -> Draft {
   latest = max(current.version, journal.last_version() else current.version)
   version = page.Version.of(latest + 1)
     else fail Damaged { page: header.number, problem: :malformed }
-  born = if header.shows_no_rollback(current, current.version, version) {
-    current.born
-  } else {
-    version
-  }
+
+  // A rollback uses up a version. After one, or if the header doesn't say, the run starts here.
+  is_unbroken = header.shows_no_rollback(current, current.version, version)
+  no_rollback_since = if is_unbroken { header.no_rollback_since(current) } else { some(version) }
 
   Draft {
-    work: Commit { version, old_page_count: fields.page_count, header: fields, pages: Map(), born },
+    work: Commit {
+      version,
+      old_page_count: fields.page_count,
+      header: fields,
+      pages: Map(),
+      no_rollback_since,
+    },
     kept: header.retention_of(current),
   }
 }

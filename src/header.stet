@@ -17,9 +17,15 @@ data BareHeader { page_count: page.Number, first_free: page.Number? }
 
 BareHeader is Bytes
 
-// The page's `born` is the version from which every transaction has committed, up to this one. If
-// it's 1, as earlier builds leave it, that isn't known.
-pub fn Header.to_page(self, version: page.Version, born: page.Version = 1) -> Page {
+// The header's page is never recycled, so its `born` field holds `no_rollback_since` instead. This
+// value there stands for none, and is all that earlier builds write.
+const not_known: page.Version = 1
+
+pub fn Header.to_page(
+  self,
+  version: page.Version,
+  no_rollback_since: page.Version? = none,
+) -> Page {
   payload = if @retention is none {
     bytes.encode(BareHeader { page_count: @page_count, first_free: @first_free })
   } else {
@@ -27,7 +33,7 @@ pub fn Header.to_page(self, version: page.Version, born: page.Version = 1) -> Pa
   }
 
   if payload.size > page.capacity { overflow_page() }
-  Page { kind: :header, version, born, next: none, payload }
+  Page { kind: :header, version, born: no_rollback_since else not_known, next: none, payload }
 }
 
 // The prover doesn't know how long an encoding is, so the writer's claims let off this one panic.
@@ -45,9 +51,14 @@ pub fn retention_of(found: Page) -> Retention {
   decode(found).retention else Retention.only(found.version)
 }
 
+// The version from which every transaction has committed, up to this header's, if that's known.
+pub fn no_rollback_since(found: Page) -> page.Version? {
+  if found.born == not_known { none } else { found.born }
+}
+
 // Whether this header shows that none of the transactions from `first` up to `end` was rolled back.
 pub fn shows_no_rollback(found: Page, first: page.Version, end: page.Version) -> Bool {
-  1 < found.born <= first and end - 1 <= found.version
+  no_rollback_since(found) is some(since) and since <= first and end - 1 <= found.version
 }
 
 // Whether the first page past the count is in use.

@@ -13,3 +13,9 @@ test "a header that keeps only the latest commit is written as earlier builds wr
   expect Header { page_count: 2, first_free: none }.to_page(1).payload
     == [0x82, 0x5e, 0x99, 0x43, 0xa1, 0x02, 0xe0]
 }
+
+test "an earlier build's header doesn't say since when nothing was rolled back" {
+  fields = Header { page_count: 2, first_free: none }
+  expect fields.to_page(7).born == 1 and no_rollback_since(fields.to_page(7)) is none
+  expect no_rollback_since(fields.to_page(7, 4)) == 4
+}

@@ -23,7 +23,8 @@ pub type Version = Int where 1 <= it < 1 << 62
 pub type Kind = header | node | spill | free
 
 // `born` is the version at which the page was put to its present use, so it tells a page that was
-// recycled from one that was only edited. `next` continues a long node, or the list of free pages.
+// recycled from one that was only edited. Only the header's page has another use for that field,
+// which header.stet gives. `next` continues a long node, or the list of free pages.
 pub data Page { kind: Kind, version: Version, born: Version, next: Number?, payload: List<u8> }
   where payload.size <= capacity, next != 0
 

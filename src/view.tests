@@ -190,7 +190,7 @@ test "a page that writer after writer tears alike before it dies is a lost race,
     relapses.during.push(before.after(steps[..touch] + [Step.write(:pages, page.offset(1), [0])]))
     for build in others.words() {
       work = next_commit(history.files, false)
-      history.commit(if build == "old" { Commit { ..work, born: 1 } } else { work })
+      history.commit(if build == "old" { Commit { ..work, no_rollback_since: none } } else { work })
     }
 
     relapses.between.push(history.files)
