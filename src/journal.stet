@@ -28,8 +28,9 @@ fn Heading.encode(self) -> List<u8> {
   concat([xxh.xxh64(fields).le_bytes(), fields])
 }
 
-fn read_heading() -> Heading? {
-  bytes = Source.read(:journal, 0, heading_size)
+fn read_heading() -> Heading? { parse_heading(Source.read(:journal, 0, heading_size)) }
+
+fn parse_heading(bytes: [u8]) -> Heading? {
   if bytes.size != heading_size or bytes.load_le64(0) != xxh.xxh64(bytes[8..]) { return none }
 
   Heading {
@@ -81,12 +82,13 @@ pub fn is_idle() -> Bool { Source.read(:journal, heading_size, 1).is_empty() }
 
 // The heading, and whether anything follows it. A transaction changes this before it touches a
 // page, and the heading stays changed even if it's rolled back.
-pub fn stamp() -> List<u8> { Source.read(:journal, 0, heading_size + 1) }
+pub type Stamp { bytes: List<u8> }
 
-pub fn has_changed_since(earlier: [u8]) -> Bool {
-  claim if succeeds { last stamp returned now and result == (now != earlier) }
+pub fn stamp() -> Stamp { Stamp { bytes: Source.read(:journal, 0, heading_size + 1) } }
 
-  stamp() != earlier
+// What `last_version` was when the stamp was taken.
+pub fn Stamp.version(self) -> page.Version? {
+  parse_heading(@bytes.first_items(heading_size))?.version
 }
 
 pub fn idle_bytes(version: page.Version) -> List<u8> {

@@ -1,13 +1,11 @@
 // Gives a reader the committed image of one page, whatever the writer is doing and even if it's
-// dead. commit.stet has the writer's side.
+// dead. commit.stet has the writer's side, and suspect.stet says when a page counts as damaged.
 import ./header
 import ./journal { Journal }
 import ./page { Page }
 import ./storage { Damaged, Source }
+import ./suspect { Suspect }
 import ./tally
-
-// How often to look at a page that isn't explained, if a transaction begins during each look.
-const looks = 10
 
 pub type View {
   journal: Journal? = none,
@@ -15,6 +13,9 @@ pub type View {
   pub readonly pages_read: Int = 0,
   pub readonly journal_images: Int = 0,
 }
+
+// What one look at a page that isn't settled comes to. `changed` means that it lost a race.
+type Look = found(Page) | changed | unexplained
 
 pub fn View.new() -> View { View {} }
 
@@ -27,23 +28,28 @@ pub fn View.read(edit self, number: page.Number) -> Page? uses Source {
   claim before storage.read_page(asked) { asked == number or asked == header.number }
   claim if succeeds and result is some(found) {
     page.inspect(number, _) returned :settled(found)
-      or View.consult_journal(_, number, _) returned some(found)
+      or View.consult_journal(_, number, _) returned :found(found)
   }
 
   claim @trusted == old @trusted
 
   // It's only a race if the journal or the page's bytes changed between two reads.
   claim if succeeds and result is none {
-    journal.has_changed_since returned true or any storage.read_page(first) returned earlier {
+    Suspect.has_journal_moved returned true or any storage.read_page(first) returned earlier {
       any storage.read_page(second) returned later {
         first == number and second == number and later != earlier
       }
     }
   }
 
+  // It's only damage if the page is unexplained, and one of suspect.stet's grounds holds.
   claim if fails Damaged(_) {
-    is_blank returned true
-      or last journal.has_changed_since returned false
+    last View.consult_journal(_, number, _) returned :unexplained
+  }
+
+  claim if fails Damaged(_) {
+    suspect.is_blank returned true
+      or last Suspect.has_journal_moved returned false
       or header.shows_no_rollback returned true
   }
 
@@ -51,32 +57,19 @@ pub fn View.read(edit self, number: page.Number) -> Page? uses Source {
   bytes = storage.read_page(number)
   if page.inspect(number, bytes) is :settled(found) { return found }
 
-  first = journal.last_version()
-  for _ in 0..looks {
-    stamp = journal.stamp()
-    return @consult_journal(number, bytes) catch Damaged(damage) {
-      if is_blank(bytes) or not journal.has_changed_since(stamp) { fail damage }
-
-      // A transaction may have begun since the journal was read, and torn the page into the very
-      // bytes that an earlier one did.
-      continue
+  var doubted = Suspect.watch(bytes)
+  for look in 1..=suspect.looks {
+    match take @consult_journal(number, bytes) {
+      :found(image) => return image
+      :changed => return none
+      :unexplained => if doubted.is_damaged(look) {
+        fail Damaged { page: number, problem: :unsettled }
+      }
     }
-  }
-
-  // Each commit gives a page a new checksum, so only rollbacks could tear it the same way so often.
-  if first is some(start)
-      and journal.last_version() is some(end)
-      and header.latest() is some(latest)
-      and header.shows_no_rollback(latest, start, end) {
-    fail Damaged { page: number, problem: :unsettled }
   }
 
   none
 }
-
-// No write leaves a page in use like this, wherever it's torn. One that's been cut off has no
-// bytes.
-fn is_blank(bytes: [u8]) -> Bool { bytes.all(byte => byte == 0) }
 
 // Like `read`, for a page that a shrink may have cut off since the link to it was read. That reads
 // as a free page of the latest commit, so the caller has to find out whether its link is stale.
@@ -98,12 +91,11 @@ fn View.read_if_counted(edit self, number: page.Number) -> Page? {
   }
 }
 
-// The order of the reads here matters: the journal, then its outcome, and then an image. It's right
-// about damage only if no transaction begins meanwhile.
-fn View.consult_journal(edit self, number: page.Number, first_bytes: [u8]) -> Page? {
+// The order of the reads here matters: the journal, then its outcome, and then an image.
+fn View.consult_journal(edit self, number: page.Number, first_bytes: [u8]) -> Look {
   claim @trusted == old @trusted
   claim before Journal.image(saved, _) { has_committed(saved.version()) returned false }
-  claim if succeeds and result is some(found) {
+  claim if succeeds and result is :found(found) {
     Journal.image(_, number) returned some(found)
       or page.inspect(number, _) returned :settled(found)
       or (page.inspect(number, _) returned :unsettled(found)
@@ -111,11 +103,13 @@ fn View.consult_journal(edit self, number: page.Number, first_bytes: [u8]) -> Pa
         and (found.version == old @trusted or has_committed(found.version) returned true))
   }
 
-  claim if succeeds and result is none {
+  claim if succeeds and result is :changed {
     last storage.read_page(number) returned later and later != first_bytes
   }
 
-  claim if fails Damaged(_) { last storage.read_page(number) returned first_bytes }
+  claim if succeeds and result is :unexplained {
+    last storage.read_page(number) returned first_bytes
+  }
 
   @journal = journal.load(@journal.take())
   var ended: page.Version? = none
@@ -124,19 +118,15 @@ fn View.consult_journal(edit self, number: page.Number, first_bytes: [u8]) -> Pa
       ended = latest.version()
     } else if latest.image(number) is some(image) {
       tally.add_one(edit @journal_images)
-      return image
+      return :found(image)
     }
   }
 
   bytes = storage.read_page(number)
   match page.inspect(number, bytes) {
-    :settled(found) => found
-    :unsettled(found) if found.version == ended => found
-
-    // If a writer had left it so, the journal would have explained it. That doesn't hold of a page
-    // that's been cut off, so callers that may ask for one look further.
-    _ if bytes == first_bytes => fail Damaged { page: number, problem: :unsettled }
-    _ => none
+    :settled(found) => :found(found)
+    :unsettled(found) if found.version == ended => :found(found)
+    _ => if bytes == first_bytes { :unexplained } else { :changed }
   }
 }
 

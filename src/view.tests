@@ -135,8 +135,9 @@ test "a page that's sealed and then unsealed again by the next writer isn't dama
     Source.steps[..start] + [Step.write(:pages, page.offset(number), List.filled(8, u8(0)))]
   )
 
+  // The next writer starts before any one of the reader's later reads.
   var view = View()
-  with Source = Slides { stores: [unsealed, idle, idle, torn] } {
+  with Source = Slides { stores: [unsealed] + List.filled(each(1..=6), idle) + [torn] } {
     expect view.read(number)?.version == 2
   }
 }
@@ -182,7 +183,7 @@ test "a page that writer after writer tears alike before it dies is a lost race,
 
   // Others may commit in between, and may be earlier builds.
   others = each("", "new", "old", "old new")
-  for _ in 0..=looks {
+  for _ in 0..=suspect.looks {
     (start, before) = (history.steps.size, copy history.files)
     history.die_and_recover(next_commit(history.files, true))
     steps = history.steps[start..]
