@@ -3,9 +3,8 @@
 import ./header
 import ./node { Link, Node }
 import ./page { Page }
-import ./reader { Busy }
 import ./snapshot { Choice, Snapshot }
-import ./storage { Damaged, Source }
+import ./storage { Busy, Damaged, Source }
 import ./stored { root }
 import ./tally
 import ./view { View }

@@ -11,10 +11,10 @@ import ./header
 import ./lines { BadLine }
 import ./open_files { OpenFiles }
 import ./read_only
-import ./reader { Busy, Reader }
+import ./reader { Reader }
 import ./retention { Limit }
 import ./snapshot { Choice }
-import ./storage { Damaged, Source, Unreadable }
+import ./storage { Busy, Damaged, Source, Unreadable }
 import ./tally
 import ./transaction { Change }
 import ./view { View }
@@ -98,7 +98,6 @@ fn main() -> u8 {
 table outcome_of(reason: Unreadable) -> Outcome {
   :not_kept   => :not_kept
   :spoiled(_) => :damaged
-  :busy       => :busy
 }
 
 fn report(outcome: Outcome, message: LogLine) -> Outcome {

@@ -7,19 +7,12 @@ import ./cursor { Cursor }
 import ./node { Entry, Node }
 import ./page
 import ./snapshot { Choice, Snapshot }
-import ./storage { Damaged, Source }
+import ./storage { Busy, Damaged, Source }
 import ./stored { Stored, root }
 import ./tally
 import ./view { View }
 
 pub const default_retries = 100
-
-// A search lost more races than it was allowed to retry.
-pub data Busy {}
-
-Busy is Shown {
-  fn text(self) -> LogLine { "the store is busy" }
-}
 
 // `path` has the branches that led to the last leaf, from the root down. They may be from different
 // commits, so one that has absorbed a sibling can answer for keys that those above it don't.
@@ -143,9 +136,16 @@ fn Reader.find_leaf(edit self, key: [u8]) -> Node {
   claim stored.load.calls.size <= 512 * (@retries + 256)
 
   // The store is only called busy if it was seen to change.
-  claim if fails Busy(_) { saw_a_change() }
-  claim if fails Busy(_) { not stored.fetch returned none or View.read returned none }
-  claim if fails Busy { @lost_races - old @lost_races > @retries }
+  claim if fails Busy(_) { snapshot_gave_up() or saw_a_change() }
+  claim if fails Busy(_) {
+    snapshot_gave_up() or not stored.fetch returned none or View.read returned none
+  }
+
+  claim if fails Busy(_) {
+    snapshot_gave_up() or @lost_races - old @lost_races > @retries
+  }
+
+  claim if snapshot_gave_up() { old @chosen is not none }
   claim if succeeds { @lost_races - old @lost_races <= @retries }
 
   while @path.last() is some(branch) and not branch.node.covers(key) { _ = @path.pop() }
@@ -202,6 +202,9 @@ fn Reader.find_leaf(edit self, key: [u8]) -> Node {
     }
   }
 }
+
+// A read of a chosen commit retries each page by itself, and so may be the one to say busy.
+spec fn snapshot_gave_up() -> Bool { snapshot.committed failed Busy(_) }
 
 spec fn was_loaded(branch: Stored) -> Bool {
   any stored.load(link, _) returned :found(found) { link == branch.link and found == branch }

@@ -7,7 +7,7 @@ import ./header
 import ./page { Page }
 import ./retention { Retention }
 import ./ring { Position, Ring }
-import ./storage { Damaged, Source, Unreadable }
+import ./storage { Busy, Damaged, Source, Unreadable }
 import ./view { View }
 
 // A read of one page loses a race only if a transaction ends in the middle of it, and another has
@@ -57,7 +57,7 @@ fn committed(edit view: View, number: page.Number) -> Page {
     if view.read(number) is some(found) { return found }
   }
 
-  fail Unreadable.busy
+  fail Busy {}
 }
 
 pub fn Snapshot.open(edit view: View, choice: Choice) -> Snapshot uses Source {

@@ -224,8 +224,8 @@ Churning is Source {
 }
 
 test "a reader that loses every race says that the store is busy" with Source = Churning {} {
-  expect versions() fails Unreadable.busy
-  expect read_all(:latest) fails Unreadable.busy
+  expect versions() fails Busy {}
+  expect read_all(:latest) fails Busy {}
 }
 
 // Version 3 has a long value, 4 frees its two spill pages, and 5 cuts them off.

@@ -39,8 +39,15 @@ pub Damaged is Shown {
   fn text(self) -> LogLine { "the store is damaged: page {@page} {@problem.message}" }
 }
 
+// A reader lost more races than it may retry.
+pub data Busy {}
+
+pub Busy is Shown {
+  fn text(self) -> LogLine { "the store is busy" }
+}
+
 // Why a commit can't be read.
-pub type Unreadable = not_kept | spoiled(page.Version) | busy
+pub type Unreadable = not_kept | spoiled(page.Version)
 
 pub Unreadable is Shown {
   fn text(self) -> LogLine {
@@ -48,7 +55,6 @@ pub Unreadable is Shown {
       :not_kept => "that commit is not kept"
       :spoiled(version) =>
         "what's kept of version {version} is spoiled or lost, and `keep 1` gets rid of that damage"
-      :busy => "the store is busy"
     }
   }
 }

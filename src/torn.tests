@@ -4,9 +4,9 @@ import random
 import ./audit
 import ./memory { Files, History, Step }
 import ./page
-import ./reader { Busy, Reader }
+import ./reader { Reader }
 import ./snapshot
-import ./storage { Damaged, File, Source, Unreadable }
+import ./storage { File, Source }
 import ./stored
 import ./workload
 
