@@ -3,17 +3,17 @@
 import ./header
 import ./node { Link, Node }
 import ./page { Page }
-import ./snapshot { Choice, Snapshot }
+import ./snapshot { Choice }
 import ./storage { Busy, Damaged, Source }
 import ./stored { root }
 import ./tally
 import ./view { View }
+import ./viewpoint { Viewpoint }
 
 pub data Summary { version: page.Version, keys: Int, height: Int, pages: Int, free_pages: Int }
 
 type Audit {
-  view: View,
-  chosen: Snapshot?,
+  viewpoint: Viewpoint,
   version: page.Version,
   page_count: page.Number,
   seen: Set<page.Number>,
@@ -35,13 +35,12 @@ pub fn run(retries: Size, at: Choice? = none) -> Summary uses Source {
 }
 
 fn attempt(at: Choice?) -> Summary {
-  var view = View()
-  var chosen = if at is some(choice) { some(Snapshot.open(edit view, choice)) } else { none }
-  first = snapshot.read(edit view, edit chosen, header.number) else fail Overtaken {}
+  var pages = Viewpoint()
+  if at is some(choice) { pages.stay_at(choice) }
+  first = pages.read(header.number) else fail Overtaken {}
   fields = header.decode(first)
   var audit = Audit {
-    view,
-    chosen,
+    viewpoint: pages,
     version: first.version,
     page_count: fields.page_count,
     seen: Set(),
@@ -62,7 +61,7 @@ fn attempt(at: Choice?) -> Summary {
   // have added the page, but then the header has changed too.
   if header.is_settled()
       and fields.counts_too_few()
-      and audit.view.read(header.number)?.version == first.version {
+      and audit.viewpoint.latest_version() == first.version {
     fail Damaged { page: header.number, problem: :malformed }
   }
 
@@ -77,11 +76,11 @@ fn attempt(at: Choice?) -> Summary {
 
 // A page that's no newer than the commit is still as that commit left it.
 fn Audit.read(edit self, number: page.Number) -> Page {
-  found = snapshot.read(edit @view, edit @chosen, number) else fail Overtaken {}
+  found = @viewpoint.read(number) else fail Overtaken {}
   if found.version > @version {
     // The header's version is never below a committed page's.
-    latest = @view.read(header.number) else fail Overtaken {}
-    if latest.version < found.version { fail Damaged { page: number, problem: :malformed } }
+    latest = @viewpoint.latest_version() else fail Overtaken {}
+    if latest < found.version { fail Damaged { page: number, problem: :malformed } }
     fail Overtaken {}
   }
 

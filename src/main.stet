@@ -108,7 +108,7 @@ fn report(outcome: Outcome, message: LogLine) -> Outcome {
 fn bytes_of(argument: cli.AnyText) -> List<u8> { system.raw_name_bytes(argument.text()) }
 
 fn run(store: Path, options: Options, edit searcher: Reader) -> Outcome {
-  proved require searcher.view.trusted is none
+  proved require searcher.viewpoint.view.trusted is none
 
   // Without --at, no version is trusted, so an unsettled page is only taken once it's found
   // committed.
@@ -180,11 +180,18 @@ fn recover(store: Path) {
   io.with_stdout(add => add("{message}\n"))
 }
 
+// Only a read of a chosen commit needs the kept pages.
+fn open_to_read(store: Path, at: Choice?) -> OpenFiles {
+  if at is none { read_only.open(store) } else { read_only.open_with_archive(store) }
+}
+
 // Opens the store, and puts the searcher on the chosen commit, if there is one.
-fn open_at(store: Path, at: Choice?, edit searcher: Reader) -> OpenFiles {
-  choice = at else return read_only.open(store)
-  opened = read_only.open_with_archive(store)
-  with Source = opened { searcher.stay_at(choice) }
+fn open_to_search(store: Path, at: Choice?, edit searcher: Reader) -> OpenFiles {
+  opened = open_to_read(store, at)
+  if at is some(choice) {
+    with Source = opened { searcher.stay_at(choice) }
+  }
+
   opened
 }
 
@@ -192,7 +199,7 @@ fn get(store: Path, at: Choice?, key: [u8], edit searcher: Reader) -> Outcome
     uses files.read, Stdout {
   claim never panics except [tally.add_one]
 
-  found = with Source = open_at(store, at, edit searcher) { searcher.get(key) }
+  found = with Source = open_to_search(store, at, edit searcher) { searcher.get(key) }
   value = found else return :absent
   io.with_stdout(add => add(concat([value, "\n"])))
   :done
@@ -201,7 +208,7 @@ fn get(store: Path, at: Choice?, key: [u8], edit searcher: Reader) -> Outcome
 fn lookup(store: Path, at: Choice?, edit searcher: Reader) uses files.read, Stdin, Stdout {
   claim never panics except [tally.add_one]
 
-  with Source = open_at(store, at, edit searcher) {
+  with Source = open_to_search(store, at, edit searcher) {
     io.with_stdout(add => each_input_line((line, line_number, _) => {
       key = lines.parse_field(line) catch problem { fail BadInput { line_number, problem } }
       add(lines.record(key, searcher.get(key)))
@@ -213,7 +220,7 @@ fn scan(store: Path, at: Choice?, range: Scanning, edit searcher: Reader) uses f
   claim never panics except [tally.add_one]
 
   var cursor = Cursor(range.from.map(bytes_of) else [], range.before.map(bytes_of))
-  with Source = open_at(store, at, edit searcher) {
+  with Source = open_to_search(store, at, edit searcher) {
     io.with_stdout(add => searcher.scan(edit cursor, (key, value) => add(lines.record(key, value))))
   }
 }
@@ -221,8 +228,7 @@ fn scan(store: Path, at: Choice?, range: Scanning, edit searcher: Reader) uses f
 fn check(store: Path, at: Choice?, retries: Size) uses files.read, Stdout {
   claim never panics except [tally.add_one, tally.add]
 
-  opened = if at is none { read_only.open(store) } else { read_only.open_with_archive(store) }
-  found = with Source = opened { audit.run(retries, at) }
+  found = with Source = open_to_read(store, at) { audit.run(retries, at) }
   io.with_stdout(add => {
     add("version: {found.version}\n")
     add("keys: {found.keys}\n")
@@ -240,8 +246,9 @@ fn versions(store: Path) uses files.read, Stdout {
 }
 
 fn report_stats(searcher: Reader) {
-  Log.line("pages read: {searcher.view.pages_read}")
-  Log.line("taken from the journal: {searcher.view.journal_images}")
+  counts = searcher.viewpoint.view
+  Log.line("pages read: {counts.pages_read}")
+  Log.line("taken from the journal: {counts.journal_images}")
   Log.line("races lost: {searcher.lost_races}")
   Log.line("levels backed up: {searcher.levels_backed_up}")
 }

@@ -6,11 +6,12 @@
 import ./cursor { Cursor }
 import ./node { Entry, Node }
 import ./page
-import ./snapshot { Choice, Snapshot }
+import ./snapshot { Choice }
 import ./storage { Busy, Damaged, Source }
 import ./stored { Stored, root }
 import ./tally
 import ./view { View }
+import ./viewpoint { Viewpoint }
 
 pub const default_retries = 100
 
@@ -19,8 +20,7 @@ pub const default_retries = 100
 pub type Reader {
   retries: Size,
   path: List<Stored> = [],
-  chosen: Snapshot? = none,
-  pub readonly view: View = View(),
+  pub readonly viewpoint: Viewpoint = Viewpoint(),
   pub readonly lost_races: Int = 0,
   pub readonly levels_backed_up: Int = 0,
 }
@@ -35,7 +35,7 @@ pub fn Reader.new(retries: Size = default_retries) -> Reader { Reader { retries 
 
 // From now on, it answers as of this commit.
 pub fn Reader.stay_at(edit self, choice: Choice) uses Source {
-  @chosen = Snapshot.open(edit @view, choice)
+  @viewpoint.stay_at(choice)
   @path = []
 }
 
@@ -129,8 +129,8 @@ fn Reader.find_leaf(edit self, key: [u8]) -> Node {
     last stored.load returned :found(found) and found.node == result
   }
 
-  claim @view.trusted == old @view.trusted
-  claim before View.consult_journal(view, _, _) { view.trusted == old @view.trusted }
+  claim @viewpoint.view.trusted == old @viewpoint.view.trusted
+  claim before View.consult_journal(view, _, _) { view.trusted == old @viewpoint.view.trusted }
 
   // However the races are counted, it can't go round forever.
   claim stored.load.calls.size <= 512 * (@retries + 256)
@@ -145,7 +145,7 @@ fn Reader.find_leaf(edit self, key: [u8]) -> Node {
     snapshot_gave_up() or @lost_races - old @lost_races > @retries
   }
 
-  claim if snapshot_gave_up() { old @chosen is not none }
+  claim if snapshot_gave_up() { old @viewpoint.chosen is not none }
   claim if succeeds { @lost_races - old @lost_races <= @retries }
 
   while @path.last() is some(branch) and not branch.node.covers(key) { _ = @path.pop() }
@@ -177,7 +177,7 @@ fn Reader.find_leaf(edit self, key: [u8]) -> Node {
         })
     }
 
-    match take stored.load(link, number => snapshot.read(edit @view, edit @chosen, number)) {
+    match take stored.load(link, number => @viewpoint.read(number)) {
       :found(found) if is_sound_step(@path.last(), found.node, key) => {
         // A parent that's the same before and after its child was read has a bad link.
         if dispute.take() is some(bad) and bad.parent_version == found.version {

@@ -43,9 +43,9 @@ fn second_lookup(changes: [Change]) -> (List<u8>?, Int, Int) {
   var reader = Reader(0)
   _ = reader.get_in(files, 33)
   expect reader.path.size == 2
-  first_reads = reader.view.pages_read
+  first_reads = reader.viewpoint.view.pages_read
   value = reader.get_in(changed(files, changes), 33)
-  (value, reader.levels_backed_up, reader.view.pages_read - first_reads)
+  (value, reader.levels_backed_up, reader.viewpoint.view.pages_read - first_reads)
 }
 
 test "a reader backs up only as far as the nearest sound page" {
@@ -73,9 +73,9 @@ test "a reader backs up only to a branch that has absorbed its sibling, and not 
   // Then the key is split off into a new leaf, which that branch knows of.
   value = "x".repeat(1500)
   files = changed(files, puts(19, 21, value))
-  (levels, reads) = (reader.levels_backed_up, reader.view.pages_read)
+  (levels, reads) = (reader.levels_backed_up, reader.viewpoint.view.pages_read)
   expect reader.get_in(files, 20) == value.bytes
-  expect (reader.levels_backed_up - levels, reader.view.pages_read - reads) == (1, 3)
+  expect (reader.levels_backed_up - levels, reader.viewpoint.view.pages_read - reads) == (1, 3)
 }
 
 // The pages of the branches that the reader has kept, and needn't read again to find the key,

@@ -92,29 +92,8 @@ spec fn found_header_of(version: page.Version) -> Bool {
     }
 }
 
-// The page as of the chosen commit. If none was chosen, this is `View.read_or_free`.
-pub fn read(edit view: View, edit chosen: Snapshot?, number: page.Number) -> Page? uses Source {
-  claim chosen?.version == (old chosen)?.version
-  claim if succeeds and result is none {
-    View.read(_, number) returned none or View.read(_, header.number) returned none
-  }
-
-  claim view.trusted == old view.trusted
-  claim before View.consult_journal(asked, _, _) { asked.trusted == old view.trusted }
-
-  // It gives nothing that a later commit wrote, and loses no race.
-  claim if succeeds and chosen is some(opened) {
-    result is some(found) and found.version <= opened.version
-  }
-
-  if edit chosen is some(opened) {
-    opened.image(edit view, number)
-  } else {
-    view.read_or_free(number)
-  }
-}
-
-fn Snapshot.image(edit self, edit view: View, number: page.Number) -> Page {
+// The page as this commit had it.
+pub fn Snapshot.image(edit self, edit view: View, number: page.Number) -> Page {
   claim @version == old @version
   claim if fails Unreadable(:spoiled(_)) { last Snapshot.earlier_image returned none }
   claim if succeeds { result.version <= @version }

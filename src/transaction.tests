@@ -210,7 +210,7 @@ fn highest_cost(keys: [List<u8>]) -> Int {
   for key in keys {
     var searcher = Reader(0)
     _ = searcher.get(key)
-    highest = max(highest, searcher.view.pages_read)
+    highest = max(highest, searcher.viewpoint.view.pages_read)
 
     put = Change.put(key, "x".bytes)
     for changes in [List.filled(1, put), [:delete(key)], [put, :delete(key)]] {
