@@ -129,23 +129,25 @@ fn Reader.find_leaf(edit self, key: [u8]) -> Node {
     last stored.load returned :found(found) and found.node == result
   }
 
+  claim @viewpoint.chosen?.version == (old @viewpoint.chosen)?.version
   claim @viewpoint.view.trusted == old @viewpoint.view.trusted
   claim before View.consult_journal(view, _, _) { view.trusted == old @viewpoint.view.trusted }
 
   // However the races are counted, it can't go round forever.
   claim stored.load.calls.size <= 512 * (@retries + 256)
 
-  // The store is only called busy if it was seen to change.
-  claim if fails Busy(_) { snapshot_gave_up() or saw_a_change() }
+  // The store is only called busy if it was seen to change. But a chosen commit's pages are retried
+  // one by one, so there the load itself may say busy.
+  claim if fails Busy(_) { stored.load never failed or @viewpoint.chosen is not none }
+  claim if fails Busy(_) { stored.load failed or saw_a_change() }
   claim if fails Busy(_) {
-    snapshot_gave_up() or not stored.fetch returned none or View.read returned none
+    stored.load failed or not stored.fetch returned none or View.read returned none
   }
 
   claim if fails Busy(_) {
-    snapshot_gave_up() or @lost_races - old @lost_races > @retries
+    stored.load failed or @lost_races - old @lost_races > @retries
   }
 
-  claim if snapshot_gave_up() { old @viewpoint.chosen is not none }
   claim if succeeds { @lost_races - old @lost_races <= @retries }
 
   while @path.last() is some(branch) and not branch.node.covers(key) { _ = @path.pop() }
@@ -202,9 +204,6 @@ fn Reader.find_leaf(edit self, key: [u8]) -> Node {
     }
   }
 }
-
-// A read of a chosen commit retries each page by itself, and so may be the one to say busy.
-spec fn snapshot_gave_up() -> Bool { snapshot.committed failed Busy(_) }
 
 spec fn was_loaded(branch: Stored) -> Bool {
   any stored.load(link, _) returned :found(found) { link == branch.link and found == branch }

@@ -3,7 +3,7 @@
 import ./header
 import ./page { Page }
 import ./snapshot { Choice, Snapshot }
-import ./storage { Source }
+import ./storage { Busy, Source }
 import ./view { View }
 
 pub type Viewpoint { pub readonly view: View = View(), pub readonly chosen: Snapshot? = none }
@@ -22,6 +22,7 @@ pub fn Viewpoint.read(edit self, number: page.Number) -> Page? uses Source {
     View.read(_, number) returned none or View.read(_, header.number) returned none
   }
 
+  claim if fails Busy(_) { @chosen is not none }
   claim @view.trusted == old @view.trusted
   claim before View.consult_journal(asked, _, _) { asked.trusted == old @view.trusted }
 
