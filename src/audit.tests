@@ -10,18 +10,12 @@ import ./workload { key_of }
 
 // A root over a few leaves, and some free pages.
 fn sample() -> Files {
-  var history = History(Files { pages: stored.empty_store() })
   puts = List.filled_by(14, index => Change.put(key_of(index), []))
   deletes = List.filled_by(6, index => Change.delete(key_of(index)))
-  history.commit(workload.commit_of(history.files, puts + deletes) else panic("it has changes"))
-  history.files
+  Files { pages: stored.empty_store() }.changed(puts + deletes)
 }
 
 with Source = Memory { files: sample() }
-
-fn overwrite(number: page.Number, content: Page) {
-  Source.files.apply(:write(:pages, page.offset(number), content.settled_bytes(number)))
-}
 
 fn fields() -> Header { header.decode(storage.read_settled(header.number)) }
 
@@ -30,26 +24,34 @@ test "a sound store is summed up" {
 }
 
 test "a page that has dropped off the free list is found" {
-  overwrite(header.number, Header { ..fields(), first_free: none }.to_page(2))
+  damage.set_page(
+    edit Source.files,
+    header.number,
+    Header { ..fields(), first_free: none }.to_page(2),
+  )
   expect run(0) fails Damaged { problem: :lost, .. }
 }
 
 test "a last page that nothing links to is found" {
   last = fields().page_count
-  overwrite(last, Page { kind: :free, version: 2, born: 2, next: none, payload: [] })
-  overwrite(header.number, Header { ..fields(), page_count: last + 1 }.to_page(2))
+  damage.set_page(edit Source.files, last, page.free(2))
+  damage.set_page(
+    edit Source.files,
+    header.number,
+    Header { ..fields(), page_count: last + 1 }.to_page(2),
+  )
   expect run(0) fails Damaged { page: last, problem: :lost }
 }
 
 test "a free list that loops is found" {
   first = fields().first_free else panic("the sample has a free page")
-  overwrite(first, Page { ..storage.read_settled(first), next: first })
+  damage.set_page(edit Source.files, first, Page { ..storage.read_settled(first), next: first })
   expect run(0) fails Damaged { problem: :misplaced, .. }
 }
 
 test "a leaf in its sibling's place is found" {
   top = stored.load_settled(root).node
-  overwrite(top.child(0).page, storage.read_settled(top.child(1).page))
+  damage.set_page(edit Source.files, top.child(0).page, storage.read_settled(top.child(1).page))
   expect run(0) fails Damaged { problem: :misplaced, .. }
 }
 
@@ -57,7 +59,7 @@ test "a root that doesn't answer for every key is found" {
   var left = stored.load_settled(root).node
   right = left.split_off(left.separator_at(1))
   payload = bytes.encode(if each(true, false) { left } else { right })
-  overwrite(root.page, Page { ..storage.read_settled(root.page), payload })
+  damage.set_page(edit Source.files, root.page, Page { ..storage.read_settled(root.page), payload })
   expect run(0) fails Damaged { page: 1, problem: :malformed }
 }
 
@@ -66,19 +68,23 @@ test "a page of the wrong kind is found" {
   leaf = stored.load_settled(root).node.child(0).page
   (number, problem) =
     each<(page.Number, storage.Problem)>((0, :malformed), (leaf, :misplaced), (first, :misplaced))
-  overwrite(number, Page { ..storage.read_settled(number), kind: :spill })
+  damage.set_page(edit Source.files, number, Page { ..storage.read_settled(number), kind: :spill })
   expect run(0) fails Damaged { page: number, problem }
 }
 
 test "a page that doesn't hold a header or a node is found" {
   number = each(header.number, root.page)
-  overwrite(number, Page { ..storage.read_settled(number), payload: [] })
+  damage.set_page(edit Source.files, number, Page { ..storage.read_settled(number), payload: [] })
   expect run(0) fails Damaged { page: number, problem: :malformed }
 }
 
 test "a page past the header's count is found" {
   last = fields().page_count - 1
-  overwrite(header.number, Header { ..fields(), page_count: last }.to_page(2))
+  damage.set_page(
+    edit Source.files,
+    header.number,
+    Header { ..fields(), page_count: last }.to_page(2),
+  )
   expect run(0) fails Damaged { page: last, problem: :misplaced }
 }
 
@@ -113,7 +119,11 @@ test "a store that's spoiled is found to be damaged, or else can be read and wri
 }
 
 test "a page from the future is damage, and not a busy store" {
-  overwrite(root.page, Page { ..storage.read_settled(root.page), version: 3 })
+  damage.set_page(edit Source.files, root.page, Page {
+    ..storage.read_settled(root.page),
+    version: 3,
+  })
+
   expect run(0) fails Damaged { page: 1, problem: :malformed }
 }
 
@@ -124,15 +134,7 @@ Rival is Source {
   fn read(edit self, file: storage.File, at: Size, size: Size) -> List<u8> {
     if @commits > 0 and at == page.offset(root.page) {
       @commits -= 1
-      var history = History(@files)
-      {
-        work = workload.commit_of(@files, [:put(key_of(13), [])]) else panic("it has changes")
-        history.commit(work)
-      } catch e {
-        panic("{e}")
-      }
-
-      @files = history.files
+      @files = @files.changed([:put(key_of(13), [])]) catch e { panic("{e}") }
     }
 
     @files.read(file, at, size)
@@ -144,7 +146,7 @@ Rival is Source {
 test "pages that a later commit adds aren't taken for strays" {
   var history = History(sample())
   puts = List.filled_by(20, index => Change.put(key_of(20 + index), []))
-  history.commit(workload.commit_of(history.files, puts) else panic("it has changes"))
+  history.change(puts)
 
   // The whole commit happens just before one of the audit's reads.
   pace = List.filled(each(0..10), Size(0)) + [history.steps.size]
@@ -195,9 +197,9 @@ test "an audit that races with writers sees one commit, or says that the store i
 test "wherever a shrink overtakes an audit, the audit sees the store before it or after it" {
   var history = History(sample())
   deletes = List.filled_by(14, index => Change.delete(key_of(index)))
-  history.commit(workload.commit_of(history.files, deletes) else panic("it has changes"))
+  history.change(deletes)
   (start, before) = (history.steps.size, with Source = Memory { files: history.files } { run(0) })
-  history.commit(workload.shrinking(history.files) else panic("it has free pages at its end"))
+  history.shrink()
 
   // The writer stands at any step, and then finishes just before one of the audit's reads.
   for position in start..=history.steps.size {

@@ -1,8 +1,5 @@
+import ./commit { sample }
 import ./memory { Files, Memory }
-
-fn sample(version: page.Version) -> Page {
-  Page { kind: :node, version, born: 1, next: none, payload: "version {version}".bytes }
-}
 
 fn three_pages() -> Files {
   Files { pages: List.filled_by(3, number => sample(number + 1).settled_bytes(number)).flatten() }

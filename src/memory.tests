@@ -3,7 +3,10 @@
 import ./commit
 import ./page
 import ./recovery
+import ./retention { Limit }
 import ./storage { File, Sink, Source }
+import ./transaction { Change }
+import ./workload
 
 pub type Step =
   | write(File, at: Size, bytes: List<u8>)
@@ -105,6 +108,24 @@ pub fn History.commit(edit self, work: commit.Commit) {
   release = steps.find(Step.release) else panic("a commit releases its version")
   @commits.push(@steps.size + release + 1)
   @add(steps)
+}
+
+// Commits these changes, of which at least one has to change something.
+pub fn History.change(edit self, changes: [Change]) {
+  @commit(workload.commit_of(@files, changes) else panic("it has changes"))
+}
+
+pub fn History.keep(edit self, limit: Limit) { @commit(workload.keeping(@files, limit)) }
+
+pub fn History.shrink(edit self) {
+  @commit(workload.shrinking(@files) else panic("it has free pages at its end"))
+}
+
+// The files after `History.change`, for a test that needs no steps.
+pub fn Files.changed(self, changes: [Change]) -> Files {
+  var history = History(self)
+  history.change(changes)
+  history.files
 }
 
 // The writer dies with its pages overwritten and the header torn, and the next one rolls it back.

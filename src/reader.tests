@@ -6,12 +6,6 @@ import ./storage { File }
 import ./transaction { Change }
 import ./workload { Model, Tree, key_count, key_of }
 
-fn changed(files: Files, changes: [Change]) -> Files {
-  var history = History(files)
-  history.commit(workload.commit_of(files, changes) else panic("it has changes"))
-  history.files
-}
-
 fn puts(from: Int, to: Int, value: Str) -> List<Change> {
   List.filled_by(to - from, index => Change.put(key_of(from + index), value.bytes))
 }
@@ -21,7 +15,7 @@ fn deletes(from: Int, to: Int) -> List<Change> {
 }
 
 fn full_store() -> Files {
-  changed(Files { pages: stored.empty_store() }, puts(0, key_count, "old"))
+  Files { pages: stored.empty_store() }.changed(puts(0, key_count, "old"))
 }
 
 fn Reader.get_in(edit self, files: Files, index: Int) -> List<u8>? {
@@ -44,7 +38,7 @@ fn second_lookup(changes: [Change]) -> (List<u8>?, Int, Int) {
   _ = reader.get_in(files, 33)
   expect reader.path.size == 2
   first_reads = reader.viewpoint.view.pages_read
-  value = reader.get_in(changed(files, changes), 33)
+  value = reader.get_in(files.changed(changes), 33)
   (value, reader.levels_backed_up, reader.viewpoint.view.pages_read - first_reads)
 }
 
@@ -67,12 +61,12 @@ test "a reader backs up only to a branch that has absorbed its sibling, and not 
   _ = reader.get_in(files, 52)
 
   // The reader meets the merged branch, but its copy of the root still links to the sibling.
-  files = changed(files, deletes(10, 25))
+  files = files.changed(deletes(10, 25))
   expect reader.get_in(files, 15) is none
 
   // Then the key is split off into a new leaf, which that branch knows of.
   value = "x".repeat(1500)
-  files = changed(files, puts(19, 21, value))
+  files = files.changed(puts(19, 21, value))
   (levels, reads) = (reader.levels_backed_up, reader.viewpoint.view.pages_read)
   expect reader.get_in(files, 20) == value.bytes
   expect (reader.levels_backed_up - levels, reader.viewpoint.view.pages_read - reads) == (1, 3)
@@ -113,7 +107,7 @@ test "however the tree changes, an open reader is right, and backs up no further
   for _ in 0..30 {
     changes = workload.random_changes(edit rng, tree)
     if workload.commit_of(Source.files, changes) is none { continue }
-    Source.files = changed(Source.files, changes)
+    Source.files = Source.files.changed(changes)
     model = workload.model_after(model, changes)
 
     for home, edit reader in readers {
@@ -133,7 +127,7 @@ Rival is Source {
   fn read(edit self, file: File, at: Size, size: Size) -> List<u8> {
     if @rebuilds > 0 {
       @rebuilds -= 1
-      @files = changed(@files, deletes(0, key_count) + puts(0, key_count, "new")) catch e {
+      @files = @files.changed(deletes(0, key_count) + puts(0, key_count, "new")) catch e {
         panic("{e}")
       }
     }
@@ -165,8 +159,7 @@ test "a bad link under an unchanged parent is damage, and not a busy store" {
   var files = full_store(), reader = Reader(each(0, 100))
   _ = reader.get_in(files, 31)
   leaf = reader.path[1].node.child(reader.path[1].node.child_index(key_of(31))).page
-  freed = page.Page { kind: :free, version: 2, born: 2, next: none, payload: [] }
-  files.apply(:write(:pages, page.offset(leaf), freed.settled_bytes(leaf)))
+  damage.set_page(edit files, leaf, page.free(2))
   if each(true, false) { reader = Reader(0) }
   expect reader.get_in(files, 31) fails Damaged { problem: :misplaced, .. }
 }
@@ -268,14 +261,13 @@ test "a scan gives just the keys in its range" (start: u8, end: u8?) {
 
 test "a scan carries on while the keys just ahead of it are deleted" with Source = Memory {} {
   keys = List.filled_by(32, index => key_of(index, :spilling))
-  Source.files =
-    changed(Files { pages: stored.empty_store() }, keys.map(key => Change.put(key, [])))
+  Source.files = Files { pages: stored.empty_store() }.changed(keys.map(key => Change.put(key, [])))
 
   var found = List<List<u8>>(), cursor = Cursor([], none), reader = Reader(0)
   reader.scan(edit cursor, (key, _) => {
     found.push(copy key)
     doomed = if key == keys[0] { keys[0..3] } else if key == keys[3] { keys[4..5] } else { return }
-    Source.files = changed(Source.files, doomed.map(gone => Change.delete(gone)))
+    Source.files = Source.files.changed(doomed.map(gone => Change.delete(gone)))
   })
 
   expect found == [keys[0], keys[3]] + keys[5..]
@@ -316,7 +308,7 @@ test "after a crash that loses the journal, every answer is still one that was c
   var rng = random.new(seed), files = full_store()
   (lost, later) = (rng.below(key_count), rng.below(key_count))
   var dying = History(files)
-  dying.commit(workload.commit_of(files, puts(lost, lost + 1, "lost")) else panic("it's a change"))
+  dying.change(puts(lost, lost + 1, "lost"))
   hold = dying.steps.find_where(step => step is :hold(_)) else panic("a commit holds its version")
   files = files.after(dying.steps[..hold - rng.below(3)])
   files.journal.truncate(rng.below(40))
@@ -337,14 +329,6 @@ test "after a crash that loses the journal, every answer is still one that was c
       expect value == (if is_committed and index == later { "new" } else { "old" }).bytes
     }
   }
-}
-
-fn History.shrink(edit self) {
-  @commit(workload.shrinking(@files) else panic("it has free pages at its end"))
-}
-
-fn History.change(edit self, changes: [Change]) {
-  @commit(workload.commit_of(@files, changes) else panic("it has changes"))
 }
 
 test "a link to a page that's been cut off is stale, wherever the writer that adds it again stops" {

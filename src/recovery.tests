@@ -3,6 +3,7 @@ import ./commit {
   Commit, die_after, first_files, remove_free_end, sample, second_commit, settled_pages,
   steps_until_cut, steps_until_hold, with_free_end,
 }
+import ./damage
 import ./memory { Files, Memory }
 import ./storage { Source }
 import ./stored
@@ -121,9 +122,8 @@ test "with any journal spoiled, recovery does just what it reports, or refuses a
   var start = workload.random_history(edit rng).0.files
   var work = workload.commit_of(start, workload.random_changes(edit rng)) else return
   if each(false, true) {
-    Source.files = start
-    (workload.commit_of(start, workload.deletes_from(0)) else return).perform()
-    (start, Source.steps) = (Source.files, [])
+    if workload.commit_of(start, workload.deletes_from(0)) is none { return }
+    start = start.changed(workload.deletes_from(0))
     work = workload.shrinking(start) else return
   }
 
@@ -224,7 +224,7 @@ test "finishing a commit cuts off no page that's in use past the header's count"
   remove_free_end()
   die_after(with_free_end(1, 4), steps_until_cut())
   number = each(2, 3)
-  Source.files.apply(:write(:pages, page.offset(number), sample(1).settled_bytes(number)))
+  damage.set_page(edit Source.files, number, sample(1))
   expect recover() fails Damaged { page: 0, problem: :malformed }
   expect Source.steps.is_empty()
 }

@@ -1,21 +1,20 @@
 import random
 import ./memory { Files, History, Memory }
 import ./stored
+import ./transaction { Change }
 import ./workload
 
 fn retention_in(files: Files) -> Retention {
   with Source = Memory { files } { header.retention_of(storage.read_settled(header.number)) }
 }
 
-fn History.put(edit self, value: Int) {
-  @commit(workload.commit_of(@files, [:put([], "{value}".bytes)]) else panic("it has changes"))
-}
+fn put(value: Int) -> List<Change> { [:put([], "{value}".bytes)] }
 
 // Version 2 sets the limit, and versions 3 to 6 each change a key.
 fn six_commits(limit: Limit) -> History {
   var history = History(Files { pages: stored.empty_store() })
-  history.commit(workload.keeping(history.files, limit))
-  for value in 0..4 { history.put(value) }
+  history.keep(limit)
+  for value in 0..4 { history.change(put(value)) }
   history
 }
 
@@ -47,9 +46,9 @@ test "the latest commits are kept, as in a plain list of them" (seed: u64) {
 
 test "under steady overwrites, the file stops growing" {
   var history = six_commits(each(2, 5))
-  history.put(0)
+  history.change(put(0))
   size = history.files.kept.size
-  for value in 0..30 { history.put(value) }
+  for value in 0..30 { history.change(put(value)) }
   expect history.files.kept.size == size == archive.file_size(retention_in(history.files).ring)
 }
 
@@ -60,19 +59,19 @@ test "while only the latest commit is kept, nothing is written for it" {
 test "a commit reads one label, however many commits are kept" {
   var history = six_commits(each(2, 6, 100))
   earlier = Source.read.calls.size
-  history.put(9)
+  history.change(put(9))
   expect Source.read.calls[earlier..].count(call => call.args.file == :kept) == 1
 }
 
 test "if what's kept is lost, the only write that works is to keep just the latest commit" {
   var history = six_commits(each(6, 100))
   history.files.kept = []
-  expect history.put(9) fails Unreadable.spoiled(1)
+  expect history.change(put(9)) fails Unreadable.spoiled(1)
   expect workload.keeping(history.files, 2) fails Unreadable.spoiled(1)
 
-  history.commit(workload.keeping(history.files, 1))
+  history.keep(1)
   expect retention_in(history.files) == Retention.only(7)
-  history.commit(workload.keeping(history.files, 2))
-  history.put(9)
+  history.keep(2)
+  history.change(put(9))
   expect retention_in(history.files).oldest == 8
 }

@@ -149,11 +149,8 @@ test "if what's kept is spoiled, a read is right or says so, and the latest comm
 // Version 2 keeps them all, and each later one gives a key its number.
 fn numbered_commits(latest: Int) -> History {
   var history = History(Files { pages: stored.empty_store() })
-  history.commit(workload.keeping(history.files, 1000))
-  for version in 3..=latest {
-    work = workload.commit_of(history.files, [:put([], "{version}".bytes)])
-    history.commit(work else panic("it has changes"))
-  }
+  history.keep(1000)
+  for version in 3..=latest { history.change([:put([], "{version}".bytes)]) }
 
   history
 }
@@ -231,13 +228,9 @@ test "a reader that loses every race says that the store is busy" with Source = 
 // Version 3 has a long value, 4 frees its two spill pages, and 5 cuts them off.
 fn shrunk_store() -> Files {
   var history = numbered_commits(2)
-  for value in ["x".repeat(9000), "4"] {
-    history.commit(
-      workload.commit_of(history.files, [:put([], value.bytes)]) else panic("it's new")
-    )
-  }
+  for value in ["x".repeat(9000), "4"] { history.change([:put([], value.bytes)]) }
 
-  history.commit(workload.shrinking(history.files) else panic("it has free pages at its end"))
+  history.shrink()
   history.files
 }
 

@@ -28,7 +28,7 @@ fn pieces_of(file: File, at: Size, bytes: [u8], is_backward: Bool) -> List<Step>
 // Writers put the key k. The values recur, and so do the writes of those that are rolled back.
 fn states_of_writers(is_backward: Bool) -> List<State> {
   var history = History(Files { pages: stored.empty_store() })
-  history.commit(workload.keeping(history.files, 20))
+  history.keep(20)
   var commits = List<(page.Version, List<u8>)>(), start = 0
   for turn in "aabab---a--bba".bytes {
     value = List.filled(2000, if turn == '-' { 'x' } else { turn })

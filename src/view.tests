@@ -1,13 +1,9 @@
-import ./commit { Commit }
+import ./commit { Commit, sample }
 import ./header { Header }
 import ./memory { Files, History, Memory, Replay, Step }
 import ./recovery
 import ./storage { Sink }
 import ./workload
-
-fn sample(version: page.Version) -> Page {
-  Page { kind: :node, version, born: 1, next: none, payload: List.filled(100, u8(version)) }
-}
 
 const two_pages = Header { page_count: 2, first_free: none }
 
