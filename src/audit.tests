@@ -5,6 +5,7 @@ import ./damage
 import ./header { Header }
 import ./memory { Files, History, Memory }
 import ./reader { Reader }
+import ./sources { Rival }
 import ./transaction { Change }
 import ./workload { key_of }
 
@@ -128,19 +129,8 @@ test "a page from the future is damage, and not a busy store" {
 }
 
 // Commits a change to the root's leaves before each of the first few reads of the root.
-type Rival { files: Files, commits: Size }
-
-Rival is Source {
-  fn read(edit self, file: storage.File, at: Size, size: Size) -> List<u8> {
-    if @commits > 0 and at == page.offset(root.page) {
-      @commits -= 1
-      @files = @files.changed([:put(key_of(13), [])]) catch e { panic("{e}") }
-    }
-
-    @files.read(file, at, size)
-  }
-
-  fn is_held(self, _version: page.Version) -> Bool { false }
+fn rival(commits: Size) -> Rival {
+  Rival { files: sample(), changes: [:put(key_of(13), [])], commits, only_before: root.page }
 }
 
 test "pages that a later commit adds aren't taken for strays" {
@@ -155,13 +145,9 @@ test "pages that a later commit adds aren't taken for strays" {
 
 test "an audit starts again as often as it may, and then says that the store is busy" {
   retries = each(0, 1, 5)
-  with Source = Rival { files: sample(), commits: retries } {
-    expect run(retries).version == 2 + retries
-  }
+  with Source = rival(retries) { expect run(retries).version == 2 + retries }
 
-  with Source = Rival { files: sample(), commits: retries + 1 } {
-    expect run(retries) fails Busy {}
-  }
+  with Source = rival(retries + 1) { expect run(retries) fails Busy {} }
 }
 
 test "wherever a writer stops, the store is sound and has the committed keys" (seed: u64) {

@@ -2,7 +2,7 @@ import bytes
 import random
 import ./damage
 import ./memory { Files, History, Memory }
-import ./storage { File }
+import ./sources { Rival, Slides, Watched }
 import ./transaction { Change }
 import ./workload { Model, Tree, key_count, key_of }
 
@@ -87,17 +87,6 @@ fn load_now(kept: Stored) -> node.Node? {
   now.node
 }
 
-type Watched { files: Files, offsets_read: List<Size> = [] }
-
-Watched is Source {
-  fn read(edit self, file: File, at: Size, size: Size) -> List<u8> {
-    @offsets_read.push(at)
-    @files.read(file, at, size)
-  }
-
-  fn is_held(self, _version: page.Version) -> Bool { false }
-}
-
 // Each reader stays in one neighborhood, so the branches that it keeps come from many commits.
 test "however the tree changes, an open reader is right, and backs up no further than it must" (
   seed: u64,
@@ -121,25 +110,12 @@ test "however the tree changes, an open reader is right, and backs up no further
 }
 
 // Rebuilds the tree before each read, so that every link is stale by the time it's followed.
-type Rival { files: Files, rebuilds: Size }
-
-Rival is Source {
-  fn read(edit self, file: File, at: Size, size: Size) -> List<u8> {
-    if @rebuilds > 0 {
-      @rebuilds -= 1
-      @files = @files.changed(deletes(0, key_count) + puts(0, key_count, "new")) catch e {
-        panic("{e}")
-      }
-    }
-
-    @files.read(file, at, size)
-  }
-
-  fn is_held(self, _version: page.Version) -> Bool { false }
+fn rebuilder(commits: Size) -> Rival {
+  Rival { files: full_store(), changes: deletes(0, key_count) + puts(0, key_count, "new"), commits }
 }
 
 test "a reader that keeps losing races says that the store is busy, and works again afterward" {
-  var rival = Rival { files: full_store(), rebuilds: 9 }, reader = Reader(3)
+  var rival = rebuilder(9), reader = Reader(3)
   with Source = edit rival {
     expect reader.get(key_of(7)) fails Busy {}
     expect reader.lost_races == 4
@@ -149,7 +125,7 @@ test "a reader that keeps losing races says that the store is busy, and works ag
 
 test "a reader that loses no more races than it may retry gets its answer" {
   var reader = Reader(3)
-  with Source = Rival { files: full_store(), rebuilds: 7 } {
+  with Source = rebuilder(7) {
     expect reader.get(key_of(7)) == "new".bytes
     expect reader.lost_races == 3
   }
@@ -346,19 +322,6 @@ test "a link to a page that's been cut off is stale, wherever the writer that ad
     value = with Source = edit replay { reader.get(key_of(59)) }
     expect value == if history.commits_at(replay.position) == 3 { "new".bytes } else { none }
   }
-}
-
-// Shows one store after another. Each bit of `moves` says whether it moves on before one read.
-type Slides { stores: Frozen<List<Files>>, moves: Int, shown: Size = 0 }
-
-Slides is Source {
-  fn read(edit self, file: File, at: Size, size: Size) -> List<u8> {
-    if (@moves & 1) == 1 and @shown + 1 < @stores.size { @shown += 1 }
-    @moves >>= 1
-    @stores[@shown].read(file, at, size)
-  }
-
-  fn is_held(self, _version: page.Version) -> Bool { false }
 }
 
 test "a page that's cut off, added and cut off again between any reads isn't taken for damage" {

@@ -5,6 +5,7 @@ import ./damage
 import ./header { Header }
 import ./memory { Files, Memory }
 import ./reader { Reader }
+import ./sources { Watched }
 import ./storage { Sink, Source }
 import ./workload { Model, key_of }
 
@@ -193,20 +194,9 @@ test "in a damaged store, a write is refused, or else is kept and spoils no othe
   }
 }
 
-type Counted { files: Files, reads: Int = 0 }
-
-Counted is Source {
-  fn read(edit self, file: storage.File, at: Size, size: Size) -> List<u8> {
-    @reads += 1
-    @files.read(file, at, size)
-  }
-
-  fn is_held(self, _version: page.Version) -> Bool { false }
-}
-
 // The most pages that a get, a put or a delete of one of these keys reads or writes.
 fn highest_cost(keys: [List<u8>]) -> Int {
-  var counted = Counted { files: Source.files }, highest = 0
+  var watched = Watched { files: Source.files }, highest = 0
   for key in keys {
     var searcher = Reader(0)
     _ = searcher.get(key)
@@ -214,9 +204,9 @@ fn highest_cost(keys: [List<u8>]) -> Int {
 
     put = Change.put(key, "x".bytes)
     for changes in [List.filled(1, put), [:delete(key)], [put, :delete(key)]] {
-      counted.reads = 0
-      work = with Source = edit counted { prepare(changes) }
-      highest = max(highest, max(counted.reads, work?.pages.size else 0))
+      watched.offsets_read.clear()
+      work = with Source = edit watched { prepare(changes) }
+      highest = max(highest, max(watched.offsets_read.size, work?.pages.size else 0))
     }
   }
 

@@ -2,6 +2,7 @@ import ./commit { Commit, sample }
 import ./header { Header }
 import ./memory { Files, History, Memory, Replay, Step }
 import ./recovery
+import ./sources { Slides }
 import ./storage { Sink }
 import ./workload
 
@@ -104,18 +105,6 @@ test "a page that never committed stays damage when a lost journal's version is 
   expect view.read(1) fails Damaged { page: 1, problem: :unsettled }
 }
 
-// Shows each of these for one read, and then the last one.
-type Slides { stores: List<Files>, shown: Size = 0 }
-
-Slides is Source {
-  fn read(edit self, file: storage.File, at: Size, size: Size) -> List<u8> {
-    @shown += 1
-    @stores[min(@shown, @stores.size) - 1].read(file, at, size)
-  }
-
-  fn is_held(self, _version: page.Version) -> Bool { false }
-}
-
 test "a page that's sealed and then unsealed again by the next writer isn't damaged" {
   overwrite(2).perform()
   unsealed = first_files().after(Source.steps[..=position_of_release()])
@@ -133,7 +122,7 @@ test "a page that's sealed and then unsealed again by the next writer isn't dama
 
   // The next writer starts before any one of the reader's later reads.
   var view = View()
-  with Source = Slides { stores: [unsealed] + List.filled(each(1..=6), idle) + [torn] } {
+  with Source = Slides { stores: Frozen.of([unsealed] + List.filled(each(1..=6), idle) + [torn]) } {
     expect view.read(number)?.version == 2
   }
 }
@@ -154,7 +143,7 @@ test "a spoiled page is damage, even if another is committed before every read" 
   }
 
   var view = View()
-  with Source = Slides { stores: stores[..each(1, 2, 30, 200)] } {
+  with Source = Slides { stores: Frozen.of(copy stores[..each(1, 2, 30, 200)]) } {
     expect view.read(1) fails Damaged { page: 1, problem: :unsettled }
   }
 }
