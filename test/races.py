@@ -1,29 +1,22 @@
 #!/usr/bin/env python3
 """Real readers race with a real writer, which is stopped and killed at random."""
 import itertools
-import os
 import random
 import signal
-import subprocess
 import time
 from concurrent.futures import ThreadPoolExecutor
 
-STORE = [os.environ["PROGRAM"], "store"]
+from pagetree import Store, ask
+
 DEADLINE = time.monotonic() + 8
-PIPES = dict(stdin=subprocess.PIPE, stdout=subprocess.PIPE, text=True)
 
 # Every transaction sets the steady keys to its number, and churns the keys between them.
 STEADY = [f"{index:03}" + "-" * 200 for index in range(40)]
 CHURN = 150
 
+store = Store()
 started = acknowledged = 0
 committed, seen = {0}, set()
-
-
-def run(*arguments, input=None):
-    result = subprocess.run(STORE + list(arguments), input=input, text=True, stdout=subprocess.PIPE)
-    assert result.returncode == 0, (arguments, result.returncode)
-    return result.stdout
 
 
 def changes(number):
@@ -40,8 +33,7 @@ def write():
     global started, acknowledged
     kills = 0
     while time.monotonic() < DEADLINE or kills == 0:
-        command = STORE + ["apply", "--batch", str(len(STEADY) + CHURN)]
-        with subprocess.Popen(command, **PIPES) as writer:
+        with store.start("apply", "--batch", len(STEADY) + CHURN) as writer:
             for remaining in reversed(range(random.randint(1, 10))):
                 started += 1
                 writer.stdin.write(changes(started))
@@ -54,12 +46,12 @@ def write():
             time.sleep(random.random() * 0.002)
             writer.send_signal(signal.SIGSTOP)
             try:
-                run("check")  # A stopped writer holds up no reader.
+                store.run("check")  # A stopped writer holds up no reader.
             finally:
                 writer.kill()
 
         kills += 1
-        committed.add(int(run("get", STEADY[0])))
+        committed.add(int(store.run("get", STEADY[0])))
     return f"{started} transactions, {started + 1 - len(committed)} undone, {kills} kills"
 
 
@@ -73,12 +65,10 @@ def observe(value, earliest):
 
 def look_up():
     latest = 0
-    with subprocess.Popen(STORE + ["lookup"], **PIPES) as reader:
+    with store.start("lookup") as reader:
         for count in itertools.count(1):
             earliest = max(latest, acknowledged)
-            reader.stdin.write(random.choice(STEADY) + "\n")
-            reader.stdin.flush()
-            latest = observe(reader.stdout.readline().split("\t")[1], earliest)
+            latest = observe(ask(reader, random.choice(STEADY)).split("\t")[1], earliest)
             if time.monotonic() > DEADLINE:
                 return f"{count} lookups"
 
@@ -87,7 +77,7 @@ def scan():
     steady = set(STEADY)
     for count in itertools.count(1):
         latest = acknowledged
-        rows = [line.split("\t") for line in run("scan").splitlines()]
+        rows = [line.split("\t") for line in store.run("scan").splitlines()]
         keys = [key for key, _ in rows]
         assert keys == sorted(set(keys)) and steady <= set(keys)
         for key, value in rows:
@@ -99,14 +89,14 @@ def scan():
             return f"{count} scans"
 
 
-run("create")
-run("apply", input=changes(0))
+store.run("create")
+store.run("apply", input=changes(0))
 with ThreadPoolExecutor(4) as pool:
     for job in [pool.submit(work) for work in [write, look_up, look_up, scan]]:
         print(job.result())
 
 assert seen <= committed, f"readers saw transactions that were undone: {seen - committed}"
-before = run("scan")
-run("recover")
-assert run("scan") == before
-run("check")
+before = store.run("scan")
+store.run("recover")
+assert store.run("scan") == before
+store.run("check")

@@ -7,8 +7,10 @@ import shutil
 import subprocess
 import sys
 
-STORE = [os.environ["PROGRAM"], "store"]
+from pagetree import Store
+
 STRACE = ["strace", "-o", "/dev/null"]
+store = Store()
 
 if not shutil.which("strace") or subprocess.run(STRACE + ["true"]).returncode != 0:
     with open(os.environ["SKIP_FILE"], "w") as reason:
@@ -16,25 +18,22 @@ if not shutil.which("strace") or subprocess.run(STRACE + ["true"]).returncode !=
     sys.exit()
 
 
-def run(*arguments, input=""):
-    return subprocess.check_output(STORE + list(arguments), input=input, text=True)
-
-
 def answers():
-    return [run("lookup", input="k0000\nk0999\n"), run("get", "k0999"), run("scan"), run("check")]
+    commands = [["lookup"], ["get", "k0999"], ["scan"], ["check"]]
+    return [store.run(*command, input="k0000\nk0999\n") for command in commands]
 
 
 def is_killed(call, count):
-    command = STRACE + ["-e", f"inject={call}:signal=KILL:when={count}"] + STORE + ["apply"]
+    command = STRACE + ["-e", f"inject={call}:signal=KILL:when={count}"] + store.command("apply")
     changes = "put\tk0000\tnew\nput\tk0999\tnew\n"
     return subprocess.run(command, input=changes, text=True, capture_output=True).returncode != 0
 
 
-run("create")
+store.run("create")
 for call in ["pwrite64", "fdatasync"]:
     seen = set()
     for count in itertools.count(1):
-        run("apply", input="".join(f"put\tk{key:04}\told\n" for key in range(1000)))
+        store.run("apply", input="".join(f"put\tk{key:04}\told\n" for key in range(1000)))
         if not is_killed(call, count):
             break
 

@@ -2,34 +2,23 @@
 """A store gives back the room of two million keys, and then real readers race with real shrinks."""
 import os
 import random
-import subprocess
 import time
 from concurrent.futures import ThreadPoolExecutor
 
-STORE = [os.environ["PROGRAM"], "store"]
-PIPES = dict(stdin=subprocess.PIPE, stdout=subprocess.PIPE, text=True)
+from pagetree import Store, ask, fields
 
-
-def run(*arguments, input=None, allowed=(0,)):
-    command = STORE + list(map(str, arguments))
-    result = subprocess.run(command, input=input, text=True, capture_output=True, timeout=60)
-    assert result.returncode in allowed, (arguments, result.returncode, result.stderr)
-    return result.stdout
-
-
-def fields(text):
-    return {name: int(value) for name, value in (line.split(": ") for line in text.splitlines())}
+store = Store()
 
 
 def add_and_delete(count):
-    run("apply", input="".join(f"put\tz{key:07}\tpassing value\n" for key in range(count)))
-    run("apply", input="".join(f"delete\tz{key:07}\n" for key in range(count)))
+    store.run("apply", input="".join(f"put\tz{key:07}\tpassing value\n" for key in range(count)))
+    store.run("apply", input="".join(f"delete\tz{key:07}\n" for key in range(count)))
 
 
 def shrink():
-    before = fields(run("check"))
-    removed = fields(run("shrink"))["pages removed"]
-    after = fields(run("check"))
+    before = fields(store.run("check"))
+    removed = fields(store.run("shrink"))["pages removed"]
+    after = fields(store.run("check"))
     assert after["version"] > before["version"] if removed else after == before
     for name in ["pages", "free pages"]:
         assert after[name] == before[name] - removed
@@ -37,21 +26,21 @@ def shrink():
     return removed
 
 
-run("create")
+store.run("create")
 rows = "".join(f"k{key:07}\tsteady value\n" for key in range(100_000))
-run("apply", input="".join(f"put\t{row}" for row in rows.splitlines(True)))
-small = fields(run("check"))["pages"]
+store.run("apply", input="".join(f"put\t{row}" for row in rows.splitlines(True)))
+small = fields(store.run("check"))["pages"]
 
 for limit in [1, 3]:
-    run("keep", limit)
+    store.run("keep", limit)
     add_and_delete(2_000_000)
-    summary = run("check")
+    summary = store.run("check")
     assert shrink() > 10_000 and shrink() == 0
-    assert fields(run("check"))["pages"] <= small + 5 and run("scan") == rows
+    assert fields(store.run("check"))["pages"] <= small + 5 and store.run("scan") == rows
     if limit > 1:
         version = fields(summary)["version"]
-        assert run("check", "--at", version) == summary
-        assert run("scan", "--at", version - 1).count("\n") == 2_100_000
+        assert store.run("check", "--at", version) == summary
+        assert store.run("scan", "--at", version - 1).count("\n") == 2_100_000
 
 DEADLINE = time.monotonic() + 6
 
@@ -61,33 +50,31 @@ def write():
     while time.monotonic() < DEADLINE or removed == 0:
         add_and_delete(random.randint(1, 5000))
         if random.random() < 0.3:
-            with subprocess.Popen(STORE + ["shrink"], stdout=subprocess.DEVNULL) as writer:
+            with store.start("shrink") as writer:
                 time.sleep(random.random() * 0.005)
                 writer.kill()
-        removed += fields(run("shrink"))["pages removed"]
+        removed += fields(store.run("shrink"))["pages removed"]
     return f"{removed} pages removed"
 
 
 def look_up():
-    with subprocess.Popen(STORE + ["lookup"], **PIPES) as reader:
+    with store.start("lookup") as reader:
         while time.monotonic() < DEADLINE:
             key = f"z{random.randrange(5000):07}"
-            reader.stdin.write(key + "\n")
-            reader.stdin.flush()
-            assert reader.stdout.readline() in [f"{key}\n", f"{key}\tpassing value\n"]
+            assert ask(reader, key) in [f"{key}\n", f"{key}\tpassing value\n"]
             time.sleep(random.choice([0] * 50 + [0.02]))  # This lets its links go stale.
 
 
 def scan_and_check():
     last_rows = rows[rows.index("k0099000"):]
     while time.monotonic() < DEADLINE:
-        assert run("scan", "--from", "k0099000").startswith(last_rows)
-        run("check", allowed=(0, 3))
-        run("check", "--at", "latest", allowed=(0, 6))
+        assert store.run("scan", "--from", "k0099000").startswith(last_rows)
+        assert store.attempt("check").returncode in [0, 3]
+        assert store.attempt("check", "--at", "latest").returncode in [0, 6]
 
 
 with ThreadPoolExecutor(4) as pool:
     jobs = [pool.submit(work) for work in [write, look_up, look_up, scan_and_check]]
     print([job.result() for job in jobs][0])
 
-assert shrink() == 0 and run("scan") == rows
+assert shrink() == 0 and store.run("scan") == rows

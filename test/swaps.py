@@ -4,21 +4,12 @@ import ctypes
 import multiprocessing
 import os
 import random
-import subprocess
 import time
 
-PROGRAM = os.environ["PROGRAM"]
+from pagetree import Store, fields
+
 AT_FDCWD, RENAME_EXCHANGE = -100, 2
-
-
-def attempt(store, *arguments, input=""):
-    return subprocess.run([PROGRAM, store, *arguments], input=input, text=True, capture_output=True)
-
-
-def run(*arguments, **options):
-    result = attempt(*arguments, **options)
-    assert result.returncode == 0, (arguments, result.returncode, result.stderr)
-    return result.stdout
+live, spare = Store("live"), Store("spare")
 
 
 def rows(value):
@@ -39,11 +30,11 @@ def check_commands():
     """Returns the keys that were put."""
     put, scans = set(), set()
     for turn in range(300):
-        scanned = attempt("live", "scan", "--at", "3")
+        scanned = live.attempt("scan", "--at", "3")
         assert (scanned.returncode, scanned.stdout) in [(0, rows("h")), (0, rows("i")), (5, "")]
         scans.add(scanned.stdout)
 
-        written = attempt("live", "put", f"new{turn}", "")
+        written = live.attempt("put", f"new{turn}", "")
         assert written.returncode in [0, 5], written.stderr
         if written.returncode == 0:
             put.add(f"new{turn}")
@@ -56,10 +47,11 @@ for kind in ["folders", "links"]:
     os.mkdir(kind)
     os.chdir(kind)
     for name, place in [("h", "live"), ("i", "spare")]:
-        run(name, "create")
-        run(name, "keep", "1000")
-        run(name, "apply", input="".join(f"put\t{row}\n" for row in rows(name).splitlines()))
-        run(name, "put", "0001", "z")
+        store = Store(name)
+        store.run("create")
+        store.run("keep", "1000")
+        store.run("apply", input="".join(f"put\t{row}\n" for row in rows(name).splitlines()))
+        store.run("put", "0001", "z")
         (os.rename if kind == "folders" else os.symlink)(name, place)
 
     stop = multiprocessing.Event()
@@ -71,11 +63,11 @@ for kind in ["folders", "links"]:
         stop.set()
         trader.join()
 
-    stores = ["live", "spare"]
-    assert sorted(run(store, "scan", "--at", "3") for store in stores) == [rows("h"), rows("i")]
-    found = "".join(run(store, "scan", "--from", "new") for store in stores).split()
+    stores = [live, spare]
+    assert sorted(store.run("scan", "--at", "3") for store in stores) == [rows("h"), rows("i")]
+    found = "".join(store.run("scan", "--from", "new") for store in stores).split()
     assert sorted(found) == sorted(put)
     for store in stores:
-        for version in range(1, int(run(store, "versions").split()[3]) + 1):
-            run(store, "check", "--at", str(version))
+        for version in range(1, fields(store.run("versions"))["latest"] + 1):
+            store.run("check", "--at", version)
     os.chdir("..")
