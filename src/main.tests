@@ -9,6 +9,14 @@ import server/scenarios {
   power_loss, read_file_bytes, run_command, start_command, write_file,
 }
 
+// Runs the scene on a new machine, whose disk is empty.
+fn on_machine(scene: fn()) { scenarios.run(main, autostart: false, scene) }
+
+// Works on the machine's files, as another program would.
+fn on_disk<R>(work: fn() -> R fails io.Error) -> R {
+  main_host().run_function(() => work() catch e { panic("{e}") })
+}
+
 fn succeed(arguments: Str, input: Str = "") -> Text {
   result = run_command(arguments, input: input)
   expect result.exit_code == 0 and result.stderr == ""
@@ -17,7 +25,7 @@ fn succeed(arguments: Str, input: Str = "") -> Text {
 
 // Runs the scene with a store named s, in which a is 1 and b is 2.
 fn with_store(scene: fn()) {
-  scenarios.run(main, autostart: false, () => {
+  on_machine(() => {
     for command in ["s create", "s put a 1", "s put b 2"] { _ = succeed(command) }
     scene()
   })
@@ -65,7 +73,7 @@ fn no_newline(line_number: Int) -> Text {
 }
 
 test "apply refuses a last line with no newline, and lookup answers one" with scenarios {
-  scenarios.run(main, autostart: false, () => {
+  on_machine(() => {
     _ = succeed("s create")
     expect succeed("s apply", "put\tbalance\t12500\nput\tlimit\t900\nput\tuser:12\tkeep\n")
       == "committed 3\n"
@@ -130,7 +138,7 @@ fn expect_answer(process: HostProcess, number: Int, answer: Str) {
 }
 
 test "a lookup that stays open carries on after runs of keys are deleted" with scenarios {
-  scenarios.run(main, autostart: false, () => {
+  on_machine(() => {
     records = List.filled_by(16, number => "{long_key(number)}\tv{number}\n")
     expect succeed("s create") == ""
     expect succeed("s apply", records.map(line => "put\t{line}").join("")) == "committed 16\n"
@@ -169,7 +177,7 @@ test "only create makes a store" with scenarios {
 const diary = "Monday: walked to the harbor, and saw the boats come in.\n"
 
 test "create doesn't replace somebody's file named journal" with scenarios {
-  scenarios.run(main, autostart: false, () => {
+  on_machine(() => {
     write_file("s/journal", diary)
     expect run_command("s create").exit_code == 5
     expect read_file_bytes("s/journal") == diary.bytes
@@ -177,7 +185,7 @@ test "create doesn't replace somebody's file named journal" with scenarios {
 }
 
 test "files that only have a store's names aren't taken for one, and aren't cut" with scenarios {
-  scenarios.run(main, autostart: false, () => {
+  on_machine(() => {
     for name in ["pages", "journal"] { write_file("s/{name}", diary) }
     expect run_command(each("s create", "s put a 1", "s recover", "s keep 2", "s shrink")).exit_code
       == 4
@@ -189,7 +197,7 @@ test "in a folder with no store, a write changes no file, and succeeds only by m
   pages: List<u8>?,
   journal: List<u8>?,
 ) with scenarios {
-  scenarios.run(main, autostart: false, () => {
+  on_machine(() => {
     start = diary.repeat(each(0, 1, 200))
     var files = Map<Text, List<u8>>()
     if pages is some(rest) { files["s/pages"] = concat([start, rest]) }
@@ -205,7 +213,7 @@ test "in a folder with no store, a write changes no file, and succeeds only by m
 
 test "a damaged page is reported, and neither read nor written" with scenarios {
   with_store(() => {
-    var pages = read_file_bytes("s/pages") else panic("the store exists")
+    var pages = bytes_in("s/pages")
     pages[4096 + 60] ^= 1
     write_file("s/pages", pages)
     message = "page 1 is torn or unsettled, and the journal doesn't explain it"
@@ -217,7 +225,7 @@ test "a damaged page is reported, and neither read nor written" with scenarios {
 test "a write that needs a page when every number is taken fails, and changes nothing"
     with scenarios {
   with_store(() => {
-    var pages = read_file_bytes("s/pages") else panic("the store exists")
+    var pages = bytes_in("s/pages")
     full = header.Header { page_count: (1 << 32) - 1, first_free: none }
     pages[..4096].copy_from(full.to_page(3).settled_bytes(header.number))
     write_file("s/pages", pages)
@@ -250,9 +258,7 @@ test "two commands at once act as if one ran after the other" (
 }
 
 test "two commands that create the same store both succeed" with scenarios {
-  scenarios.run(main, autostart: false, () => check_concurrent("s create", "s create", reads: [
-    "s get a",
-  ]))
+  on_machine(() => check_concurrent("s create", "s create", reads: ["s get a"]))
 }
 
 test "whatever fails, a change is made or it isn't" with scenarios {
@@ -265,11 +271,11 @@ test "whatever fails, a change is made or it isn't" with scenarios {
 }
 
 test "whatever fails, a store is created or it isn't" with scenarios {
-  scenarios.run(main, autostart: false, () => check_all_or_nothing("s create", reads: ["s get a"]))
+  on_machine(() => check_all_or_nothing("s create", reads: ["s get a"]))
 }
 
 test "a commit is durable even in a store whose creation was cut short" with scenarios {
-  scenarios.run(main, autostart: false, () => {
+  on_machine(() => {
     _ = simulate(() => run_command("s create"))
     if run_command("s put a 1").exit_code == 0 {
       power_loss()
@@ -287,7 +293,7 @@ fn set_all(value: Str, padding: Size) -> Text {
 fn letters(scanned: Str) -> Text { scanned.lines().map(line => line[4..5]).join("") }
 
 fn with_tall_store(scene: fn()) {
-  scenarios.run(main, autostart: false, () => {
+  on_machine(() => {
     _ = succeed("s create")
     _ = succeed("s apply", set_all("a", 900))
     scene()
@@ -306,16 +312,10 @@ test "whatever fails, a transaction that splits or merges pages is made or it is
 }
 
 fn set_modes(folder_mode: Int, file_mode: Int) {
-  main_host()
-    .run_function(
-      () => {
-        file_details.chmod("s/pages", file_mode)
-        file_details.chmod("s/journal", file_mode)
-        file_details.chmod("s", folder_mode)
-      } catch e {
-        panic("{e}")
-      }
-    )
+  on_disk(() => {
+    for name in ["pages", "journal"] { file_details.chmod("s/{name}", file_mode) }
+    file_details.chmod("s", folder_mode)
+  })
 }
 
 fn expect_readers_agree_with_recovery(written: CommandResult) {
@@ -441,7 +441,7 @@ test "a power cut undoes all of a commit whose writer was killed while syncing i
 // An index of more than 341 pages is longer than a page, and is read in another way.
 test "after a writer dies in a transaction of many pages, readers see all of it or none"
     with scenarios {
-  scenarios.run(main, autostart: false, () => {
+  on_machine(() => {
     _ = succeed("s create")
     _ = succeed("s apply", set_many("a"))
     (sync, kept) = each((2, "a"), (3, "b"))
@@ -509,22 +509,37 @@ test "two writers and two readers can all run at once" with scenarios {
 
 // Runs the scene with a store named s, in which the keys k0000 to k0999 are all old.
 fn with_thousand_keys(scene: fn()) {
-  scenarios.run(main, autostart: false, () => {
+  on_machine(() => {
     _ = succeed("s create")
     _ = succeed("s apply", List.filled_by(1000, key => "put\tk{key.zero_pad(4)}\told\n").join(""))
     scene()
   })
 }
 
-// Another program's shared lock on a file's first bytes. It lasts until the result is dropped.
-fn lock_shared(name: Str, size: Int = 1 << 61) -> io.File {
-  file = main_host().run_function(() => io.open("s/{name}") catch e { panic("{e}") })
-  set_lock(file, :shared, size)
-  file
+type LockKind = fcntl | flock
+
+const whole_file = 1 << 61
+
+// Another program's shared lock on a file of the store, or none if it would have to wait for that.
+// An fcntl lock covers `size` bytes from the start. It lasts until the result is dropped.
+fn try_lock(name: Str, kind: LockKind = :fcntl, size: Int = whole_file) -> io.File? {
+  on_disk(() => {
+    file = io.open("s/{name}")
+    is_granted = match kind {
+      :fcntl => Disk.lock(file.handle, 0, size, :shared) == :done
+      :flock => FileControl.flock(file.handle, :shared) == :done
+    }
+
+    if is_granted { file } else { none }
+  })
 }
 
-fn set_lock(file: io.File, mode: system.Lock, size: Int = 1 << 61) {
-  expect main_host().run_function(() => Disk.lock(file.handle, 0, size, mode)) == :done
+fn lock_shared(name: Str, kind: LockKind = :fcntl, size: Int = whole_file) -> io.File {
+  try_lock(name, kind, size) else panic("no writer has its turn")
+}
+
+fn set_lock(file: io.File, mode: system.Lock) {
+  expect on_disk(() => Disk.lock(file.handle, 0, whole_file, mode)) == :done
 }
 
 // The writer's last three writes, of eleven, seal the header and two leaves.
@@ -562,10 +577,10 @@ test "wherever a writer died, shared locks on whole files change no reader's ans
     if operation == 110 { expect not is_killed }  // So no operation was left out.
 
     answers = every_reader()
-    pages_size = read_file_bytes("s/pages")?.size else panic("the store exists")
+    pages_size = bytes_in("s/pages").size
     for names in ["pages", "journal", "pages journal"] {
-      for size in [pages_size, 1 << 61] {
-        _locks = names.words().map(name => lock_shared(name, size))
+      for size in [pages_size, whole_file] {
+        _locks = names.words().map(name => lock_shared(name, size: size))
         expect every_reader() == answers
       }
     }
@@ -593,10 +608,6 @@ test "a shared lock that comes or goes at any point in a read doesn't change its
   })
 }
 
-fn store_files() -> List<List<u8>> {
-  ["s/pages", "s/journal"].map(name => read_file_bytes(name) else panic("the store exists"))
-}
-
 // Kills a put at this sync, and flips a bit of its journal, which has two images.
 fn spoil_journal_of_put(sync: Int, at: Size) {
   expect simulate(
@@ -604,7 +615,7 @@ fn spoil_journal_of_put(sync: Int, at: Size) {
     () => run_command("s put k0500 new"),
   ).exit_code == 137
 
-  var bytes = read_file_bytes("s/journal") else panic("the store exists")
+  var bytes = bytes_in("s/journal")
   bytes[at] ^= 1
   write_file("s/journal", bytes)
 }
@@ -617,11 +628,11 @@ test "a spoiled journal that a page depends on stops every write, and nothing ch
     with scenarios {
   with_thousand_keys(() => {
     spoil_journal_of_put(2, each(in_heading, in_index, in_leaf_image))
-    (files, refusal) = (store_files(), run_command("s get k0500"))
+    (files, refusal) = (contents_of("s"), run_command("s get k0500"))
     expect refusal.exit_code == 4 and refusal.stderr.contains("damaged: page ")
     for command in ["s recover", "s put k0000 new", "s delete k0999", "s apply", "s shrink"] {
       expect run_command(command) == refusal
-      expect store_files() == files
+      expect contents_of("s") == files
     }
   })
 }
@@ -648,7 +659,7 @@ test "a journal that no page depends on is discarded" with scenarios {
 test "giving up on a spoiled journal lets writes reach the pages that are sound" with scenarios {
   with_thousand_keys(() => {
     spoil_journal_of_put(2, in_index)
-    write_file("s/journal", store_files()[1][..each(0, 40)])
+    write_file("s/journal", bytes_in("s/journal")[..each(0, 40)])
     expect succeed("s recover") == "nothing to recover\n"
     expect succeed("s put k0000 new") == "" and succeed("s get k0000") == "new\n"
     expect run_command(each("s get k0500", "s put k0500 new", "s check")).exit_code == 4
@@ -714,8 +725,7 @@ test "the file of kept pages gets the permissions of the pages, even if a keep w
     if operation == 100 { expect not is_killed }  // So no operation was left out.
 
     _ = succeed("s keep 2")
-    found = main_host()
-      .run_function(() => file_details.metadata("s/kept-pages", true) catch e { panic("{e}") })
+    found = on_disk(() => file_details.metadata("s/kept-pages", true))
     expect found?.mode == mode
   })
 }
@@ -723,7 +733,7 @@ test "the file of kept pages gets the permissions of the pages, even if a keep w
 const not_kept = CommandResult { exit_code: 6, stderr: "pagetree: that commit is not kept\n" }
 
 test "a kept commit can be read by its version" with scenarios {
-  scenarios.run(main, autostart: false, () => {
+  on_machine(() => {
     expect succeed("s create") == "" and succeed("s keep 3") == ""
     input = "put\tann\t70\nput\tbob\t30\nput\tann\t45\nput\tbob\t55\n"
       + "delete\tann\nput\tcy\t45\nput\tbob\t10\nput\tcy\t90\n"
@@ -781,7 +791,7 @@ test "an open lookup stays on its commit until that's dropped, even if the store
     process.type_text("a\n")
     expect becomes_true(1s, () => process.stdout() == "a\t1\n")
 
-    main_host().run_function(() => io.rename("s", "t") catch e { panic("{e}") })
+    on_disk(() => io.rename("s", "t"))
     for command in ["s create", "s keep 3", "t keep 3", "t put a 2"] { _ = succeed(command) }
     process.type_text("a\n")
     expect becomes_true(1s, () => process.stdout() == "a\t1\na\t1\n")
@@ -799,7 +809,7 @@ test "if what's kept is spoiled or lost, other reads work, and keep 1 gets rid o
     match each(0..3) {
       0 => write_file("s/kept-pages", "")
       1 => write_file("s/kept-pages", diary.repeat(500))
-      else => main_host().run_function(() => io.remove("s/kept-pages") catch e { panic("{e}") })
+      else => on_disk(() => io.remove("s/kept-pages"))
     }
 
     stderr = "pagetree: what's kept of version 3 is spoiled or lost, and `keep 1` gets rid of that damage\n"
@@ -849,8 +859,7 @@ test "whatever fails, a user who can't write can read every commit that's kept" 
     if is_cut { power_loss() }
 
     set_modes(0o555, 0o444)
-    main_host()
-      .run_function(() => file_details.chmod("s/kept-pages", 0o444) catch e { panic("{e}") })
+    on_disk(() => file_details.chmod("s/kept-pages", 0o444))
     _locks = ["pages", "journal", "kept-pages"].map(name => lock_shared(name))
 
     listed = succeed("s versions")
@@ -892,7 +901,7 @@ fn long_value(letter: Str) -> Text { letter.repeat(9000) }
 // Runs the scene with a store named s at version 6, or 7 if it keeps more than one commit. Of its
 // eleven pages, the last three are free, and so are two others.
 fn with_free_end(limit: Limit, scene: fn()) {
-  scenarios.run(main, autostart: false, () => {
+  on_machine(() => {
     expect succeed("s create") == ""
     if limit > 1 { _ = succeed("s keep {limit}") }
     input = "put\ta\t{long_value("x")}\nput\tm\t{long_value("y")}\nput\tz\t{long_value("z")}\n"
@@ -908,7 +917,7 @@ fn summary(version: Int, pages: Int, free_pages: Int) -> Text {
 }
 
 fn pages_in_file() -> Int {
-  size = read_file_bytes("s/pages")?.size else panic("the store exists")
+  size = bytes_in("s/pages").size
   expect size % 4096 == 0
   size / 4096
 }
@@ -920,8 +929,8 @@ test "shrink removes the free pages at the end, and the others are used again" w
     expect succeed("s shrink") == "pages removed: 3\n"
     expect succeed("s check") == summary(7, 8, 2) and pages_in_file() == 8
 
-    files = store_files()
-    expect succeed("s shrink") == "pages removed: 0\n" and store_files() == files
+    files = contents_of("s")
+    expect succeed("s shrink") == "pages removed: 0\n" and contents_of("s") == files
     expect succeed("s apply", "put\ta\t{long_value("z")}\n") == "committed 1\n"
     expect succeed("s check") == summary(8, 8, 0)
     expect succeed("s scan") == "a\t{long_value("z")}\nm\t{long_value("y")}\n"
@@ -947,15 +956,15 @@ test "a shrink counts among the kept commits only if it removes a page" with sce
 test "while what's kept is lost, a shrink is refused like any other commit" with scenarios {
   with_free_end(3, () => {
     write_file("s/kept-pages", "")
-    files = store_files()
-    expect run_command("s shrink").exit_code == 4 and store_files() == files
+    files = contents_of("s")
+    expect run_command("s shrink").exit_code == 4 and contents_of("s") == files
     expect succeed("s keep 1") == "" and succeed("s shrink") == "pages removed: 3\n"
   })
 }
 
 test "a shrink that removes no page still cuts off what no commit added" with scenarios {
   with_store(() => {
-    write_file("s/pages", concat([store_files()[0], diary.repeat(each(1, 200))]))
+    write_file("s/pages", concat([bytes_in("s/pages"), diary.repeat(each(1, 200))]))
     expect succeed("s shrink") == "pages removed: 0\n" and pages_in_file() == 2
     expect succeed("s versions") == kept_versions(3, 3, 1)
   })
@@ -1035,13 +1044,9 @@ test "a shrink and another command at once act as if one ran after the other" wi
   })
 }
 
-fn on_disk(change: fn() fails io.Error) {
-  main_host().run_function(() => change() catch e { panic("{e}") })
-}
-
 // Runs the scene with stores named s and t, which have the same history but share no value.
 fn with_two_stores(scene: fn()) {
-  scenarios.run(main, autostart: false, () => {
+  on_machine(() => {
     for name in ["s", "t"] {
       for command in ["create", "keep 9", "put a {name}3", "put a {name}4"] {
         _ = succeed("{name} {command}")
@@ -1070,6 +1075,8 @@ test "a writer whose store is moved away while it waits leaves both stores' kept
     expect succeed("{if is_replaced { "s" } else { "t" }} get a --at 3") == "t3\n"
   })
 }
+
+fn bytes_in(path: Str) -> List<u8> { read_file_bytes(path) else panic("the file exists") }
 
 const file_names: List<Text> = ["journal", "kept-pages", "pages"]
 
@@ -1136,7 +1143,7 @@ fn Move.make(self) -> (Text, Text) {
 
 test "whenever its store is moved, a command uses just one store, or fails and changes none"
     with scenarios {
-  scenarios.run(main, autostart: false, () => {
+  on_machine(() => {
     (past, move) = (each(Past.all), each(Move.all))
     command = each(
       "put a 1",
@@ -1208,24 +1215,9 @@ test "a writer needn't be able to list the store's folder" with scenarios {
   })
 }
 
-type LockKind = fcntl | flock
-
-// Another program's shared lock on all of the pages, or none if it would have to wait for that.
-fn try_lock(kind: LockKind) -> io.File? {
-  main_host().run_function(() => {
-    file = io.open("s/pages") catch e { panic("{e}") }
-    is_granted = match kind {
-      :fcntl => Disk.lock(file.handle, 0, 1 << 61, :shared) == :done
-      :flock => FileControl.flock(file.handle, :shared) == :done
-    }
-
-    if is_granted { file } else { none }
-  })
-}
-
 test "a put waits for a shared flock on the pages, and readers don't" with scenarios {
   with_store(() => {
-    lock = try_lock(:flock)
+    lock = lock_shared("pages", :flock)
     process = start_command("s put a 2")
     expect process.wait_for_exit(1s) is none and succeed("s get a") == "1\n"
     _ = take lock
@@ -1235,7 +1227,7 @@ test "a put waits for a shared flock on the pages, and readers don't" with scena
 
 test "a shared lock of either kind is granted only between transactions, and then no file changes"
     with scenarios {
-  scenarios.run(main, autostart: false, () => {
+  on_machine(() => {
     (kind, past) = (each(LockKind.all), each(Past.all))
     command = each("put z 1", "delete z", "keep 2", "keep 1", "shrink", "recover")
     _ = store_with(past, "s")
@@ -1253,14 +1245,17 @@ test "a shared lock of either kind is granted only between transactions, and the
         1m,
         () => succeed("s {command}"),
         caller => {
-          _lock = try_lock(kind) else return
+          _lock = try_lock("pages", kind) else return
           copied = contents_of("s")
           expect copied == before or copied == after
           sim.pause(caller, 0s)
           expect tasks.sleep(100ms) == :woke and contents_of("s") == copied
 
           // A writer that's waiting keeps nobody from taking the other kind as well.
-          expect becomes_true(1s, () => LockKind.all.all(other => try_lock(other) is not none))
+          expect becomes_true(
+            1s,
+            () => LockKind.all.all(other => try_lock("pages", other) is not none),
+          )
         },
       )
 
@@ -1278,7 +1273,7 @@ test "a disk that has no flock can be written" with scenarios {
 }
 
 test "a large value slows no work on the keys around it" with scenarios {
-  scenarios.run(main, autostart: false, () => {
+  on_machine(() => {
     _ = succeed("s create")
     _ = succeed("s apply", "put\tvideo\t{"x".repeat(2_000_000)}\n")
     for key in ["zone:1", "a", "vide", "video0"] {
@@ -1296,7 +1291,7 @@ test "a large value slows no work on the keys around it" with scenarios {
 
 test "a large value and long keys are kept like any others, and putting a present value commits"
     with scenarios {
-  scenarios.run(main, autostart: false, () => {
+  on_machine(() => {
     (video, query) = ("x".repeat(70_000), "query:{"x".repeat(4100)}")
     expect succeed("s create") == "" and succeed("s keep 4") == ""
     input = "put\ta\t1\nput\tvideo\t{video}\nput\twork:1\tx\nput\t{query}1\tv\nput\t{query}2\tv\n"
