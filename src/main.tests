@@ -394,15 +394,35 @@ test "a check that's overtaken starts again, or says that the store is busy if i
   })
 }
 
-// The second sync is of the pages, and the third is of the header.
+// What a commit syncs, in order. It has kept pages only if the store keeps earlier commits.
+type Stage = journal | kept_pages | pages | header | seals
+
+// The fault that kills the next commit in s once it has written this stage, and is about to sync
+// it.
+fn crash_syncing(stage: Stage) -> Text {
+  has_kept_pages = not succeed("s versions").ends_with("keep: 1\n")
+  stages = Stage.all.filter(other => has_kept_pages or other != :kept_pages)
+  "crash(Disk.sync, {1 + (stages.find(stage) else panic("the commit has that stage"))})"
+}
+
+// Runs a command that these faults kill.
+fn run_killed(faults: Str, arguments: Str, input: Str = "") -> CommandResult {
+  result = simulate(replay: faults, () => run_command(arguments, input: input))
+  expect result.exit_code == 137
+  result
+}
+
+fn kill_syncing(stage: Stage, arguments: Str, input: Str = "") {
+  _ = run_killed(crash_syncing(stage), arguments, input)
+}
+
 test "recover says whether it undid a transaction or finished it" with scenarios {
   with_store(() => {
-    (sync, report, value) = each(
-      (2, "rolled back an unfinished transaction\n", "1\n"),
-      (3, "finished a committed transaction\n", "9\n"),
+    (stage, report, value) = each(
+      (Stage.pages, "rolled back an unfinished transaction\n", "1\n"),
+      (:header, "finished a committed transaction\n", "9\n"),
     )
-    expect simulate(replay: "crash(Disk.sync, {sync})", () => run_command("s put a 9")).exit_code
-      == 137
+    kill_syncing(stage, "s put a 9")
     expect succeed("s recover") == report and succeed("s get a") == value
   })
 }
@@ -429,9 +449,8 @@ test "a power cut never undoes what a reader saw under a live writer" with scena
 // README.md gives this as a limit. No reader can tell whether the header is on the disk.
 test "a power cut undoes all of a commit whose writer was killed while syncing it" with scenarios {
   with_tall_store(() => {
-    faults = "crash(Disk.sync, 3), power_loss(end_of_command, 1)"
-    written = simulate(replay: faults, write_b)
-    expect written.exit_code == 137
+    faults = "{crash_syncing(:header)}, power_loss(end_of_command, 1)"
+    written = run_killed(faults, "s apply", set_all("b", 1500))
     expect letters(succeed("s scan")) == "b".repeat(12)
     expect letters(succeed("s scan")) == "a".repeat(12)
     expect_readers_agree_with_recovery(written)
@@ -444,12 +463,8 @@ test "after a writer dies in a transaction of many pages, readers see all of it 
   on_machine(() => {
     _ = succeed("s create")
     _ = succeed("s apply", set_many("a"))
-    (sync, kept) = each((2, "a"), (3, "b"))
-    written = simulate(
-      replay: "crash(Disk.sync, {sync})",
-      () => run_command("s apply", input: set_many("b")),
-    )
-    expect written.exit_code == 137
+    (stage, kept) = each((Stage.pages, "a"), (:header, "b"))
+    kill_syncing(stage, "s apply", set_many("b"))
 
     seen = succeed("s scan")
     expect letters(seen) == kept.repeat(400)
@@ -546,11 +561,8 @@ fn set_lock(file: io.File, mode: system.Lock) {
 test "another program's shared lock hides no part of a commit whose writer died sealing it"
     with scenarios {
   with_thousand_keys(() => {
-    written = simulate(
-      replay: "crash(Disk.write_at, {each(11, 10)})",
-      () => run_command("s apply", input: "put\tk0000\tnew\nput\tk0999\tnew\n"),
-    )
-    expect written.exit_code == 137
+    changes = "put\tk0000\tnew\nput\tk0999\tnew\n"
+    _ = run_killed("crash(Disk.write_at, {each(11, 10)})", "s apply", changes)
 
     (keys, answers) = ("k0000\nk0999\n", "k0000\tnew\nk0999\tnew\n")
     expect succeed("s lookup", keys) == answers
@@ -590,7 +602,7 @@ test "wherever a writer died, shared locks on whole files change no reader's ans
 test "a shared lock that comes or goes at any point in a read doesn't change its answer"
     with scenarios {
   with_store(() => {
-    expect simulate(replay: "crash(Disk.sync, 3)", () => run_command("s put a 9")).exit_code == 137
+    kill_syncing(:header, "s put a 9")
     file = lock_shared("pages")
     (first, second) = each((system.Lock.shared, system.Lock.unlock), (:unlock, :shared))
     for operation in 1..=40 {
@@ -608,13 +620,9 @@ test "a shared lock that comes or goes at any point in a read doesn't change its
   })
 }
 
-// Kills a put at this sync, and flips a bit of its journal, which has two images.
-fn spoil_journal_of_put(sync: Int, at: Size) {
-  expect simulate(
-    replay: "crash(Disk.sync, {sync})",
-    () => run_command("s put k0500 new"),
-  ).exit_code == 137
-
+// Kills a put at this stage, and flips a bit of its journal, which has two images.
+fn spoil_journal_of_put(stage: Stage, at: Size) {
+  kill_syncing(stage, "s put k0500 new")
   var bytes = bytes_in("s/journal")
   bytes[at] ^= 1
   write_file("s/journal", bytes)
@@ -627,7 +635,7 @@ const in_index = 3 * 4096 + 5
 test "a spoiled journal that a page depends on stops every write, and nothing changes"
     with scenarios {
   with_thousand_keys(() => {
-    spoil_journal_of_put(2, each(in_heading, in_index, in_leaf_image))
+    spoil_journal_of_put(:pages, each(in_heading, in_index, in_leaf_image))
     (files, refusal) = (contents_of("s"), run_command("s get k0500"))
     expect refusal.exit_code == 4 and refusal.stderr.contains("damaged: page ")
     for command in ["s recover", "s put k0000 new", "s delete k0999", "s apply", "s shrink"] {
@@ -637,11 +645,10 @@ test "a spoiled journal that a page depends on stops every write, and nothing ch
   })
 }
 
-// The fourth sync is of the seals.
 test "a commit that was sealed isn't said to be rolled back when its journal is spoiled"
     with scenarios {
   with_thousand_keys(() => {
-    spoil_journal_of_put(4, each(in_heading, in_index))
+    spoil_journal_of_put(:seals, each(in_heading, in_index))
     expect succeed("s recover") == "finished a committed transaction\n"
     expect succeed("s get k0500") == "new\n"
   })
@@ -658,7 +665,7 @@ test "a journal that no page depends on is discarded" with scenarios {
 
 test "giving up on a spoiled journal lets writes reach the pages that are sound" with scenarios {
   with_thousand_keys(() => {
-    spoil_journal_of_put(2, in_index)
+    spoil_journal_of_put(:pages, in_index)
     write_file("s/journal", bytes_in("s/journal")[..each(0, 40)])
     expect succeed("s recover") == "nothing to recover\n"
     expect succeed("s put k0000 new") == "" and succeed("s get k0000") == "new\n"
@@ -753,7 +760,7 @@ test "a kept commit can be read by its version" with scenarios {
 test "a version that's too old, was rolled back or is yet to come is not kept" with scenarios {
   with_store(() => {
     _ = succeed("s keep 2")
-    expect simulate(replay: "crash(Disk.sync, 3)", () => run_command("s put a 9")).exit_code == 137
+    kill_syncing(:pages, "s put a 9")
     expect succeed("s versions") == kept_versions(3, 4, 2)
       and run_command("s scan --at 5") == not_kept
     _ = succeed("s put a 3")
