@@ -17,6 +17,32 @@ fn on_disk<R>(work: fn() -> R fails io.Error) -> R {
   main_host().run_function(() => work() catch e { panic("{e}") })
 }
 
+// Runs the command again and again, each time from the disk as it is now, and pauses it before a
+// later file operation to run `meanwhile`. `check` gets both results. In the last round the command
+// ends first, so that no operation is left out, and the second result is none.
+fn at_each_operation<A, B>(
+  command: concurrent fn() -> A,
+  meanwhile: concurrent fn(Int) -> B,
+  check: fn(A, B?),
+) {
+  start = main_host().edit_disk((edit disk) => copy disk)
+  var operation = 0, was_paused = true
+  while was_paused {
+    operation += 1
+    main_host().edit_disk((edit disk) => disk = copy start)
+    (result, seen) = sim.pause_at_file_operation(operation, 1m, command, meanwhile)
+    was_paused = seen is not none
+    check(result, seen)
+  }
+
+  expect operation > 1
+}
+
+// Kills the command before each of its file operations, and at last lets it end.
+fn after_each_kill(command: concurrent fn() -> CommandResult, check: fn()) {
+  at_each_operation(command, caller => sim.kill(caller), (_, _) => check())
+}
+
 fn succeed(arguments: Str, input: Str = "") -> Text {
   result = run_command(arguments, input: input)
   expect result.exit_code == 0 and result.stderr == ""
@@ -352,20 +378,15 @@ test "after a power cut, a user who can't write sees what recovery will keep" wi
 test "a reader that's overtaken retries, or says that the store is busy if it may not"
     with scenarios {
   with_store(() => {
-    (old_value, new_value) = ("o".repeat(9000), "n".repeat(9000))
+    (old_value, new_value) = (long_value("o"), long_value("n"))
+    _ = succeed("s put a {old_value}")
     retries = each(0, 1)
     var outcomes = List<CommandResult>()
-    for operation in 1..=30 {
-      _ = succeed("s put a {old_value}")
-      (result, _) = sim.pause_at_file_operation(
-        operation,
-        1m,
-        () => run_command("s get a --retries {retries}"),
-        _ => succeed("s put a {new_value}"),
-      )
-
-      outcomes.push_unique(result)
-    }
+    at_each_operation(
+      () => run_command("s get a --retries {retries}"),
+      _ => succeed("s put a {new_value}"),
+      (result, _) => outcomes.push_unique(result),
+    )
 
     busy = CommandResult { exit_code: 3, stderr: "pagetree: the store is busy\n" }
     var expected: List<CommandResult> = [CommandResult { stdout: "{new_value}\n" }]
@@ -380,15 +401,11 @@ test "a check that's overtaken starts again, or says that the store is busy if i
   with_store(() => {
     retries = each(0, 1)
     var exit_codes = List<Int>()
-    for operation in 1..=30 {
-      (result, _) = sim.pause_at_file_operation(
-        operation,
-        1m,
-        () => run_command("s check --retries {retries}"),
-        _ => succeed("s put a 1"),
-      )
-      exit_codes.push_unique(result.exit_code)
-    }
+    at_each_operation(
+      () => run_command("s check --retries {retries}"),
+      _ => succeed("s put a 1"),
+      (result, _) => exit_codes.push_unique(result.exit_code),
+    )
 
     expect exit_codes == if retries == 0 { [0, 3] } else { [0] }
   })
@@ -429,20 +446,15 @@ test "recover says whether it undid a transaction or finished it" with scenarios
 
 test "a power cut never undoes what a reader saw under a live writer" with scenarios {
   with_store(() => {
-    operation = each(1..=80)
-    (_, seen) = sim.pause_at_file_operation(
-      operation,
-      1m,
+    at_each_operation(
       () => run_command("s put a 9"),
       _ => {
         value = succeed("s get a")
         power_loss()
         value
       },
+      (_, seen) => if seen != "1\n" { expect succeed("s get a") == "9\n" },
     )
-
-    if operation == 80 { expect seen is none }  // So no operation was left out.
-    if seen != "1\n" { expect succeed("s get a") == "9\n" }
   })
 }
 
@@ -575,28 +587,17 @@ fn every_reader() -> List<Text> {
   ["s get k00", "s lookup", "s scan", "s check"].map(command => succeed(command, "k00\nk11\n"))
 }
 
-// Kills the command just before this file operation. Returns false if it ended first.
-fn kill_at(operation: Int, command: fn() -> CommandResult) -> Bool {
-  (_, killed) = sim.pause_at_file_operation(operation, 1m, command, caller => sim.kill(caller))
-  killed is not none
-}
-
 test "wherever a writer died, shared locks on whole files change no reader's answer"
     with scenarios {
-  with_tall_store(() => {
-    operation = each(1..=110)
-    is_killed = kill_at(operation, write_b)
-    if operation == 110 { expect not is_killed }  // So no operation was left out.
-
+  with_tall_store(() => after_each_kill(write_b, () => {
     answers = every_reader()
-    pages_size = bytes_in("s/pages").size
     for names in ["pages", "journal", "pages journal"] {
-      for size in [pages_size, whole_file] {
+      for size in [bytes_in("s/pages").size, whole_file] {
         _locks = names.words().map(name => lock_shared(name, size: size))
         expect every_reader() == answers
       }
     }
-  })
+  }))
 }
 
 test "a shared lock that comes or goes at any point in a read doesn't change its answer"
@@ -605,18 +606,12 @@ test "a shared lock that comes or goes at any point in a read doesn't change its
     kill_syncing(:header, "s put a 9")
     file = lock_shared("pages")
     (first, second) = each((system.Lock.shared, system.Lock.unlock), (:unlock, :shared))
-    for operation in 1..=40 {
-      set_lock(file, first)
-      (seen, changed) = sim.pause_at_file_operation(
-        operation,
-        1m,
-        () => succeed("s get a"),
-        _ => set_lock(file, second),
-      )
-
-      if operation == 40 { expect changed is none }  // So no operation was left out.
-      expect seen == "9\n"
-    }
+    set_lock(file, first)
+    at_each_operation(
+      () => succeed("s get a"),
+      _ => set_lock(file, second),
+      (seen, _) => { expect seen == "9\n" },
+    )
   })
 }
 
@@ -711,14 +706,16 @@ test "keep takes only a whole number from 1 to a million" with scenarios {
 test "a keep 1 that's killed has given its space back once the next write has run" with scenarios {
   with_store(() => {
     for command in ["s keep 5", "s put a 2"] { _ = succeed(command) }
-    operation = each(1..=90)
-    is_killed = kill_at(operation, () => run_command("s keep 1"))
-    if operation == 90 { expect not is_killed }  // So no operation was left out.
-
-    _ = succeed(each("s recover", "s delete c"))
-    is_empty = read_file_bytes("s/kept-pages")?.size == 0
-    expect succeed("s versions")
-      == if is_empty { kept_versions(6, 6, 1) } else { kept_versions(3, 5, 5) }
+    next_write = each("s recover", "s delete c")
+    after_each_kill(
+      () => run_command("s keep 1"),
+      () => {
+        _ = succeed(next_write)
+        is_empty = read_file_bytes("s/kept-pages")?.size == 0
+        expect succeed("s versions")
+          == if is_empty { kept_versions(6, 6, 1) } else { kept_versions(3, 5, 5) }
+      },
+    )
   })
 }
 
@@ -727,13 +724,13 @@ test "the file of kept pages gets the permissions of the pages, even if a keep w
   with_store(() => {
     mode = each(0o600, 0o664)
     set_modes(0o755, mode)
-    operation = each(1..=100)
-    is_killed = kill_at(operation, () => run_command("s keep 2"))
-    if operation == 100 { expect not is_killed }  // So no operation was left out.
-
-    _ = succeed("s keep 2")
-    found = on_disk(() => file_details.metadata("s/kept-pages", true))
-    expect found?.mode == mode
+    after_each_kill(
+      () => run_command("s keep 2"),
+      () => {
+        _ = succeed("s keep 2")
+        expect on_disk(() => file_details.metadata("s/kept-pages", true))?.mode == mode
+      },
+    )
   })
 }
 
@@ -887,19 +884,15 @@ test "wherever a reader is overtaken, it has its commit's answers, or stops with
     with scenarios {
   with_three_kept(() => {
     (command, commits) = (each("s scan", "s check"), each(2, 4))
-    (expected, operation) = (succeed(command), each(1..=50))
-    (seen, overtaken) = sim.pause_at_file_operation(
-      operation,
-      1m,
+    expected = succeed(command)
+    at_each_operation(
       () => run_command("{command} --at 6 --retries 0"),
       _ => for turn in 0..commits { _ = succeed("s apply", set_all("e", [10, 5000][turn % 2])) },
+      (seen, _) => if seen != CommandResult { stdout: expected } {
+        expect commits == 4 and CommandResult { ..seen, stdout: "" } == not_kept
+        expect expected.starts_with(seen.stdout)
+      },
     )
-
-    if operation == 50 { expect overtaken is none }  // So no operation was left out.
-    if seen != CommandResult { stdout: expected } {
-      expect commits == 4 and CommandResult { ..seen, stdout: "" } == not_kept
-      expect expected.starts_with(seen.stdout)
-    }
   })
 }
 
@@ -1022,25 +1015,26 @@ test "wherever a shrink is killed, readers see one commit, and the next shrink d
   with_free_end(limit, () => {
     (rows, before) = (succeed("s scan"), succeed("s check"))
     version = if limit == 1 { 6 } else { 7 }
-    operation = each(1..=120)
-    is_killed = kill_at(operation, () => run_command("s shrink"))
-    if operation == 120 { expect not is_killed }  // So no operation was left out.
+    after_each_kill(
+      () => run_command("s shrink"),
+      () => {
+        set_modes(0o555, 0o444)
+        seen = succeed("s check")
+        is_made = seen != before
+        if is_made { expect seen == summary(version + 1, 8, 2) }
+        if limit > 1 or not is_made { expect succeed("s check --at {version}") == before }
+        {
+          _lock = lock_shared("pages")
+          expect succeed("s check") == seen and succeed("s check --at latest") == seen
+          expect succeed("s scan") == rows
+        }
 
-    set_modes(0o555, 0o444)
-    seen = succeed("s check")
-    is_made = seen != before
-    if is_made { expect seen == summary(version + 1, 8, 2) }
-    if limit > 1 or not is_made { expect succeed("s check --at {version}") == before }
-    {
-      _lock = lock_shared("pages")
-      expect succeed("s check") == seen and succeed("s check --at latest") == seen
-      expect succeed("s scan") == rows
-    }
-
-    set_modes(0o755, 0o644)
-    expect succeed("s shrink") == "pages removed: {if is_made { 0 } else { 3 }}\n"
-    expect pages_in_file() == 8 and succeed("s scan") == rows
-    expect succeed("s check").ends_with("pages: 8\nfree pages: 2\n")
+        set_modes(0o755, 0o644)
+        expect succeed("s shrink") == "pages removed: {if is_made { 0 } else { 3 }}\n"
+        expect pages_in_file() == 8 and succeed("s scan") == rows
+        expect succeed("s check").ends_with("pages: 8\nfree pages: 2\n")
+      },
+    )
   })
 }
 
@@ -1168,36 +1162,30 @@ test "whenever its store is moved, a command uses just one store, or fails and c
 
     (first, second) = (store_with(past, "s"), store_with(past, "t"))
     (on_first, on_second) = (undisturbed(command, first), undisturbed(command, second))
-    var operation = 0
-    loop {
-      operation += 1
-      on_disk(() => io.remove_tree("home"))
-      write_store("home/live", first)
-      write_store("home/next", second)
-      (result, moved) = sim.pause_at_file_operation(
-        operation,
-        1m,
-        () => run_command("home/live {command}", input: "a\nz\n"),
-        _ => move.make(),
-      )
+    write_store("home/live", first)
+    write_store("home/next", second)
+    at_each_operation(
+      () => run_command("home/live {command}", input: "a\nz\n"),
+      _ => move.make(),
+      (result, moved) => {
+        (first_name, second_name) = moved else return
+        var left = [contents_of(first_name), contents_of(second_name)]
 
-      (first_name, second_name) = moved else break
-      var left = [contents_of(first_name), contents_of(second_name)]
+        // Files can also be moved one by one just as `keep` makes its own, which it does after any
+        // recovery. Either store may then get that file, empty.
+        if move == :replace_files and command == "keep 2" and result.exit_code == 5 {
+          for edit contents in left {
+            if contents[1]?.size == 0 { contents[1] = none }
+          }
 
-      // Files can also be moved one by one just as `keep` makes its own, which it does after any
-      // recovery. Either store may then get that file, empty.
-      if move == :replace_files and command == "keep 2" and result.exit_code == 5 {
-        for edit contents in left {
-          if contents[1]?.size == 0 { contents[1] = none }
+          if left[0] == undisturbed("recover", first).1 { left[0] = first }
         }
 
-        if left[0] == undisturbed("recover", first).1 { left[0] = first }
-      }
-
-      expect (result, left) == (on_first.0, [on_first.1, second])
-        or (result, left) == (on_second.0, [first, on_second.1])
-        or (result.exit_code, result.stdout, left) == (5, "", [first, second])
-    }
+        expect (result, left) == (on_first.0, [on_first.1, second])
+          or (result, left) == (on_second.0, [first, on_second.1])
+          or (result.exit_code, result.stdout, left) == (5, "", [first, second])
+      },
+    )
   })
 }
 
@@ -1242,33 +1230,23 @@ test "a shared lock of either kind is granted only between transactions, and the
     before = contents_of("s")
     after = undisturbed(command, before).1
 
-    var operation = 0
-    loop {
-      operation += 1
-      on_disk(() => io.remove_tree("s"))
-      write_store("s", before)
-      (_, paused) = sim.pause_at_file_operation(
-        operation,
-        1m,
-        () => succeed("s {command}"),
-        caller => {
-          _lock = try_lock("pages", kind) else return
-          copied = contents_of("s")
-          expect copied == before or copied == after
-          sim.pause(caller, 0s)
-          expect tasks.sleep(100ms) == :woke and contents_of("s") == copied
+    at_each_operation(
+      () => succeed("s {command}"),
+      caller => {
+        _lock = try_lock("pages", kind) else return
+        copied = contents_of("s")
+        expect copied == before or copied == after
+        sim.pause(caller, 0s)
+        expect tasks.sleep(100ms) == :woke and contents_of("s") == copied
 
-          // A writer that's waiting keeps nobody from taking the other kind as well.
-          expect becomes_true(
-            1s,
-            () => LockKind.all.all(other => try_lock("pages", other) is not none),
-          )
-        },
-      )
-
-      expect contents_of("s") == after
-      if paused is none { break }
-    }
+        // A writer that's waiting keeps nobody from taking the other kind as well.
+        expect becomes_true(
+          1s,
+          () => LockKind.all.all(other => try_lock("pages", other) is not none),
+        )
+      },
+      (_, _) => { expect contents_of("s") == after },
+    )
   })
 }
 
