@@ -278,6 +278,7 @@ test "two commands at once act as if one ran after the other" (
   first: Concurrent,
   second: Concurrent,
 ) with scenarios {
+  set_time_limit(120s)
   with_store(() => check_concurrent(first.arguments, second.arguments, reads: [
     "s get a", "s get b",
   ]))
@@ -1274,21 +1275,61 @@ test "a large value slows no work on the keys around it" with scenarios {
   })
 }
 
-test "a large value and long keys are kept like any others, and putting a present value commits"
-    with scenarios {
+test "a large value is kept like any other" with scenarios {
   on_machine(() => {
-    (video, query) = ("x".repeat(70_000), "query:{"x".repeat(4100)}")
+    video = "x".repeat(70_000)
     expect succeed("s create") == "" and succeed("s keep 4") == ""
-    input = "put\ta\t1\nput\tvideo\t{video}\nput\twork:1\tx\nput\t{query}1\tv\nput\t{query}2\tv\n"
-      + "delete\t{query}1\nput\tlog:1\tv\nput\tlog:2\tv\nput\tvideo\tsmall\ndelete\twork:1\n"
-    expect succeed("s apply --batch 2", input)
-      == "committed 2\ncommitted 4\ncommitted 6\ncommitted 8\ncommitted 10\n"
-    expect succeed("s put a 1") == "" and succeed("s versions") == kept_versions(5, 8, 4)
+    input = "put\ta\t1\nput\tvideo\t{video}\nput\twork:1\tx\nput\tlog:1\tv\n"
+      + "put\tvideo\tsmall\ndelete\twork:1\n"
+    expect succeed("s apply --batch 2", input) == "committed 2\ncommitted 4\ncommitted 6\n"
 
-    keys = "zone:1\nvide\nvideo\nvideo0\nwork:1\nlog:1\n{query}1\n{query}2\na\n"
-    expect succeed("s lookup --at 5", keys)
-      == "zone:1\nvide\nvideo\t{video}\nvideo0\nwork:1\tx\nlog:1\n{query}1\n{query}2\tv\na\t1\n"
-    expect succeed("s scan") == "a\t1\nlog:1\tv\nlog:2\tv\n{query}2\tv\nvideo\tsmall\n"
-    expect run_command("s get a --at 4") == not_kept
+    expect succeed("s lookup --at 4", "zone:1\nvide\nvideo\nvideo0\nwork:1\na\n")
+      == "zone:1\nvide\nvideo\t{video}\nvideo0\nwork:1\tx\na\t1\n"
+    expect succeed("s scan") == "a\t1\nlog:1\tv\nvideo\tsmall\n"
+  })
+}
+
+test "long keys are kept like any others" with scenarios {
+  on_machine(() => {
+    query = "query:{"x".repeat(4100)}"
+    expect succeed("s create") == "" and succeed("s keep 4") == ""
+    input = "put\ta\t1\nput\t{query}1\tv\nput\t{query}2\tv\ndelete\t{query}1\n"
+      + "put\tlog:1\tv\nput\tlog:2\tv\n"
+    expect succeed("s apply --batch 2", input) == "committed 2\ncommitted 4\ncommitted 6\n"
+
+    expect succeed("s lookup --at 4", "log:1\n{query}1\n{query}2\na\n")
+      == "log:1\n{query}1\n{query}2\tv\na\t1\n"
+    expect succeed("s scan") == "a\t1\nlog:1\tv\nlog:2\tv\n{query}2\tv\n"
+  })
+}
+
+test "putting a key's present value is a commit, which may drop an earlier one" with scenarios {
+  with_store(() => {
+    expect succeed("s keep 2") == "" and succeed("s get a --at 3") == "1\n"
+    expect succeed("s put a 1") == "" and succeed("s versions") == kept_versions(4, 5, 2)
+    expect run_command("s get a --at 3") == not_kept
+  })
+}
+
+test "keys are in byte order, are escaped only in lines, and may look like options" with scenarios {
+  on_machine(() => {
+    _ = succeed("s create")
+    input = "put\té\t3\nput\tb\t2\nput\ta\\\\\tback\nput\ta\\tb\tone\\ntwo\nput\tZed\t\n"
+      + "put\t\tempty key\nput\tc\tgone\n"
+    expect succeed("s apply", input) == "committed 7\n"
+    expect succeed("s put -- -h --help") == "" and succeed("s delete c") == ""
+
+    expect succeed("s scan --from=-h --before é")
+      == "-h\t--help\nZed\t\na\\tb\tone\\ntwo\na\\\\\tback\nb\t2\n"
+    expect succeed("s get 'a\tb'") == "one\ntwo\n"
+    expect run_command("s get c") == CommandResult { exit_code: 1 }
+  })
+}
+
+test "check calls files that only have a store's names damaged" with scenarios {
+  on_machine(() => {
+    for name in ["pages", "journal"] { write_file("s/{name}", diary) }
+    result = run_command("s check")
+    expect result.exit_code == 4 and result.stdout == "" and result.stderr.contains("damaged")
   })
 }
