@@ -1,4 +1,5 @@
-// These tests run the real main on a simulated machine.
+// Runs the real main on a simulated machine, and interferes with it as crashes and other programs
+// do. The tests are in commands/, one file for each subject.
 import file_details
 import sim
 import system { Disk }
@@ -8,13 +9,47 @@ import server/scenarios {
   CommandResult, HostProcess, becomes_true, check_all_or_nothing, check_concurrent, main_host,
   power_loss, read_file_bytes, run_command, start_command, write_file,
 }
+import ./commands/stores {
+  Past, diary, kept_versions, letters, long_value, not_kept, set_all, store_with, undisturbed,
+  with_store, with_tall_store, with_thousand_keys, write_b,
+}
 
 // Runs the scene on a new machine, whose disk is empty.
-fn on_machine(scene: fn()) { scenarios.run(main, autostart: false, scene) }
+pub fn on_machine(scene: fn()) { scenarios.run(main, autostart: false, scene) }
+
+pub fn succeed(arguments: Str, input: Str = "") -> Text {
+  result = run_command(arguments, input: input)
+  expect result.exit_code == 0 and result.stderr == ""
+  result.stdout
+}
 
 // Works on the machine's files, as another program would.
-fn on_disk<R>(work: fn() -> R fails io.Error) -> R {
+pub fn on_disk<R>(work: fn() -> R fails io.Error) -> R {
   main_host().run_function(() => work() catch e { panic("{e}") })
+}
+
+fn bytes_in(path: Str) -> List<u8> { read_file_bytes(path) else panic("the file exists") }
+
+const file_names: List<Text> = ["journal", "kept-pages", "pages"]
+
+// The bytes of each file in a store's folder.
+pub type Contents = List<List<u8>?>
+
+pub fn contents_of(store: Str) -> Contents {
+  file_names.map(name => read_file_bytes("{store}/{name}"))
+}
+
+pub fn write_store(store: Str, contents: Contents) {
+  for index, name in file_names {
+    if contents[index] is some(bytes) { write_file("{store}/{name}", bytes) }
+  }
+}
+
+fn set_modes(folder_mode: Int, file_mode: Int) {
+  on_disk(() => {
+    for name in ["pages", "journal"] { file_details.chmod("s/{name}", file_mode) }
+    file_details.chmod("s", folder_mode)
+  })
 }
 
 // Runs the command again and again, each time from the disk as it is now, and pauses it before a
@@ -43,18 +78,52 @@ fn after_each_kill(command: concurrent fn() -> CommandResult, check: fn()) {
   at_each_operation(command, caller => sim.kill(caller), (_, _) => check())
 }
 
-fn succeed(arguments: Str, input: Str = "") -> Text {
-  result = run_command(arguments, input: input)
-  expect result.exit_code == 0 and result.stderr == ""
-  result.stdout
+// What a commit syncs, in order. It has kept pages only if the store keeps earlier commits.
+pub type Stage = journal | kept_pages | pages | header | seals
+
+// The fault that kills the next commit in s once it has written this stage, and is about to sync
+// it.
+fn crash_syncing(stage: Stage) -> Text {
+  has_kept_pages = not succeed("s versions").ends_with("keep: 1\n")
+  stages = Stage.all.filter(other => has_kept_pages or other != :kept_pages)
+  "crash(Disk.sync, {1 + (stages.find(stage) else panic("the commit has that stage"))})"
 }
 
-// Runs the scene with a store named s, in which a is 1 and b is 2.
-fn with_store(scene: fn()) {
-  on_machine(() => {
-    for command in ["s create", "s put a 1", "s put b 2"] { _ = succeed(command) }
-    scene()
+// Runs a command that these faults kill.
+fn run_killed(faults: Str, arguments: Str, input: Str = "") -> CommandResult {
+  result = simulate(replay: faults, () => run_command(arguments, input: input))
+  expect result.exit_code == 137
+  result
+}
+
+fn kill_syncing(stage: Stage, arguments: Str, input: Str = "") {
+  _ = run_killed(crash_syncing(stage), arguments, input)
+}
+
+pub type LockKind = fcntl | flock
+
+const whole_file = 1 << 61
+
+// Another program's shared lock on a file of the store, or none if it would have to wait for that.
+// An fcntl lock covers `size` bytes from the start. It lasts until the result is dropped.
+fn try_lock(name: Str, kind: LockKind = :fcntl, size: Int = whole_file) -> io.File? {
+  on_disk(() => {
+    file = io.open("s/{name}")
+    is_granted = match kind {
+      :fcntl => Disk.lock(file.handle, 0, size, :shared) == :done
+      :flock => FileControl.flock(file.handle, :shared) == :done
+    }
+
+    if is_granted { file } else { none }
   })
+}
+
+fn lock_shared(name: Str, kind: LockKind = :fcntl, size: Int = whole_file) -> io.File {
+  try_lock(name, kind, size) else panic("no writer has its turn")
+}
+
+fn set_lock(file: io.File, mode: system.Lock) {
+  expect on_disk(() => Disk.lock(file.handle, 0, whole_file, mode)) == :done
 }
 
 test "keys can be put, replaced, read and deleted" with scenarios {
@@ -200,8 +269,6 @@ test "only create makes a store" with scenarios {
   })
 }
 
-const diary = "Monday: walked to the harbor, and saw the boats come in.\n"
-
 test "create doesn't replace somebody's file named journal" with scenarios {
   on_machine(() => {
     write_file("s/journal", diary)
@@ -311,22 +378,6 @@ test "a commit is durable even in a store whose creation was cut short" with sce
   })
 }
 
-// Changes that give each of a dozen keys this value, padded so that the keys take several pages.
-fn set_all(value: Str, padding: Size) -> Text {
-  List.filled_by(12, index => "put\tk{index.zero_pad(2)}\t{value.pad_end(padding, '.')}\n").join("")
-}
-
-// The first letter of each value that `set_all` put.
-fn letters(scanned: Str) -> Text { scanned.lines().map(line => line[4..5]).join("") }
-
-fn with_tall_store(scene: fn()) {
-  on_machine(() => {
-    _ = succeed("s create")
-    _ = succeed("s apply", set_all("a", 900))
-    scene()
-  })
-}
-
 test "whatever fails, a transaction that splits or merges pages is made or it isn't"
     with scenarios {
   with_tall_store(() => {
@@ -335,13 +386,6 @@ test "whatever fails, a transaction that splits or merges pages is made or it is
     deletes = List.filled_by(10, index => "delete\tk{index.zero_pad(2)}\n").join("")
     input = each(set_all("b", 1500), deletes)
     check_all_or_nothing("s apply", input: input, reads: ["s scan"], ignored_files: ["s/journal"])
-  })
-}
-
-fn set_modes(folder_mode: Int, file_mode: Int) {
-  on_disk(() => {
-    for name in ["pages", "journal"] { file_details.chmod("s/{name}", file_mode) }
-    file_details.chmod("s", folder_mode)
   })
 }
 
@@ -358,8 +402,6 @@ fn expect_readers_agree_with_recovery(written: CommandResult) {
   power_loss()
   expect succeed("s scan") == seen and succeed("s check") == checked
 }
-
-fn write_b() -> CommandResult { run_command("s apply", input: set_all("b", 1500)) }
 
 // The next two tests have the power cuts, before the reader runs and after.
 test "after a writer dies, a user who can't write sees what recovery will keep" with scenarios {
@@ -410,28 +452,6 @@ test "a check that's overtaken starts again, or says that the store is busy if i
 
     expect exit_codes == if retries == 0 { [0, 3] } else { [0] }
   })
-}
-
-// What a commit syncs, in order. It has kept pages only if the store keeps earlier commits.
-type Stage = journal | kept_pages | pages | header | seals
-
-// The fault that kills the next commit in s once it has written this stage, and is about to sync
-// it.
-fn crash_syncing(stage: Stage) -> Text {
-  has_kept_pages = not succeed("s versions").ends_with("keep: 1\n")
-  stages = Stage.all.filter(other => has_kept_pages or other != :kept_pages)
-  "crash(Disk.sync, {1 + (stages.find(stage) else panic("the commit has that stage"))})"
-}
-
-// Runs a command that these faults kill.
-fn run_killed(faults: Str, arguments: Str, input: Str = "") -> CommandResult {
-  result = simulate(replay: faults, () => run_command(arguments, input: input))
-  expect result.exit_code == 137
-  result
-}
-
-fn kill_syncing(stage: Stage, arguments: Str, input: Str = "") {
-  _ = run_killed(crash_syncing(stage), arguments, input)
 }
 
 test "recover says whether it undid a transaction or finished it" with scenarios {
@@ -535,41 +555,6 @@ test "two writers and two readers can all run at once" with scenarios {
   })
 }
 
-// Runs the scene with a store named s, in which the keys k0000 to k0999 are all old.
-fn with_thousand_keys(scene: fn()) {
-  on_machine(() => {
-    _ = succeed("s create")
-    _ = succeed("s apply", List.filled_by(1000, key => "put\tk{key.zero_pad(4)}\told\n").join(""))
-    scene()
-  })
-}
-
-type LockKind = fcntl | flock
-
-const whole_file = 1 << 61
-
-// Another program's shared lock on a file of the store, or none if it would have to wait for that.
-// An fcntl lock covers `size` bytes from the start. It lasts until the result is dropped.
-fn try_lock(name: Str, kind: LockKind = :fcntl, size: Int = whole_file) -> io.File? {
-  on_disk(() => {
-    file = io.open("s/{name}")
-    is_granted = match kind {
-      :fcntl => Disk.lock(file.handle, 0, size, :shared) == :done
-      :flock => FileControl.flock(file.handle, :shared) == :done
-    }
-
-    if is_granted { file } else { none }
-  })
-}
-
-fn lock_shared(name: Str, kind: LockKind = :fcntl, size: Int = whole_file) -> io.File {
-  try_lock(name, kind, size) else panic("no writer has its turn")
-}
-
-fn set_lock(file: io.File, mode: system.Lock) {
-  expect on_disk(() => Disk.lock(file.handle, 0, whole_file, mode)) == :done
-}
-
 // The writer's last three writes, of eleven, seal the header and two leaves.
 test "another program's shared lock hides no part of a commit whose writer died sealing it"
     with scenarios {
@@ -669,10 +654,6 @@ test "giving up on a spoiled journal lets writes reach the pages that are sound"
   })
 }
 
-fn kept_versions(oldest: Int, latest: Int, limit: Int) -> Text {
-  "oldest: {oldest}\nlatest: {latest}\nkeep: {limit}\n"
-}
-
 test "keep is a commit of its own, which drops commits at once and brings none back"
     with scenarios {
   with_store(() => {
@@ -734,8 +715,6 @@ test "the file of kept pages gets the permissions of the pages, even if a keep w
     )
   })
 }
-
-const not_kept = CommandResult { exit_code: 6, stderr: "pagetree: that commit is not kept\n" }
 
 test "a kept commit can be read by its version" with scenarios {
   on_machine(() => {
@@ -896,8 +875,6 @@ test "wherever a reader is overtaken, it has its commit's answers, or stops with
     )
   })
 }
-
-fn long_value(letter: Str) -> Text { letter.repeat(9000) }
 
 // Runs the scene with a store named s at version 6, or 7 if it keeps more than one commit. Of its
 // eleven pages, the last three are free, and so are two others.
@@ -1076,47 +1053,6 @@ test "a writer whose store is moved away while it waits leaves both stores' kept
     expect succeed("old get b") == "1\n" and succeed("old get a --at 3") == "s3\n"
     expect succeed("{if is_replaced { "s" } else { "t" }} get a --at 3") == "t3\n"
   })
-}
-
-fn bytes_in(path: Str) -> List<u8> { read_file_bytes(path) else panic("the file exists") }
-
-const file_names: List<Text> = ["journal", "kept-pages", "pages"]
-
-// The bytes of each file in a store's folder.
-type Contents = List<List<u8>?>
-
-fn contents_of(store: Str) -> Contents { file_names.map(name => read_file_bytes("{store}/{name}")) }
-
-fn write_store(store: Str, contents: Contents) {
-  for index, name in file_names {
-    if contents[index] is some(bytes) { write_file("{store}/{name}", bytes) }
-  }
-}
-
-type Past = one_commit | kept_commits | dead_writer
-
-// Makes a store whose values start with its name.
-fn store_with(past: Past, name: Str) -> Contents {
-  _ = succeed("{name} create")
-  fill = "put z {name.repeat(5000)}"
-  match past {
-    :one_commit => _ = succeed("{name} {fill}")
-    :kept_commits => for command in ["keep 9", "put a {name}", fill] {
-      _ = succeed("{name} {command}")
-    }
-    :dead_writer =>
-      write_file("{name}/journal", "{name}: the very first journal was never finished.\n")
-  }
-
-  contents_of(name)
-}
-
-// What the command prints and leaves if nothing is moved.
-fn undisturbed(command: Str, contents: Contents) -> (CommandResult, Contents) {
-  write_store("alone", contents)
-  outcome = (run_command("alone {command}", input: "a\nz\n"), contents_of("alone"))
-  on_disk(() => io.remove_tree("alone"))
-  outcome
 }
 
 // How the store at home/live makes way for the one at home/next.
