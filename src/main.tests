@@ -28,7 +28,7 @@ pub fn on_disk<R>(work: fn() -> R fails io.Error) -> R {
   main_host().run_function(() => work() catch e { panic("{e}") })
 }
 
-fn bytes_in(path: Str) -> List<u8> { read_file_bytes(path) else panic("the file exists") }
+pub fn bytes_in(path: Str) -> List<u8> { read_file_bytes(path) else panic("the file exists") }
 
 const file_names: List<Text> = ["journal", "kept-pages", "pages"]
 
@@ -126,83 +126,6 @@ fn set_lock(file: io.File, mode: system.Lock) {
   expect on_disk(() => Disk.lock(file.handle, 0, whole_file, mode)) == :done
 }
 
-test "keys can be put, replaced, read and deleted" with scenarios {
-  with_store(() => {
-    for command in ["s put a -5", "s delete b", "s delete b", "s create"] { _ = succeed(command) }
-    expect succeed("s get a") == "-5\n"
-    expect run_command("s get b") == CommandResult { exit_code: 1 }
-    expect succeed("s recover") == "nothing to recover\n"
-    expect succeed("s check") == "version: 5\nkeys: 1\nheight: 1\npages: 2\nfree pages: 0\n"
-    expect run_command("s get a --stats").stderr
-      == "pages read: 1\ntaken from the journal: 0\nraces lost: 0\nlevels backed up: 0\n"
-  })
-}
-
-test "apply, scan and lookup work with lines" with scenarios {
-  with_store(() => {
-    expect succeed("s apply", "put\tc\tx\\ty\ndelete\ta\nput\t\t\nput\td\t4\n") == "committed 4\n"
-    expect succeed("s scan") == "\t\nb\t2\nc\tx\\ty\nd\t4\n"
-    expect succeed("s scan --from b --before d") == "b\t2\nc\tx\\ty\n"
-    expect succeed("s scan --from d --before b") == ""
-    expect succeed("s lookup", "d\na\n\n") == "d\t4\na\n\t\n"
-    expect succeed("s get c") == "x\ty\n"
-    expect succeed("s apply") == "committed 0\n"
-  })
-}
-
-test "a bad line stops apply, and none of its batch is committed" with scenarios {
-  with_store(() => {
-    input = "delete\ta\nput\tc\t3\ndelete\tb\ndelete\t\\\n"
-    stderr = "pagetree: line 4: a backslash has to be followed by t, n, r or another backslash\n"
-    expect run_command("s apply", input: input) == CommandResult { exit_code: 2, stderr }
-    expect succeed("s scan") == "a\t1\nb\t2\n"
-
-    expect run_command("s apply --batch 2", input: input)
-      == CommandResult { exit_code: 2, stdout: "committed 2\n", stderr }
-    expect succeed("s scan") == "b\t2\nc\t3\n"
-  })
-}
-
-fn no_newline(line_number: Int) -> Text {
-  "pagetree: line {line_number}: the line has no newline, so it may have been cut short\n"
-}
-
-test "apply refuses a last line with no newline, and lookup answers one" with scenarios {
-  on_machine(() => {
-    _ = succeed("s create")
-    expect succeed("s apply", "put\tbalance\t12500\nput\tlimit\t900\nput\tuser:12\tkeep\n")
-      == "committed 3\n"
-    expect run_command("s apply", input: "put\tbalance\t7\nput\tlimit\t90")
-      == CommandResult { exit_code: 2, stderr: no_newline(2) }
-    expect run_command(
-      "s apply --batch 2",
-      input: "put\ta\t1\nput\tb\t2\nput\tc\t3\ndelete\tuser:12",
-    ) == CommandResult { exit_code: 2, stdout: "committed 2\n", stderr: no_newline(4) }
-    expect succeed("s apply") == "committed 0\n"
-    expect succeed("s lookup", "c\nuser:12\nlimit") == "c\nuser:12\tkeep\nlimit\t900\n"
-    expect succeed("s scan") == "a\t1\nb\t2\nbalance\t12500\nlimit\t900\nuser:12\tkeep\n"
-  })
-}
-
-test "wherever its input is cut, apply commits only whole lines, and no batch with a cut one"
-    with scenarios {
-  with_store(() => {
-    input = "put\ta\t34\ndelete\tbb\nput\tc\t\\n\n"
-    states = ["a\t1\nb\t2\n", "a\t34\nb\t2\n", "a\t34\nb\t2\n", "a\t34\nb\t2\nc\t\\n\n"]
-    (given, batch) = (input[..each(0..=input.size)], each(1..=4))
-    result = run_command("s apply --batch {batch}", input: given)
-
-    whole_lines = given.count("\n")
-    is_cut = not given.is_empty() and not given.ends_with("\n")
-    kept = if is_cut { whole_lines - whole_lines % batch } else { whole_lines }
-    expect succeed("s scan") == states[kept]
-    expect (result.exit_code, result.stderr)
-      == if is_cut { (2, no_newline(whole_lines + 1)) } else { (0, "") }
-    expect result.stdout.lines().last()
-      == if is_cut and kept == 0 { none } else { "committed {kept}" }
-  })
-}
-
 test "a lookup that stays open answers each key from the latest commit" with scenarios {
   with_store(() => {
     process = start_command("s lookup")
@@ -251,59 +174,6 @@ test "a lookup that stays open carries on after runs of keys are deleted" with s
   })
 }
 
-test "only create makes a store" with scenarios {
-  with_store(() => {
-    expect run_command(
-      each(
-        "t get a",
-        "t put a 1",
-        "t recover",
-        "t scan",
-        "t lookup",
-        "t apply",
-        "t keep 2",
-        "t shrink",
-        "t versions",
-      )
-    ) == CommandResult { exit_code: 5, stderr: "pagetree: \"t/pages\": no such file or folder\n" }
-  })
-}
-
-test "create doesn't replace somebody's file named journal" with scenarios {
-  on_machine(() => {
-    write_file("s/journal", diary)
-    expect run_command("s create").exit_code == 5
-    expect read_file_bytes("s/journal") == diary.bytes
-  })
-}
-
-test "files that only have a store's names aren't taken for one, and aren't cut" with scenarios {
-  on_machine(() => {
-    for name in ["pages", "journal"] { write_file("s/{name}", diary) }
-    expect run_command(each("s create", "s put a 1", "s recover", "s keep 2", "s shrink")).exit_code
-      == 4
-    expect read_file_bytes("s/journal") == diary.bytes
-  })
-}
-
-test "in a folder with no store, a write changes no file, and succeeds only by making a store" (
-  pages: List<u8>?,
-  journal: List<u8>?,
-) with scenarios {
-  on_machine(() => {
-    start = diary.repeat(each(0, 1, 200))
-    var files = Map<Text, List<u8>>()
-    if pages is some(rest) { files["s/pages"] = concat([start, rest]) }
-    if journal is some(rest) { files["s/journal"] = concat([start, rest]) }
-    for name, contents in files { write_file(name, contents) }
-
-    for command in ["s put a 1", "s delete a", "s apply", "s shrink", "s recover", "s create"] {
-      expect (run_command(command).exit_code == 0) == (files.is_empty() and command == "s create")
-      for name, contents in files { expect read_file_bytes(name) == contents }
-    }
-  })
-}
-
 test "a damaged page is reported, and neither read nor written" with scenarios {
   with_store(() => {
     var pages = bytes_in("s/pages")
@@ -312,19 +182,6 @@ test "a damaged page is reported, and neither read nor written" with scenarios {
     message = "page 1 is torn or unsettled, and the journal doesn't explain it"
     expect run_command(each("s get a", "s scan", "s check", "s put a 2", "s shrink"))
       == CommandResult { exit_code: 4, stderr: "pagetree: the store is damaged: {message}\n" }
-  })
-}
-
-test "a write that needs a page when every number is taken fails, and changes nothing"
-    with scenarios {
-  with_store(() => {
-    var pages = bytes_in("s/pages")
-    full = header.Header { page_count: (1 << 32) - 1, first_free: none }
-    pages[..4096].copy_from(full.to_page(3).settled_bytes(header.number))
-    write_file("s/pages", pages)
-    expect run_command("s put a {"x".repeat(9000)}")
-      == CommandResult { exit_code: 5, stderr: "pagetree: the store has no page numbers left\n" }
-    expect read_file_bytes("s/pages") == pages
   })
 }
 
@@ -351,30 +208,12 @@ test "two commands at once act as if one ran after the other" (
   ]))
 }
 
-test "two commands that create the same store both succeed" with scenarios {
-  on_machine(() => check_concurrent("s create", "s create", reads: ["s get a"]))
-}
-
 test "whatever fails, a change is made or it isn't" with scenarios {
   with_store(() => {
     command = each("s put a {"x".repeat(9000)}", "s delete a")
 
     // The idle journal differs after a rollback, since that uses up a version.
     check_all_or_nothing(command, reads: ["s scan"], ignored_files: ["s/journal"])
-  })
-}
-
-test "whatever fails, a store is created or it isn't" with scenarios {
-  on_machine(() => check_all_or_nothing("s create", reads: ["s get a"]))
-}
-
-test "a commit is durable even in a store whose creation was cut short" with scenarios {
-  on_machine(() => {
-    _ = simulate(() => run_command("s create"))
-    if run_command("s put a 1").exit_code == 0 {
-      power_loss()
-      expect succeed("s get a") == "1\n"
-    }
   })
 }
 
@@ -1194,78 +1033,10 @@ test "a disk that has no flock can be written" with scenarios {
   })
 }
 
-test "a large value slows no work on the keys around it" with scenarios {
-  on_machine(() => {
-    _ = succeed("s create")
-    _ = succeed("s apply", "put\tvideo\t{"x".repeat(2_000_000)}\n")
-    for key in ["zone:1", "a", "vide", "video0"] {
-      expect run_command("s get {key} --stats").stderr.starts_with("pages read: 2\n")
-    }
-
-    _ = succeed("s keep 100")
-    for round in 1..=10 {
-      for command in ["s put work:{round} x", "s delete work:{round}"] { _ = succeed(command) }
-    }
-
-    expect (read_file_bytes("s/kept-pages")?.size else 0) < 500_000
-  })
-}
-
-test "a large value is kept like any other" with scenarios {
-  on_machine(() => {
-    video = "x".repeat(70_000)
-    expect succeed("s create") == "" and succeed("s keep 4") == ""
-    input = "put\ta\t1\nput\tvideo\t{video}\nput\twork:1\tx\nput\tlog:1\tv\n"
-      + "put\tvideo\tsmall\ndelete\twork:1\n"
-    expect succeed("s apply --batch 2", input) == "committed 2\ncommitted 4\ncommitted 6\n"
-
-    expect succeed("s lookup --at 4", "zone:1\nvide\nvideo\nvideo0\nwork:1\na\n")
-      == "zone:1\nvide\nvideo\t{video}\nvideo0\nwork:1\tx\na\t1\n"
-    expect succeed("s scan") == "a\t1\nlog:1\tv\nvideo\tsmall\n"
-  })
-}
-
-test "long keys are kept like any others" with scenarios {
-  on_machine(() => {
-    query = "query:{"x".repeat(4100)}"
-    expect succeed("s create") == "" and succeed("s keep 4") == ""
-    input = "put\ta\t1\nput\t{query}1\tv\nput\t{query}2\tv\ndelete\t{query}1\n"
-      + "put\tlog:1\tv\nput\tlog:2\tv\n"
-    expect succeed("s apply --batch 2", input) == "committed 2\ncommitted 4\ncommitted 6\n"
-
-    expect succeed("s lookup --at 4", "log:1\n{query}1\n{query}2\na\n")
-      == "log:1\n{query}1\n{query}2\tv\na\t1\n"
-    expect succeed("s scan") == "a\t1\nlog:1\tv\nlog:2\tv\n{query}2\tv\n"
-  })
-}
-
 test "putting a key's present value is a commit, which may drop an earlier one" with scenarios {
   with_store(() => {
     expect succeed("s keep 2") == "" and succeed("s get a --at 3") == "1\n"
     expect succeed("s put a 1") == "" and succeed("s versions") == kept_versions(4, 5, 2)
     expect run_command("s get a --at 3") == not_kept
-  })
-}
-
-test "keys are in byte order, are escaped only in lines, and may look like options" with scenarios {
-  on_machine(() => {
-    _ = succeed("s create")
-    input = "put\té\t3\nput\tb\t2\nput\ta\\\\\tback\nput\ta\\tb\tone\\ntwo\nput\tZed\t\n"
-      + "put\t\tempty key\nput\tc\tgone\n"
-    expect succeed("s apply", input) == "committed 7\n"
-    expect succeed("s put -- -h --help") == "" and succeed("s delete c") == ""
-
-    expect succeed("s scan --from=-h --before é")
-      == "-h\t--help\nZed\t\na\\tb\tone\\ntwo\na\\\\\tback\nb\t2\n"
-    expect succeed("s get 'a\tb'") == "one\ntwo\n"
-    expect run_command("s get c") == CommandResult { exit_code: 1 }
-  })
-}
-
-test "check calls files that only have a store's names damaged" with scenarios {
-  on_machine(() => {
-    for name in ["pages", "journal"] { write_file("s/{name}", diary) }
-    result = run_command("s check")
-    expect result.exit_code == 4 and result.stdout == "" and result.stderr.contains("damaged")
   })
 }
