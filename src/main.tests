@@ -6,8 +6,8 @@ import system { Disk }
 import tasks
 import unix { FileControl }
 import server/scenarios {
-  CommandResult, HostProcess, becomes_true, check_all_or_nothing, check_concurrent, main_host,
-  power_loss, read_file_bytes, run_command, start_command, write_file,
+  CommandResult, HostProcess, becomes_true, check_concurrent, main_host, power_loss,
+  read_file_bytes, run_command, start_command, write_file,
 }
 import ./commands/stores {
   Past, diary, kept_versions, letters, long_value, not_kept, set_all, store_with, undisturbed,
@@ -45,7 +45,7 @@ pub fn write_store(store: Str, contents: Contents) {
   }
 }
 
-fn set_modes(folder_mode: Int, file_mode: Int) {
+pub fn set_modes(folder_mode: Int, file_mode: Int) {
   on_disk(() => {
     for name in ["pages", "journal"] { file_details.chmod("s/{name}", file_mode) }
     file_details.chmod("s", folder_mode)
@@ -55,7 +55,7 @@ fn set_modes(folder_mode: Int, file_mode: Int) {
 // Runs the command again and again, each time from the disk as it is now, and pauses it before a
 // later file operation to run `meanwhile`. `check` gets both results. In the last round the command
 // ends first, so that no operation is left out, and the second result is none.
-fn at_each_operation<A, B>(
+pub fn at_each_operation<A, B>(
   command: concurrent fn() -> A,
   meanwhile: concurrent fn(Int) -> B,
   check: fn(A, B?),
@@ -83,20 +83,20 @@ pub type Stage = journal | kept_pages | pages | header | seals
 
 // The fault that kills the next commit in s once it has written this stage, and is about to sync
 // it.
-fn crash_syncing(stage: Stage) -> Text {
+pub fn crash_syncing(stage: Stage) -> Text {
   has_kept_pages = not succeed("s versions").ends_with("keep: 1\n")
   stages = Stage.all.filter(other => has_kept_pages or other != :kept_pages)
   "crash(Disk.sync, {1 + (stages.find(stage) else panic("the commit has that stage"))})"
 }
 
 // Runs a command that these faults kill.
-fn run_killed(faults: Str, arguments: Str, input: Str = "") -> CommandResult {
+pub fn run_killed(faults: Str, arguments: Str, input: Str = "") -> CommandResult {
   result = simulate(replay: faults, () => run_command(arguments, input: input))
   expect result.exit_code == 137
   result
 }
 
-fn kill_syncing(stage: Stage, arguments: Str, input: Str = "") {
+pub fn kill_syncing(stage: Stage, arguments: Str, input: Str = "") {
   _ = run_killed(crash_syncing(stage), arguments, input)
 }
 
@@ -174,17 +174,6 @@ test "a lookup that stays open carries on after runs of keys are deleted" with s
   })
 }
 
-test "a damaged page is reported, and neither read nor written" with scenarios {
-  with_store(() => {
-    var pages = bytes_in("s/pages")
-    pages[4096 + 60] ^= 1
-    write_file("s/pages", pages)
-    message = "page 1 is torn or unsettled, and the journal doesn't explain it"
-    expect run_command(each("s get a", "s scan", "s check", "s put a 2", "s shrink"))
-      == CommandResult { exit_code: 4, stderr: "pagetree: the store is damaged: {message}\n" }
-  })
-}
-
 table Concurrent | arguments: Str {
   get            | "s get a"
   scan           | "s scan"
@@ -206,55 +195,6 @@ test "two commands at once act as if one ran after the other" (
   with_store(() => check_concurrent(first.arguments, second.arguments, reads: [
     "s get a", "s get b",
   ]))
-}
-
-test "whatever fails, a change is made or it isn't" with scenarios {
-  with_store(() => {
-    command = each("s put a {"x".repeat(9000)}", "s delete a")
-
-    // The idle journal differs after a rollback, since that uses up a version.
-    check_all_or_nothing(command, reads: ["s scan"], ignored_files: ["s/journal"])
-  })
-}
-
-test "whatever fails, a transaction that splits or merges pages is made or it isn't"
-    with scenarios {
-  with_tall_store(() => {
-    is_garbling = each(false, true)
-    main_host().edit_disk((edit disk) => disk.garbles_torn_writes = is_garbling)
-    deletes = List.filled_by(10, index => "delete\tk{index.zero_pad(2)}\n").join("")
-    input = each(set_all("b", 1500), deletes)
-    check_all_or_nothing("s apply", input: input, reads: ["s scan"], ignored_files: ["s/journal"])
-  })
-}
-
-fn expect_readers_agree_with_recovery(written: CommandResult) {
-  set_modes(0o555, 0o444)
-  expect run_command("s recover").exit_code == 5
-  (seen, checked) = (succeed("s scan"), succeed("s check"))
-  if written.exit_code == 0 or letters(seen) != "a".repeat(12) {
-    expect letters(seen) == "b".repeat(12)
-  }
-
-  set_modes(0o755, 0o644)
-  _ = succeed("s recover")
-  power_loss()
-  expect succeed("s scan") == seen and succeed("s check") == checked
-}
-
-// The next two tests have the power cuts, before the reader runs and after.
-test "after a writer dies, a user who can't write sees what recovery will keep" with scenarios {
-  with_tall_store(
-    () => expect_readers_agree_with_recovery(simulate(except: [:power_loss], write_b))
-  )
-}
-
-test "after a power cut, a user who can't write sees what recovery will keep" with scenarios {
-  with_tall_store(() => {
-    written = simulate(write_b)
-    power_loss()
-    expect_readers_agree_with_recovery(written)
-  })
 }
 
 test "a reader that's overtaken retries, or says that the store is busy if it may not"
@@ -290,80 +230,6 @@ test "a check that's overtaken starts again, or says that the store is busy if i
     )
 
     expect exit_codes == if retries == 0 { [0, 3] } else { [0] }
-  })
-}
-
-test "recover says whether it undid a transaction or finished it" with scenarios {
-  with_store(() => {
-    (stage, report, value) = each(
-      (Stage.pages, "rolled back an unfinished transaction\n", "1\n"),
-      (:header, "finished a committed transaction\n", "9\n"),
-    )
-    kill_syncing(stage, "s put a 9")
-    expect succeed("s recover") == report and succeed("s get a") == value
-  })
-}
-
-test "a power cut never undoes what a reader saw under a live writer" with scenarios {
-  with_store(() => {
-    at_each_operation(
-      () => run_command("s put a 9"),
-      _ => {
-        value = succeed("s get a")
-        power_loss()
-        value
-      },
-      (_, seen) => if seen != "1\n" { expect succeed("s get a") == "9\n" },
-    )
-  })
-}
-
-// README.md gives this as a limit. No reader can tell whether the header is on the disk.
-test "a power cut undoes all of a commit whose writer was killed while syncing it" with scenarios {
-  with_tall_store(() => {
-    faults = "{crash_syncing(:header)}, power_loss(end_of_command, 1)"
-    written = run_killed(faults, "s apply", set_all("b", 1500))
-    expect letters(succeed("s scan")) == "b".repeat(12)
-    expect letters(succeed("s scan")) == "a".repeat(12)
-    expect_readers_agree_with_recovery(written)
-  })
-}
-
-// An index of more than 341 pages is longer than a page, and is read in another way.
-test "after a writer dies in a transaction of many pages, readers see all of it or none"
-    with scenarios {
-  on_machine(() => {
-    _ = succeed("s create")
-    _ = succeed("s apply", set_many("a"))
-    (stage, kept) = each((Stage.pages, "a"), (:header, "b"))
-    kill_syncing(stage, "s apply", set_many("b"))
-
-    seen = succeed("s scan")
-    expect letters(seen) == kept.repeat(400)
-    _ = succeed("s recover")
-    expect succeed("s scan") == seen
-  })
-}
-
-// Changes that give each of 400 keys a page of this letter.
-fn set_many(letter: Str) -> Text {
-  List.filled_by(400, index => "put\t{index.zero_pad(3)}\t{letter.repeat(3000)}\n").join("")
-}
-
-// An earlier build wrote these, and was killed before it committed a change to a. They have a
-// branch, a spill page and a free page. If this fails, people's stores can no longer be read.
-const golden_pages: [u8] = embed "golden/pages"
-const golden_journal: [u8] = embed "golden/journal"
-
-test "a store that an earlier build left can be read and recovered" with scenarios {
-  with_store(() => {
-    write_file("s/pages", golden_pages)
-    write_file("s/journal", golden_journal)
-    rows = "a\t{"a".repeat(2500)}\nb\t{"b".repeat(2500)}\nlong\t{"l".repeat(5000)}\n"
-    expect succeed("s scan") == rows
-    expect succeed("s recover") == "rolled back an unfinished transaction\n"
-    expect succeed("s scan") == rows
-    expect succeed("s check") == "version: 3\nkeys: 3\nheight: 2\npages: 7\nfree pages: 1\n"
   })
 }
 
@@ -437,59 +303,6 @@ test "a shared lock that comes or goes at any point in a read doesn't change its
       _ => set_lock(file, second),
       (seen, _) => { expect seen == "9\n" },
     )
-  })
-}
-
-// Kills a put at this stage, and flips a bit of its journal, which has two images.
-fn spoil_journal_of_put(stage: Stage, at: Size) {
-  kill_syncing(stage, "s put k0500 new")
-  var bytes = bytes_in("s/journal")
-  bytes[at] ^= 1
-  write_file("s/journal", bytes)
-}
-
-const in_heading = 10
-const in_leaf_image = 2 * 4096 + 100
-const in_index = 3 * 4096 + 5
-
-test "a spoiled journal that a page depends on stops every write, and nothing changes"
-    with scenarios {
-  with_thousand_keys(() => {
-    spoil_journal_of_put(:pages, each(in_heading, in_index, in_leaf_image))
-    (files, refusal) = (contents_of("s"), run_command("s get k0500"))
-    expect refusal.exit_code == 4 and refusal.stderr.contains("damaged: page ")
-    for command in ["s recover", "s put k0000 new", "s delete k0999", "s apply", "s shrink"] {
-      expect run_command(command) == refusal
-      expect contents_of("s") == files
-    }
-  })
-}
-
-test "a commit that was sealed isn't said to be rolled back when its journal is spoiled"
-    with scenarios {
-  with_thousand_keys(() => {
-    spoil_journal_of_put(:seals, each(in_heading, in_index))
-    expect succeed("s recover") == "finished a committed transaction\n"
-    expect succeed("s get k0500") == "new\n"
-  })
-}
-
-test "a journal that no page depends on is discarded" with scenarios {
-  with_store(() => {
-    write_file("s/journal", "This journal was never finished, and no page depends on it.\n")
-    expect succeed("s recover") == "rolled back an unfinished transaction\n"
-    expect succeed("s recover") == "nothing to recover\n"
-    expect succeed("s scan") == "a\t1\nb\t2\n"
-  })
-}
-
-test "giving up on a spoiled journal lets writes reach the pages that are sound" with scenarios {
-  with_thousand_keys(() => {
-    spoil_journal_of_put(:pages, in_index)
-    write_file("s/journal", bytes_in("s/journal")[..each(0, 40)])
-    expect succeed("s recover") == "nothing to recover\n"
-    expect succeed("s put k0000 new") == "" and succeed("s get k0000") == "new\n"
-    expect run_command(each("s get k0500", "s put k0500 new", "s check")).exit_code == 4
   })
 }
 
