@@ -6,12 +6,12 @@ import system { Disk }
 import tasks
 import unix { FileControl }
 import server/scenarios {
-  CommandResult, HostProcess, becomes_true, check_concurrent, main_host, power_loss,
-  read_file_bytes, run_command, start_command, write_file,
+  CommandResult, becomes_true, check_concurrent, main_host, power_loss, read_file_bytes,
+  run_command, start_command, write_file,
 }
 import ./commands/stores {
   Past, diary, kept_versions, letters, long_value, not_kept, set_all, store_with, undisturbed,
-  with_store, with_tall_store, with_thousand_keys, write_b,
+  with_store, with_tall_store,
 }
 
 // Runs the scene on a new machine, whose disk is empty.
@@ -74,7 +74,7 @@ pub fn at_each_operation<A, B>(
 }
 
 // Kills the command before each of its file operations, and at last lets it end.
-fn after_each_kill(command: concurrent fn() -> CommandResult, check: fn()) {
+pub fn after_each_kill(command: concurrent fn() -> CommandResult, check: fn()) {
   at_each_operation(command, caller => sim.kill(caller), (_, _) => check())
 }
 
@@ -102,11 +102,11 @@ pub fn kill_syncing(stage: Stage, arguments: Str, input: Str = "") {
 
 pub type LockKind = fcntl | flock
 
-const whole_file = 1 << 61
+pub const whole_file = 1 << 61
 
 // Another program's shared lock on a file of the store, or none if it would have to wait for that.
 // An fcntl lock covers `size` bytes from the start. It lasts until the result is dropped.
-fn try_lock(name: Str, kind: LockKind = :fcntl, size: Int = whole_file) -> io.File? {
+pub fn try_lock(name: Str, kind: LockKind = :fcntl, size: Int = whole_file) -> io.File? {
   on_disk(() => {
     file = io.open("s/{name}")
     is_granted = match kind {
@@ -118,192 +118,12 @@ fn try_lock(name: Str, kind: LockKind = :fcntl, size: Int = whole_file) -> io.Fi
   })
 }
 
-fn lock_shared(name: Str, kind: LockKind = :fcntl, size: Int = whole_file) -> io.File {
+pub fn lock_shared(name: Str, kind: LockKind = :fcntl, size: Int = whole_file) -> io.File {
   try_lock(name, kind, size) else panic("no writer has its turn")
 }
 
-fn set_lock(file: io.File, mode: system.Lock) {
+pub fn set_lock(file: io.File, mode: system.Lock) {
   expect on_disk(() => Disk.lock(file.handle, 0, whole_file, mode)) == :done
-}
-
-test "a lookup that stays open answers each key from the latest commit" with scenarios {
-  with_store(() => {
-    process = start_command("s lookup")
-    process.type_text("a\n")
-    expect becomes_true(1s, () => process.stdout() == "a\t1\n")
-    _ = succeed("s put a 2")
-    process.type_text("a\n")
-    expect becomes_true(1s, () => process.stdout() == "a\t1\na\t2\n")
-    process.close_input()
-    expect process.wait_for_exit(1s) == 0
-  })
-}
-
-// Keys this long leave room for few in a page, so sixteen make a tree of five levels.
-fn long_key(number: Int) -> Text { "{"k".repeat(2000)}{number.zero_pad(3)}" }
-
-fn delete_long_keys(from: Int, to: Int) {
-  input = List.filled_by(to - from, index => "delete\t{long_key(from + index)}\n").join("")
-  expect succeed("s apply", input) == "committed {to - from}\n"
-}
-
-// Asks a lookup that's open, and then a fresh one.
-fn expect_answer(process: HostProcess, number: Int, answer: Str) {
-  (question, earlier) = ("{long_key(number)}\n", process.stdout())
-  process.type_text(question)
-  expect becomes_true(1s, () => process.stdout() == earlier + answer)
-  expect succeed("s lookup", question) == answer
-}
-
-test "a lookup that stays open carries on after runs of keys are deleted" with scenarios {
-  on_machine(() => {
-    records = List.filled_by(16, number => "{long_key(number)}\tv{number}\n")
-    expect succeed("s create") == ""
-    expect succeed("s apply", records.map(line => "put\t{line}").join("")) == "committed 16\n"
-
-    process = start_command("s lookup")
-    expect_answer(process, 7, records[7])
-    delete_long_keys(1, 6)
-    expect_answer(process, 3, "{long_key(3)}\n")
-    delete_long_keys(0, 10)
-    expect_answer(process, 11, records[11])
-    expect_answer(process, 7, "{long_key(7)}\n")
-    process.close_input()
-    expect process.wait_for_exit(1s) == 0
-    expect succeed("s scan") == records[10..].join("")
-  })
-}
-
-table Concurrent | arguments: Str {
-  get            | "s get a"
-  scan           | "s scan"
-  check          | "s check"
-  put            | "s put a 3"
-  put_other      | "s put b 4"
-  delete         | "s delete a"
-  create         | "s create"
-  recover        | "s recover"
-  keep           | "s keep 2"
-  versions       | "s versions"
-}
-
-test "two commands at once act as if one ran after the other" (
-  first: Concurrent,
-  second: Concurrent,
-) with scenarios {
-  set_time_limit(120s)
-  with_store(() => check_concurrent(first.arguments, second.arguments, reads: [
-    "s get a", "s get b",
-  ]))
-}
-
-test "a reader that's overtaken retries, or says that the store is busy if it may not"
-    with scenarios {
-  with_store(() => {
-    (old_value, new_value) = (long_value("o"), long_value("n"))
-    _ = succeed("s put a {old_value}")
-    retries = each(0, 1)
-    var outcomes = List<CommandResult>()
-    at_each_operation(
-      () => run_command("s get a --retries {retries}"),
-      _ => succeed("s put a {new_value}"),
-      (result, _) => outcomes.push_unique(result),
-    )
-
-    busy = CommandResult { exit_code: 3, stderr: "pagetree: the store is busy\n" }
-    var expected: List<CommandResult> = [CommandResult { stdout: "{new_value}\n" }]
-    if retries == 0 { expected.push(busy) }
-    expected.push(CommandResult { stdout: "{old_value}\n" })
-    expect outcomes == expected
-  })
-}
-
-test "a check that's overtaken starts again, or says that the store is busy if it may not"
-    with scenarios {
-  with_store(() => {
-    retries = each(0, 1)
-    var exit_codes = List<Int>()
-    at_each_operation(
-      () => run_command("s check --retries {retries}"),
-      _ => succeed("s put a 1"),
-      (result, _) => exit_codes.push_unique(result.exit_code),
-    )
-
-    expect exit_codes == if retries == 0 { [0, 3] } else { [0] }
-  })
-}
-
-test "two writers and two readers can all run at once" with scenarios {
-  with_tall_store(() => {
-    keys = "k00\nk11\nk00\nk11\n"
-    results = simulate(only: [], () => tasks.map_index(4, index => match index {
-      0 => succeed("s apply", set_all("b", 1500))
-      1 => succeed("s apply", set_all("c", 10))
-      2 => succeed("s scan")
-      else => succeed("s lookup", keys)
-    }))
-
-    scanned = results[2].lines().map(line => line[..3])
-    expect scanned.join(" ") == List.filled_by(12, index => "k{index.zero_pad(2)}").join(" ")
-
-    // Once a reader has seen a commit, it never sees an earlier one.
-    last = letters(succeed("s scan"))
-    expect last == "b".repeat(12) or last == "c".repeat(12)
-    order = if last.starts_with("b") { "acb" } else { "abc" }
-    for seen in results[2..] {
-      expect letters(seen).bytes
-        .map(letter => order.find(letter) else panic("it was put"))
-        .is_sorted()
-    }
-
-    _ = succeed("s check")
-  })
-}
-
-// The writer's last three writes, of eleven, seal the header and two leaves.
-test "another program's shared lock hides no part of a commit whose writer died sealing it"
-    with scenarios {
-  with_thousand_keys(() => {
-    changes = "put\tk0000\tnew\nput\tk0999\tnew\n"
-    _ = run_killed("crash(Disk.write_at, {each(11, 10)})", "s apply", changes)
-
-    (keys, answers) = ("k0000\nk0999\n", "k0000\tnew\nk0999\tnew\n")
-    expect succeed("s lookup", keys) == answers
-    _lock = lock_shared("pages")
-    expect succeed("s lookup", keys) == answers
-  })
-}
-
-fn every_reader() -> List<Text> {
-  ["s get k00", "s lookup", "s scan", "s check"].map(command => succeed(command, "k00\nk11\n"))
-}
-
-test "wherever a writer died, shared locks on whole files change no reader's answer"
-    with scenarios {
-  with_tall_store(() => after_each_kill(write_b, () => {
-    answers = every_reader()
-    for names in ["pages", "journal", "pages journal"] {
-      for size in [bytes_in("s/pages").size, whole_file] {
-        _locks = names.words().map(name => lock_shared(name, size: size))
-        expect every_reader() == answers
-      }
-    }
-  }))
-}
-
-test "a shared lock that comes or goes at any point in a read doesn't change its answer"
-    with scenarios {
-  with_store(() => {
-    kill_syncing(:header, "s put a 9")
-    file = lock_shared("pages")
-    (first, second) = each((system.Lock.shared, system.Lock.unlock), (:unlock, :shared))
-    set_lock(file, first)
-    at_each_operation(
-      () => succeed("s get a"),
-      _ => set_lock(file, second),
-      (seen, _) => { expect seen == "9\n" },
-    )
-  })
 }
 
 test "keep is a commit of its own, which drops commits at once and brings none back"
@@ -796,53 +616,6 @@ test "a writer needn't be able to list the store's folder" with scenarios {
     _ = succeed("s keep 2")
     set_modes(0o111, 0o644)
     expect succeed("s put a 2") == "" and succeed("s get a --at 4") == "1\n"
-  })
-}
-
-test "a put waits for a shared flock on the pages, and readers don't" with scenarios {
-  with_store(() => {
-    lock = lock_shared("pages", :flock)
-    process = start_command("s put a 2")
-    expect process.wait_for_exit(1s) is none and succeed("s get a") == "1\n"
-    _ = take lock
-    expect process.wait_for_exit(1s) == 0 and succeed("s get a") == "2\n"
-  })
-}
-
-test "a shared lock of either kind is granted only between transactions, and then no file changes"
-    with scenarios {
-  on_machine(() => {
-    (kind, past) = (each(LockKind.all), each(Past.all))
-    command = each("put z 1", "delete z", "keep 2", "keep 1", "shrink", "recover")
-    _ = store_with(past, "s")
-    if command == "shrink" and past != :dead_writer { _ = succeed("s delete z") }
-    before = contents_of("s")
-    after = undisturbed(command, before).1
-
-    at_each_operation(
-      () => succeed("s {command}"),
-      caller => {
-        _lock = try_lock("pages", kind) else return
-        copied = contents_of("s")
-        expect copied == before or copied == after
-        sim.pause(caller, 0s)
-        expect tasks.sleep(100ms) == :woke and contents_of("s") == copied
-
-        // A writer that's waiting keeps nobody from taking the other kind as well.
-        expect becomes_true(
-          1s,
-          () => LockKind.all.all(other => try_lock("pages", other) is not none),
-        )
-      },
-      (_, _) => { expect contents_of("s") == after },
-    )
-  })
-}
-
-test "a disk that has no flock can be written" with scenarios {
-  with_store(() => {
-    main_host().edit_disk((edit disk) => disk.has_flock = false)
-    expect succeed("s put a 2") == "" and succeed("s get a") == "2\n"
   })
 }
 
