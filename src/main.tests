@@ -73,8 +73,7 @@ pub fn after_each_kill(command: concurrent fn() -> CommandResult, check: fn()) {
 // What a commit syncs, in order. It has kept pages only if the store keeps earlier commits.
 pub type Stage = journal | kept_pages | pages | header | seals
 
-// The fault that kills the next commit in s once it has written this stage, and is about to sync
-// it.
+// The fault that kills the next commit in s just before it syncs what it wrote at this stage.
 pub fn crash_syncing(stage: Stage) -> Text {
   has_kept_pages = not succeed("s versions").ends_with("keep: 1\n")
   stages = Stage.all.filter(other => has_kept_pages or other != :kept_pages)

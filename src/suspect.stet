@@ -6,7 +6,7 @@
 // read, and the next one may have torn it into the very same bytes. It's damage only on one of
 // three grounds:
 //
-//   1. It's blank, which no write leaves a page in use, wherever it's torn.
+//   1. It's blank. No write leaves a page in use like that, wherever it's torn.
 //   2. The journal stood still during the look, so no transaction began.
 //   3. It stayed the same through many looks, and every transaction since the first has committed.
 //      Each commit gives a page a new checksum, so only rollbacks could tear it alike so often.
